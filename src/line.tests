@@ -1,0 +1,37 @@
+import ./shapes { is_near, path_of, point }
+
+fn measured(pairs: [(F64, F64)]) -> Line { Line.measure(path_of(pairs)) else panic("no length") }
+
+fn elbow() -> Line { measured([(0, 0), (30, 0), (30, 40)]) }
+
+test "a path needs two different points" {
+  expect Line.measure([]) is none
+  expect Line.measure(path_of([(1, 2)])) is none
+  expect Line.measure(path_of([(1, 2), (1, 2)])) is none
+}
+
+test "repeated points are dropped" {
+  line = measured([(0, 0), (0, 0), (3, 4), (3, 4), (3, 5)])
+  expect line.points == path_of([(0, 0), (3, 4), (3, 5)])
+  expect line.distances == [0.0, 5.0, 6.0]
+}
+
+test "a distance names a point" {
+  expect elbow().point_at(15.0) == point(15, 0)
+  expect elbow().point_at(30.0) == point(30, 0)
+  expect elbow().point_at(40.0) == point(30, 10)
+  expect elbow().point_at(-1.0) == point(0, 0)
+  expect elbow().point_at(71.0) == point(30, 40)
+}
+
+test "a part has each corner once" {
+  expect elbow().between(15.0, 40.0) == path_of([(15, 0), (30, 0), (30, 10)])
+  expect elbow().between(0.0, 30.0) == path_of([(0, 0), (30, 0)])
+  expect elbow().between(30.0, 70.0) == path_of([(30, 0), (30, 40)])
+}
+
+test "smoothing rounds a corner, and leaves the ends and straight parts alone" {
+  expect is_near(elbow().smoothed_at(30.0, 4.0), point(29, 1))
+  for x in [0.0, 1.0, 26.0] { expect is_near(elbow().smoothed_at(x, 4.0), point(x, 0)) }
+  expect elbow().smoothed_at(70.0, 4.0) == point(30, 40)
+}
