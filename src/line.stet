@@ -33,7 +33,15 @@ pub fn Line.point_at(self, distance: F64) -> Point {
   if next == @points.size { return @points[next - 1] }
 
   fraction = (distance - @distances[next - 1]) / (@distances[next] - @distances[next - 1])
-  @points[next - 1] + (@points[next] - @points[next - 1]) * fraction
+  @points[next - 1].mix(@points[next], fraction)
+}
+
+// Returns the distances at which the segment that holds a distance starts and ends.
+pub fn Line.segment_at(self, distance: F64) -> (F64, F64) {
+  require 0.0 <= distance < @length()
+
+  next = @distances.partition_point(each => each <= distance)
+  (@distances[next - 1], @distances[next])
 }
 
 // Returns the part of the line between two distances, with every corner that's in it.

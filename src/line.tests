@@ -1,8 +1,6 @@
-import ./shapes { is_near, path_of, point }
+import ./shapes { is_near, measured, path_of, point }
 
-fn measured(pairs: [(F64, F64)]) -> Line { Line.measure(path_of(pairs)) else panic("no length") }
-
-fn elbow() -> Line { measured([(0, 0), (30, 0), (30, 40)]) }
+fn elbow() -> Line { measured(path_of([(0, 0), (30, 0), (30, 40)])) }
 
 test "a path needs two different points" {
   expect Line.measure([]) is none
@@ -11,7 +9,7 @@ test "a path needs two different points" {
 }
 
 test "repeated points are dropped" {
-  line = measured([(0, 0), (0, 0), (3, 4), (3, 4), (3, 5)])
+  line = measured(path_of([(0, 0), (0, 0), (3, 4), (3, 4), (3, 5)]))
   expect line.points == path_of([(0, 0), (3, 4), (3, 5)])
   expect line.distances == [0.0, 5.0, 6.0]
 }

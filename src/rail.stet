@@ -1,0 +1,107 @@
+// The curve that characters stand on, which is the line with its jitter ironed out.
+
+import ./line { Line, Point }
+
+// A walk gives up after this many widths of line have failed to yield one character. The line is
+// a tangle there, and following it from every starting place would take quadratic time.
+const tangle_widths = 8.0
+
+// A character may overhang the end by this much of its width, so that rounding can't spoil an
+// exact fit.
+const overhang = 1e-9
+
+pub data Station {
+  position: Point,
+  along: F64,     // The distance along the line that this stands for.
+  traveled: F64,  // The distance along the rail itself.
+}
+
+// The rail runs straight from each station to the next.
+pub type Rail { stations: List<Station>, character_width: F64 } where stations.size >= 2
+
+// A place on a rail, and the index of the first station that's still ahead of it.
+pub type Spot { pub readonly station: Station, next: Size }
+
+// `character_width` is the label's average, which sets how much detail is worth following.
+pub fn Rail.new(line: Line, character_width: F64) -> Rail {
+  reach = character_width / 2.0
+  var stations = List<Station>()
+  for along in station_distances(line, reach) {
+    position = line.smoothed_at(along, reach)
+    traveled = if stations.last() is some(last) {
+      last.traveled + (position - last.position).length()
+    } else {
+      0.0
+    }
+
+    stations.push(Station { position, along, traveled })
+  }
+
+  Rail { stations, character_width }
+}
+
+// Stations are close together near the line's corners, and skip its long straight parts, so a
+// line costs no more for being long.
+fn station_distances(line: Line, reach: F64) -> List<F64> {
+  var distances = List<F64>(), along = 0.0
+  while along < line.length() {
+    distances.push(along)
+    (start, end) = line.segment_at(along)
+    next = along + reach / 2.0
+    along = if along - start >= reach { max(next, end - reach) } else { next }
+  }
+
+  distances.push(line.length())
+  distances
+}
+
+// Returns none for a distance that's off the rail.
+pub fn Rail.spot_at(self, along: F64) -> Spot? {
+  next = @stations.partition_point(station => station.along <= along)
+  if next == 0 or next == @stations.size { return none }
+
+  behind = @stations[next - 1]
+  ahead = @stations[next]
+  Spot { station: behind.mix(ahead, (along - behind.along) / (ahead.along - behind.along)), next }
+}
+
+// Returns the first spot that's `width` away in a straight line. A character is rigid, so it spans
+// a chord of the curve and not an arc. Returns none if the rail runs out or is tangled.
+pub fn Rail.advance(self, from: Spot, width: F64) -> Spot? {
+  origin = from.station.position
+  give_up_at = from.station.along + tangle_widths * max(width, @character_width)
+  var behind = from.station
+  for next in from.next..@stations.size {
+    ahead = @stations[next]
+    if (ahead.position - origin).length_squared() >= width * width {
+      fraction = circle_exit(behind.position - origin, ahead.position - origin, width)
+      return Spot { station: behind.mix(ahead, fraction), next }
+    }
+
+    if ahead.along > give_up_at { return none }
+    behind = ahead
+  }
+
+  if (behind.position - origin).length() < width * (1.0 - overhang) { return none }
+  Spot { station: behind, next: @stations.size }
+}
+
+// Returns how much of the way from `inside` to `outside` a circle around the origin is crossed.
+fn circle_exit(inside: Point, outside: Point, radius: F64) -> F64 {
+  length = (outside - inside).length()
+  if length == 0.0 or radius == 0.0 { return 0.0 }
+
+  // Only rounding can take the root below 0, or the fraction outside 0 to 1.
+  direction = (outside - inside) / length
+  sideways = inside.cross(direction)
+  half_chord = max(radius * radius - sideways * sideways, 0.0).sqrt()
+  ((half_chord - inside.dot(direction)) / length).clamp(0.0, 1.0)
+}
+
+fn Station.mix(self, other: Station, fraction: F64) -> Station {
+  Station {
+    position: @position.mix(other.position, fraction),
+    along: @along + (other.along - @along) * fraction,
+    traveled: @traveled + (other.traveled - @traveled) * fraction,
+  }
+}
