@@ -26,6 +26,13 @@ pub fn Line.measure(path: [Point]) -> Line? {
 
 pub fn Line.length(self) -> F64 { @distances[@distances.size - 1] }
 
+// The largest coordinate or distance on the line.
+pub fn Line.extent(self) -> F64 {
+  var largest = @length()
+  for point in @points { largest = max(largest, point.max_abs_component()) }
+  largest
+}
+
 // A distance beyond an end of the line gives that end.
 pub fn Line.point_at(self, distance: F64) -> Point {
   next = @distances.partition_point(each => each <= distance)

@@ -12,12 +12,14 @@ const overhang = 1e-9
 
 pub data Station {
   position: Point,
-  along: F64,     // The distance along the line that this stands for.
-  traveled: F64,  // The distance along the rail itself.
+  heading: Point,  // The way that the line runs here, as a unit vector, or 0 where it doubles back.
+  along: F64,      // The distance along the line that this stands for.
+  traveled: F64,   // The distance along the rail itself.
 }
 
 // The rail runs straight from each station to the next.
-pub type Rail { stations: List<Station>, character_width: F64 } where stations.size >= 2
+pub type Rail { stations: List<Station>, pub readonly character_width: F64 }
+  where stations.size >= 2
 
 // A place on a rail, and the index of the first station that's still ahead of it.
 pub type Spot { pub readonly station: Station, next: Size }
@@ -27,6 +29,7 @@ pub fn Rail.new(line: Line, character_width: F64) -> Rail {
   reach = character_width / 2.0
   var stations = List<Station>()
   for along in station_distances(line, reach) {
+    heading = (line.point_at(along + reach) - line.point_at(along - reach)).normalize_or_zero()
     position = line.smoothed_at(along, reach)
     traveled = if stations.last() is some(last) {
       last.traveled + (position - last.position).length()
@@ -34,7 +37,7 @@ pub fn Rail.new(line: Line, character_width: F64) -> Rail {
       0.0
     }
 
-    stations.push(Station { position, along, traveled })
+    stations.push(Station { position, heading, along, traveled })
   }
 
   Rail { stations, character_width }
@@ -101,6 +104,7 @@ fn circle_exit(inside: Point, outside: Point, radius: F64) -> F64 {
 fn Station.mix(self, other: Station, fraction: F64) -> Station {
   Station {
     position: @position.mix(other.position, fraction),
+    heading: @heading.mix(other.heading, fraction),
     along: @along + (other.along - @along) * fraction,
     traveled: @traveled + (other.traveled - @traveled) * fraction,
   }

@@ -1,0 +1,84 @@
+import math { pi }
+import ./src/shapes { arc, direction, is_near, path_of, point }
+
+fn letters(count: Size) -> List<F64> { List.filled(count, 10.0) }
+
+fn level(length: F64) -> List<Point> { path_of([(0, 0), (length, 0)]) }
+
+fn only_label(path: [Point], widths: [F64], options: Options = Options {}) -> Label {
+  labels = place(path, widths, options).labels
+  expect labels.size == 1
+  labels[0]
+}
+
+test "characters are set end to end in the middle of a straight line" {
+  placed = only_label(level(100.0), [10.0, 4.0, 6.0])
+  expect placed.glyphs.size == 3
+  for i, x in [45.0, 52.0, 57.0] {
+    expect is_near(placed.glyphs[i].position, point(x, 0))
+    expect placed.glyphs[i].angle == 0.0
+  }
+
+  expect placed.start.is_near(40.0, 1e-9) and placed.end.is_near(60.0, 1e-9)
+  expect placed.straightness.is_near(1.0, 1e-9)
+}
+
+test "a label that's as long as the line fits, and a longer one is left out whole" {
+  expect only_label(level(50.0), letters(5)).glyphs.size == 5
+  expect place(level(49.99), letters(5)).labels == []
+}
+
+test "characters follow a curve, up to the bend limit" {
+  // On a radius of 50, each chord of 10 turns by 11.5 degrees.
+  curve = arc(50.0, 200, 340)
+  placed = only_label(curve, letters(5), Options { max_bend: 12.0.to_radians() })
+  for glyph in placed.glyphs {
+    expect is_near(glyph.position, direction(glyph.angle - pi / 2.0) * 49.67, 0.05)
+  }
+
+  expect place(curve, letters(5), Options { max_bend: 11.0.to_radians() }).labels == []
+}
+
+test "a bend limit of 0 accepts a straight line at any slope" {
+  slope = List.filled_by(100, i => point(500, 700) + direction(0.7) * F64(i))
+  placed = only_label(slope, letters(8), Options { max_bend: 0.0 })
+  expect placed.glyphs.all(glyph => glyph.angle.is_near(0.7, 1e-9))
+}
+
+test "steps that are finer than a character don't shake it" {
+  stairs = List.filled_by(200, i => point(F64((i + 1) / 2), F64(i / 2)))
+  placed = only_label(stairs, [9.0, 3.0, 9.0, 3.0, 3.0, 9.0])
+  expect placed.glyphs.all(glyph => glyph.angle.to_degrees().is_near(45.0, 3.0))
+}
+
+test "an accent of no width turns with its letter" {
+  glyphs = only_label(arc(50.0, 200, 340), [10.0, 10.0, 0.0, 10.0]).glyphs
+  expect glyphs[2].angle == glyphs[1].angle
+  expect is_near(glyphs[2].position, glyphs[1].position + direction(glyphs[1].angle) * 5.0)
+}
+
+test "no text or no line gives no label" {
+  expect place(level(100.0), []).labels == []
+  expect place(level(100.0), [0.0, 0.0]).labels == []
+  expect place([], letters(1)).labels == []
+  expect place(level(0.0), letters(1)).labels == []
+}
+
+test "numbers that make no sense are refused" {
+  bad = each(F64.nan(), F64.infinity(), -F64.infinity(), 1e200)
+  expect place(path_of([(0, 0), (bad, 0)]), letters(1)) fails :bad_point(1)
+  expect place(path_of([(0, bad)]), letters(1)) fails :bad_point(0)
+  expect place(level(100.0), [1.0, 2.0, bad]) fails :bad_width(2)
+  expect place(level(100.0), letters(1), Options { max_bend: bad }) fails :bad_max_bend
+}
+
+test "a negative width, or an angle in degrees, is refused" {
+  expect place(level(100.0), [-1.0]) fails :bad_width(0)
+  expect place(level(100.0), letters(1), Options { max_bend: 25.0 }) fails :bad_max_bend
+}
+
+test "characters that rounding would swallow are refused" {
+  expect place(level(1e20), letters(1)) fails :characters_too_small
+  expect place(path_of([(1e17, 0), (1e17, 100)]), letters(1)) fails :characters_too_small
+  expect place(level(1e-150), [1e-151]) fails :characters_too_small
+}

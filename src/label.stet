@@ -1,0 +1,56 @@
+// Sets one copy of the text on a rail.
+
+import ./line { Point }
+import ./options { Options }
+import ./rail { Rail }
+
+// A character narrower than this much of the average, such as a combining accent, has no direction
+// of its own, and keeps that of the one before it.
+const thin = 0.1
+
+// A smaller turn than this is rounding. Ignoring it lets a bend limit of 0 accept a straight line.
+const least_turn = 1e-6
+
+// Draw the character centered on `position`, and rotated by `angle` from the x axis toward the y
+// axis.
+pub data Glyph { position: Point, angle: F64 }
+
+pub data Label {
+  glyphs: List<Glyph>,  // One for each width, in the same order.
+  start: F64,           // The label covers the path from this distance along it to `end`.
+  end: F64,
+  straightness: F64,  // The direct distance between its ends, over the distance along the curve.
+}
+
+// Sets the characters end to end from a distance along the rail's line. Returns none unless all of
+// them fit within the limits.
+pub fn set(rail: Rail, along: F64, widths: [F64], options: Options) -> Label? {
+  first = try rail.spot_at(along)
+  var glyphs = List<Glyph>(), spot = first, angle = angle_of(first.station.heading)
+  glyphs.reserve(widths.size)
+  for width in widths {
+    next = try rail.advance(spot, width)
+    if width >= thin * rail.character_width {
+      own_angle = angle_of(next.station.position - spot.station.position)
+      if (own_angle - angle).abs() >= least_turn { angle = own_angle }
+    }
+
+    if glyphs.last() is some(previous) and not is_gentle(previous.angle, angle, options.max_bend) {
+      return none
+    }
+
+    glyphs.push(Glyph { position: spot.station.position.mix(next.station.position, 0.5), angle })
+    spot = next
+  }
+
+  span = spot.station.position - first.station.position
+  straightness = span.length() / (spot.station.traveled - first.station.traveled)
+  Label { glyphs, start: first.station.along, end: spot.station.along, straightness }
+}
+
+fn angle_of(direction: Point) -> F64 { direction.y.atan2(direction.x) }
+
+// Angles aren't wrapped around, since a label that passed from pi to -pi would be upside down.
+fn is_gentle(angle: F64, next_angle: F64, max_bend: F64) -> Bool {
+  (next_angle - angle).abs() <= max_bend
+}

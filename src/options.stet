@@ -1,0 +1,48 @@
+// What a caller can ask for, and what's refused.
+
+import math { pi }
+import ./line { Point }
+
+// Lengths are in the path's units, and angles in radians.
+pub data Options {
+  // The most that a character may turn from the one before it, from 0 to pi.
+  max_bend: F64 = 25.0.to_radians(),
+}
+
+pub type Problem = bad_point(Int) | bad_width(Int) | bad_max_bend | characters_too_small
+
+pub Problem is Shown {
+  fn text(self) -> Text {
+    match self {
+      :bad_point(i) => "point {i} must have coordinates from -1e100 to 1e100"
+      :bad_width(i) => "width {i} must be from 0 to 1e100"
+      :bad_max_bend => "max_bend must be from 0 to pi radians"
+      :characters_too_small => "the characters are too small to position on a path of this size"
+    }
+  }
+}
+
+// Lengths are squared, and beyond these the squares would come near an F64's limits.
+const largest = 1e100
+const smallest = 1e-100
+
+// An F64 has 16 digits, so this leaves 4 for a position within a character.
+const finest_detail = 1e-12
+
+// Each test is written so that a NaN fails it.
+pub fn check_input(path: [Point], widths: [F64], options: Options) fails Problem {
+  if path.find_where(point => not is_in_range(point)) is some(i) { fail :bad_point(i) }
+  if widths.find_where(width => not is_length(width)) is some(i) { fail :bad_width(i) }
+  if not is_angle(options.max_bend) { fail :bad_max_bend }
+}
+
+// Refuses characters that rounding would lose among numbers as large as `extent`.
+pub fn check_precision(character_width: F64, extent: F64) fails Problem {
+  if character_width < max(extent * finest_detail, smallest) { fail :characters_too_small }
+}
+
+fn is_in_range(point: Point) -> Bool { is_length(point.x.abs()) and is_length(point.y.abs()) }
+
+fn is_length(length: F64) -> Bool { 0.0 <= length <= largest }
+
+fn is_angle(angle: F64) -> Bool { 0.0 <= angle <= pi }
