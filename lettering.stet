@@ -7,6 +7,7 @@ import ./src/label
 import ./src/line { Line }
 import ./src/options as input
 import ./src/rail { Rail }
+import ./src/search
 
 pub type Point = line.Point
 pub type Options = input.Options
@@ -16,8 +17,8 @@ pub type Label = label.Label
 
 pub data Layout { labels: List<Label> }
 
-// Places a label whose characters have these widths. Finding no room for it isn't a failure, and
-// gives a layout with no labels.
+// Places a label whose characters have these widths on the path's straightest stretch. Finding no
+// room for it isn't a failure, and gives a layout with no labels.
 pub fn place(path: [Point], widths: [F64], options: Options = Options {}) -> Layout fails Problem {
   input.check_input(path, widths, options)
   measured = Line.measure(path) else return Layout { labels: [] }
@@ -27,6 +28,7 @@ pub fn place(path: [Point], widths: [F64], options: Options = Options {}) -> Lay
   character_width = width / F64(widths.size)
   input.check_precision(character_width, measured.extent())
   guide = Rail.new(measured, character_width)
-  centered = label.set(guide, (measured.length() - width) / 2.0, widths, options)
-  Layout { labels: if centered is some(found) { [found] } else { [] } }
+  best = search.find_stretches(measured, guide, widths, options).min_by(stretch => stretch.cost)
+    else return Layout { labels: [] }
+  Layout { labels: [label.set(guide, best.along, widths, options) else panic("it fit before")] }
 }

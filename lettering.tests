@@ -57,6 +57,41 @@ test "an accent of no width turns with its letter" {
   expect is_near(glyphs[2].position, glyphs[1].position + direction(glyphs[1].angle) * 5.0)
 }
 
+test "a straight stretch beats a gentle curve in the middle" {
+  bow = arc(100.0, 180, 330)
+  tail = bow[bow.size - 1] + direction(60.0.to_radians()) * 70.0
+  placed = only_label(bow + [tail], letters(6))
+  expect placed.straightness > 0.9999 and placed.start > 250.0
+}
+
+test "the gentler of two curves is chosen" {
+  tight = arc(40.0, 180, 270).map(each => each + point(0, 40))
+  wide = arc(200.0, 270, 286).map(each => each + point(0, 200))
+  expect only_label(tight + wide, letters(4)).glyphs.all(glyph => glyph.position.x > 0.0)
+}
+
+test "on an even curve, the label goes in the middle" {
+  // The arc is a polygon, so its stretches differ slightly. The middle letter has to cover its top.
+  placed = only_label(arc(each(30.0, 50.0, 100.0, 1000.0), 200, 340), letters(3))
+  expect placed.glyphs[1].position.x.abs() < 5.0
+}
+
+test "the one leg of a zigzag that's long enough is found" {
+  zigzag = path_of([(0, 0), (30, 30), (60, 0), (96, 36), (126, 6), (156, 36), (186, 6), (216, 36)])
+  placed = only_label(zigzag, letters(5))
+  expect placed.glyphs.all(glyph => 60.0 < glyph.position.x < 96.0)
+  expect place(zigzag, letters(7)).labels == []
+}
+
+test "a single character keeps off a corner" {
+  placed = only_label(path_of([(0, 0), (50, 50), (100, 0)]), letters(1))
+  expect placed.glyphs[0].angle.abs().to_degrees().is_near(45.0, 1.0)
+}
+
+test "a line of any length is quick if it has few points" {
+  expect only_label(level(1e12), letters(2)).start.is_near(5e11 - 10.0, 1e-3)
+}
+
 test "no text or no line gives no label" {
   expect place(level(100.0), []).labels == []
   expect place(level(100.0), [0.0, 0.0]).labels == []

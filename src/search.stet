@@ -1,0 +1,71 @@
+// Finds the stretches of a line that can take a label, and scores them.
+
+import math
+import ./label { Label }
+import ./line { Line }
+import ./options { Options }
+import ./rail { Rail }
+
+// How many starting places are tried in each label's width of line.
+const tries_per_label = 32.0
+
+// How much straightness a label gives up to be in the middle of the line, and not at an end. It's
+// about what a curve of 9 degrees over the whole label costs.
+const pull_to_middle = 0.001
+
+// How much it gives up to stay a character clear of an end. The rail is smoothed less there, so an
+// even curve would otherwise seem straightest at its tips.
+const push_from_ends = 0.004
+
+// Where a label could go. Its glyphs aren't kept, as a long line has many stretches.
+pub data Stretch {
+  along: F64,  // The distance to set the label from.
+  cost: F64,   // The lower, the better.
+}
+
+pub fn find_stretches(line: Line, rail: Rail, widths: [F64], options: Options) -> List<Stretch> {
+  starting_places(line, math.sum(widths)).filter_map(along => {
+    trial = try label.set(rail, along, widths, options)
+    Stretch { along, cost: cost_of(trial, line, rail.character_width) }
+  })
+}
+
+fn cost_of(trial: Label, line: Line, character_width: F64) -> F64 {
+  off_center = ((trial.start + trial.end) / line.length() - 1.0).abs()
+  clearance = min(trial.start, line.length() - trial.end)
+  crowding = max(1.0 - clearance / character_width, 0.0)
+  1.0 - trial.straightness + pull_to_middle * off_center + push_from_ends * crowding
+}
+
+// Places are tried closely around each corner. Away from them a segment is the same all along, so
+// only its middle is tried, however long it is.
+fn starting_places(line: Line, label_width: F64) -> List<F64> {
+  centered = (line.length() - label_width) / 2.0
+  grid = Grid { origin: centered, step: label_width / tries_per_label }
+  var places: List<F64> = [0.0, centered]
+  for i in 1..line.distances.size {
+    start = line.distances[i - 1]
+    end = line.distances[i]
+    if end - start >= label_width { places.push((start + end - label_width) / 2.0) }
+    if end - start > 3.0 * label_width {
+      grid.add_marks(edit places, start, start + label_width)
+      grid.add_marks(edit places, end - 2.0 * label_width, end)
+    } else {
+      grid.add_marks(edit places, start, end)
+    }
+  }
+
+  places
+}
+
+// Evenly spaced marks, which run both ways from `origin`.
+data Grid { origin: F64, step: F64 }
+
+// Adds the marks from `start` up to, but not including, `end`.
+fn Grid.add_marks(self, edit places: List<F64>, start: F64, end: F64) {
+  for i in @first_mark_from(start)..@first_mark_from(end) { places.push(@origin + F64(i) * @step) }
+}
+
+fn Grid.first_mark_from(self, distance: F64) -> Int {
+  ((distance - @origin) / @step).ceil().to_int() else panic("check_precision bounds the marks")
+}
