@@ -11,6 +11,7 @@ import ./src/search
 
 pub type Point = line.Point
 pub type Options = input.Options
+pub type YAxis = input.YAxis
 pub type Problem = input.Problem
 pub type Glyph = label.Glyph
 pub type Label = label.Label
@@ -27,8 +28,13 @@ pub fn place(path: [Point], widths: [F64], options: Options = Options {}) -> Lay
 
   character_width = width / F64(widths.size)
   input.check_precision(character_width, measured.extent())
-  guide = Rail.new(measured, character_width)
-  best = search.find_stretches(measured, guide, widths, options).min_by(stretch => stretch.cost)
-    else return Layout { labels: [] }
+
+  // Both directions are searched, and each keeps the stretches where it's upright.
+  forward = Rail.new(measured, character_width)
+  backward = Rail.new(measured.reversed(), character_width)
+  stretches = search.find_stretches(forward, widths, options)
+    + search.find_stretches(backward, widths, options)
+  best = stretches.min_by(stretch => stretch.cost) else return Layout { labels: [] }
+  guide = if best.is_reversed { backward } else { forward }
   Layout { labels: [label.set(guide, best.along, widths, options) else panic("it fit before")] }
 }

@@ -92,6 +92,43 @@ test "a line of any length is quick if it has few points" {
   expect only_label(level(1e12), letters(2)).start.is_near(5e11 - 10.0, 1e-3)
 }
 
+test "a line that runs leftward is lettered from its far end" {
+  placed =
+    only_label(path_of([(100, 0), (0, 0), (0, -15)]), [10.0, 4.0, 6.0], Options { max_bend: 0.0 })
+  expect placed.is_reversed
+  expect placed.start.is_near(47.5, 1e-9) and placed.end.is_near(67.5, 1e-9)
+  for i, x in [37.5, 44.5, 49.5] {
+    expect is_near(placed.glyphs[i].position, point(x, 0))
+    expect placed.glyphs[i].angle == 0.0
+  }
+}
+
+test "a line at any slope gets a label that reads rightward" {
+  heading = direction(F64(each(0..72) * 5).to_radians())
+  glyphs = only_label([point(0, 0), heading * 100.0], letters(3)).glyphs
+  expect glyphs.all(glyph => glyph.angle.abs() <= pi / 2.0 + 1e-9)
+  expect glyphs[2].position.x >= glyphs[0].position.x - 1e-9
+}
+
+test "a vertical label reads upward, whichever way y grows" {
+  path = path_of([(0, 0), (each(0.0, 1e-13, -1e-13), each(100.0, -100.0))])
+  expect only_label(path, letters(3)).glyphs[0].angle.is_near(-pi / 2.0, 1e-9)
+  expect only_label(path, letters(3), Options { y_axis: :up }).glyphs[0].angle
+    .is_near(pi / 2.0, 1e-9)
+}
+
+test "a label isn't wrapped so far around that its ends are upside down" {
+  horseshoe = arc(40.0, 110, 430)
+  expect place(horseshoe, letters(20)).labels == []
+  expect only_label(horseshoe, letters(20), Options { max_tilt: pi }).glyphs.size == 20
+}
+
+test "a small tilt limit keeps a label to the level parts" {
+  path = path_of([(0, 0), (60, 0), (260, 400)])
+  expect only_label(path, letters(4)).start > 60.0
+  expect only_label(path, letters(4), Options { max_tilt: 0.3 }).end <= 62.0
+}
+
 test "no text or no line gives no label" {
   expect place(level(100.0), []).labels == []
   expect place(level(100.0), [0.0, 0.0]).labels == []
@@ -105,6 +142,7 @@ test "numbers that make no sense are refused" {
   expect place(path_of([(0, bad)]), letters(1)) fails :bad_point(0)
   expect place(level(100.0), [1.0, 2.0, bad]) fails :bad_width(2)
   expect place(level(100.0), letters(1), Options { max_bend: bad }) fails :bad_max_bend
+  expect place(level(100.0), letters(1), Options { max_tilt: bad }) fails :bad_max_tilt
 }
 
 test "a negative width, or an angle in degrees, is refused" {

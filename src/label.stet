@@ -1,7 +1,7 @@
 // Sets one copy of the text on a rail.
 
 import ./line { Point }
-import ./options { Options }
+import ./options { Options, YAxis }
 import ./rail { Rail }
 
 // A character narrower than this much of the average, such as a combining accent, has no direction
@@ -19,11 +19,12 @@ pub data Label {
   glyphs: List<Glyph>,  // One for each width, in the same order.
   start: F64,           // The label covers the path from this distance along it to `end`.
   end: F64,
+  is_reversed: Bool,  // Whether it reads from `end` back to `start`, to be upright.
   straightness: F64,  // The direct distance between its ends, over the distance along the curve.
 }
 
 // Sets the characters end to end from a distance along the rail's line. Returns none unless all of
-// them fit within the limits.
+// them fit within the limits, and the label is upright.
 pub fn set(rail: Rail, along: F64, widths: [F64], options: Options) -> Label? {
   first = try rail.spot_at(along)
   var glyphs = List<Glyph>(), spot = first, angle = angle_of(first.station.heading)
@@ -35,6 +36,7 @@ pub fn set(rail: Rail, along: F64, widths: [F64], options: Options) -> Label? {
       if (own_angle - angle).abs() >= least_turn { angle = own_angle }
     }
 
+    if not (angle.abs() <= options.max_tilt) { return none }
     if glyphs.last() is some(previous) and not is_gentle(previous.angle, angle, options.max_bend) {
       return none
     }
@@ -44,8 +46,20 @@ pub fn set(rail: Rail, along: F64, widths: [F64], options: Options) -> Label? {
   }
 
   span = spot.station.position - first.station.position
+  if not is_upright(span, options.y_axis) { return none }
+
+  (start, end) = rail.line.on_path(first.station.along, spot.station.along)
   straightness = span.length() / (spot.station.traveled - first.station.traveled)
-  Label { glyphs, start: first.station.along, end: spot.station.along, straightness }
+  Label { glyphs, start, end, is_reversed: rail.line.is_reversed, straightness }
+}
+
+// Text reads from left to right. If it's vertical, give or take rounding, it reads upward.
+fn is_upright(span: Point, y_axis: YAxis) -> Bool {
+  if span.x.abs() > least_turn * span.y.abs() { return span.x > 0.0 }
+  match y_axis {
+    :down => span.y < 0.0
+    :up => span.y > 0.0
+  }
 }
 
 fn angle_of(direction: Point) -> F64 { direction.y.atan2(direction.x) }

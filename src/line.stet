@@ -4,9 +4,12 @@ import vectors { Vec2 }
 
 pub type Point = Vec2<F64>
 
-// `distances[i]` is how far along the line `points[i]` is. The distances rise strictly.
-pub type Line { pub readonly points: List<Point>, pub readonly distances: List<F64> }
-  where points.size >= 2 and distances.size == points.size
+// `distances[i]` is how far along the line `points[i]` is.
+pub type Line {
+  pub readonly points: List<Point>,
+  pub readonly distances: List<F64>,
+  pub readonly is_reversed: Bool = false,  // Whether it runs against the caller's path.
+} where points.size >= 2 and distances.size == points.size
 
 // Returns none if the path has no length. A repeated point is dropped, as it gives no direction.
 pub fn Line.measure(path: [Point]) -> Line? {
@@ -22,6 +25,16 @@ pub fn Line.measure(path: [Point]) -> Line? {
 
   if points.size < 2 { return none }
   Line { points, distances }
+}
+
+pub fn Line.reversed(self) -> Line {
+  distances = @distances.reversed().map(distance => @length() - distance)
+  Line { points: @points.reversed(), distances, is_reversed: not @is_reversed }
+}
+
+// Converts a stretch of this line to distances along the caller's path.
+pub fn Line.on_path(self, start: F64, end: F64) -> (F64, F64) {
+  if @is_reversed { (@length() - end, @length() - start) } else { (start, end) }
 }
 
 pub fn Line.length(self) -> F64 { @distances[@distances.size - 1] }

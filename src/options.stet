@@ -3,13 +3,27 @@
 import math { pi }
 import ./line { Point }
 
+// Which way y grows: down on a screen or in SVG, and up on most maps and in PDF.
+pub type YAxis = down | up
+
 // Lengths are in the path's units, and angles in radians.
 pub data Options {
   // The most that a character may turn from the one before it, from 0 to pi.
   max_bend: F64 = 25.0.to_radians(),
+
+  // The most that a character may lean from level, from 0 to pi. The default is a little past
+  // vertical, so that a wavering line can be labeled where it runs straight up.
+  max_tilt: F64 = 110.0.to_radians(),
+
+  y_axis: YAxis = :down,
 }
 
-pub type Problem = bad_point(Int) | bad_width(Int) | bad_max_bend | characters_too_small
+pub type Problem =
+  | bad_point(Int)
+  | bad_width(Int)
+  | bad_max_bend
+  | bad_max_tilt
+  | characters_too_small
 
 pub Problem is Shown {
   fn text(self) -> Text {
@@ -17,6 +31,7 @@ pub Problem is Shown {
       :bad_point(i) => "point {i} must have coordinates from -1e100 to 1e100"
       :bad_width(i) => "width {i} must be from 0 to 1e100"
       :bad_max_bend => "max_bend must be from 0 to pi radians"
+      :bad_max_tilt => "max_tilt must be from 0 to pi radians"
       :characters_too_small => "the characters are too small to position on a path of this size"
     }
   }
@@ -34,6 +49,7 @@ pub fn check_input(path: [Point], widths: [F64], options: Options) fails Problem
   if path.find_where(point => not is_in_range(point)) is some(i) { fail :bad_point(i) }
   if widths.find_where(width => not is_length(width)) is some(i) { fail :bad_width(i) }
   if not is_angle(options.max_bend) { fail :bad_max_bend }
+  if not is_angle(options.max_tilt) { fail :bad_max_tilt }
 }
 
 // Refuses characters that rounding would lose among numbers as large as `extent`.

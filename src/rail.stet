@@ -18,14 +18,17 @@ pub data Station {
 }
 
 // The rail runs straight from each station to the next.
-pub type Rail { stations: List<Station>, pub readonly character_width: F64 }
-  where stations.size >= 2
+pub type Rail {
+  pub readonly line: Line,
+  pub readonly character_width: F64,
+  stations: List<Station>,
+} where stations.size >= 2
 
 // A place on a rail, and the index of the first station that's still ahead of it.
 pub type Spot { pub readonly station: Station, next: Size }
 
 // `character_width` is the label's average, which sets how much detail is worth following.
-pub fn Rail.new(line: Line, character_width: F64) -> Rail {
+pub fn Rail.new(take line: Line, character_width: F64) -> Rail {
   reach = character_width / 2.0
   var stations = List<Station>()
   for along in station_distances(line, reach) {
@@ -40,7 +43,7 @@ pub fn Rail.new(line: Line, character_width: F64) -> Rail {
     stations.push(Station { position, heading, along, traveled })
   }
 
-  Rail { stations, character_width }
+  Rail { line, character_width, stations }
 }
 
 // Stations are close together near the line's corners, and skip its long straight parts, so a

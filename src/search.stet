@@ -19,14 +19,19 @@ const push_from_ends = 0.004
 
 // Where a label could go. Its glyphs aren't kept, as a long line has many stretches.
 pub data Stretch {
-  along: F64,  // The distance to set the label from.
+  is_reversed: Bool,
+  along: F64,  // The distance along the rail's line to set the label from.
   cost: F64,   // The lower, the better.
 }
 
-pub fn find_stretches(line: Line, rail: Rail, widths: [F64], options: Options) -> List<Stretch> {
-  starting_places(line, math.sum(widths)).filter_map(along => {
+pub fn find_stretches(rail: Rail, widths: [F64], options: Options) -> List<Stretch> {
+  starting_places(rail.line, math.sum(widths)).filter_map(along => {
     trial = try label.set(rail, along, widths, options)
-    Stretch { along, cost: cost_of(trial, line, rail.character_width) }
+    Stretch {
+      is_reversed: trial.is_reversed,
+      along,
+      cost: cost_of(trial, rail.line, rail.character_width),
+    }
   })
 }
 
