@@ -27,11 +27,15 @@ pub fn place(path: [Point], widths: [F64], options: Options = Options {}) -> Lay
   if width == 0.0 { return Layout { labels: [] } }
 
   character_width = width / F64(widths.size)
-  input.check_precision(character_width, measured.extent())
+  input.check_precision(character_width, max(measured.extent(), options.offset.abs()))
+  shift = match options.y_axis {
+    :down => -options.offset
+    :up => options.offset
+  }
 
   // Both directions are searched, and each keeps the stretches where it's upright.
-  forward = Rail.new(measured, character_width)
-  backward = Rail.new(measured.reversed(), character_width)
+  forward = Rail.new(measured, character_width, shift)
+  backward = Rail.new(measured.reversed(), character_width, shift)
   stretches = search.find_stretches(forward, widths, options)
     + search.find_stretches(backward, widths, options)
   best = stretches.min_by(stretch => stretch.cost) else return Layout { labels: [] }

@@ -129,6 +129,43 @@ test "a small tilt limit keeps a label to the level parts" {
   expect only_label(path, letters(4), Options { max_tilt: 0.3 }).end <= 62.0
 }
 
+test "an offset is above the text, whichever way the line runs or y grows" {
+  path = each(level(100.0), level(100.0).reversed())
+  offset = each(7.0, -7.0)
+  on_screen = only_label(path, letters(1), Options { offset })
+  on_map = only_label(path, letters(1), Options { offset, y_axis: :up })
+  expect is_near(on_screen.glyphs[0].position, point(50, -offset))
+  expect is_near(on_map.glyphs[0].position, point(50, offset))
+}
+
+test "characters keep their spacing inside and outside a curve" {
+  offset = each(-40.0, -10.0, 10.0, 40.0)
+  widths = [10.0, 4.0, 12.0, 7.0, 10.0]
+  placed = only_label(arc(100.0, 180, 360), widths, Options { offset })
+  for i, glyph in placed.glyphs {
+    expect glyph.position.length().is_near(100.0 + offset, 0.4)
+    if i > 0 {
+      gap = (glyph.position - placed.glyphs[i - 1].position).length()
+      expect gap.is_near((widths[i - 1] + widths[i]) / 2.0, 0.05)
+    }
+  }
+
+  expect (placed.end - placed.start).is_near(43.0 * 100.0 / (100.0 + offset), 0.2)
+}
+
+test "the bend that counts is the text's, and not the line's" {
+  curve = arc(30.0, 180, 360)
+  expect place(curve, letters(3), Options { offset: -12.0 }).labels == []
+  expect place(curve, letters(3), Options { offset: 12.0, max_bend: 15.0.to_radians() }).labels.size
+    == 1
+}
+
+test "an offset past a curve's center doesn't letter the far side" {
+  // Below the top of this circle there's no room, so the label has to hang under its bottom.
+  placed = only_label(arc(20.0, 0, 350), letters(2), Options { offset: -60.0, max_tilt: 0.5 })
+  expect placed.end < 20.0 * pi
+}
+
 test "no text or no line gives no label" {
   expect place(level(100.0), []).labels == []
   expect place(level(100.0), [0.0, 0.0]).labels == []
@@ -143,6 +180,7 @@ test "numbers that make no sense are refused" {
   expect place(level(100.0), [1.0, 2.0, bad]) fails :bad_width(2)
   expect place(level(100.0), letters(1), Options { max_bend: bad }) fails :bad_max_bend
   expect place(level(100.0), letters(1), Options { max_tilt: bad }) fails :bad_max_tilt
+  expect place(level(100.0), letters(1), Options { offset: bad }) fails :bad_offset
 }
 
 test "a negative width, or an angle in degrees, is refused" {
@@ -153,5 +191,6 @@ test "a negative width, or an angle in degrees, is refused" {
 test "characters that rounding would swallow are refused" {
   expect place(level(1e20), letters(1)) fails :characters_too_small
   expect place(path_of([(1e17, 0), (1e17, 100)]), letters(1)) fails :characters_too_small
+  expect place(level(100.0), letters(1), Options { offset: 1e20 }) fails :characters_too_small
   expect place(level(1e-150), [1e-151]) fails :characters_too_small
 }

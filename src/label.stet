@@ -2,7 +2,7 @@
 
 import ./line { Point }
 import ./options { Options, YAxis }
-import ./rail { Rail }
+import ./rail { Rail, Station }
 
 // A character narrower than this much of the average, such as a combining accent, has no direction
 // of its own, and keeps that of the one before it.
@@ -32,7 +32,12 @@ pub fn set(rail: Rail, along: F64, widths: [F64], options: Options) -> Label? {
   for width in widths {
     next = try rail.advance(spot, width)
     if width >= thin * rail.character_width {
-      own_angle = angle_of(next.station.position - spot.station.position)
+      chord = next.station.position - spot.station.position
+      if not (follows_line(chord, spot.station) and follows_line(chord, next.station)) {
+        return none
+      }
+
+      own_angle = angle_of(chord)
       if (own_angle - angle).abs() >= least_turn { angle = own_angle }
     }
 
@@ -60,6 +65,12 @@ fn is_upright(span: Point, y_axis: YAxis) -> Bool {
     :down => span.y < 0.0
     :up => span.y > 0.0
   }
+}
+
+// Whether a character is within 60 degrees of the line's own direction. A rail runs across or
+// against the line at a hairpin, and inside a curve that's tighter than the offset.
+fn follows_line(chord: Point, station: Station) -> Bool {
+  chord.dot(station.heading) > 0.5 * chord.length()
 }
 
 fn angle_of(direction: Point) -> F64 { direction.y.atan2(direction.x) }

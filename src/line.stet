@@ -76,11 +76,16 @@ pub fn Line.between(self, start: F64, end: F64) -> List<Point> {
   part
 }
 
+// Returns as much of `reach` as the line has on both sides of a distance.
+pub fn Line.reach_at(self, distance: F64, reach: F64) -> F64 {
+  min(reach, min(distance, @length() - distance))
+}
+
 // Returns the average position of the line within `reach` of a distance, which irons out jitter.
 // The reach shrinks near an end, so that the ends stay where they are.
 pub fn Line.smoothed_at(self, distance: F64, reach: F64) -> Point {
   center = @point_at(distance)
-  radius = min(reach, min(distance, @length() - distance))
+  radius = @reach_at(distance, reach)
   if radius <= 0.0 { return center }
 
   // Summing relative to the center keeps precision far from the origin.

@@ -8,6 +8,9 @@ pub type YAxis = down | up
 
 // Lengths are in the path's units, and angles in radians.
 pub data Options {
+  // How far the characters' centers are above the line, as the text is read. Negative is below.
+  offset: F64 = 0.0,
+
   // The most that a character may turn from the one before it, from 0 to pi.
   max_bend: F64 = 25.0.to_radians(),
 
@@ -21,6 +24,7 @@ pub data Options {
 pub type Problem =
   | bad_point(Int)
   | bad_width(Int)
+  | bad_offset
   | bad_max_bend
   | bad_max_tilt
   | characters_too_small
@@ -30,6 +34,7 @@ pub Problem is Shown {
     match self {
       :bad_point(i) => "point {i} must have coordinates from -1e100 to 1e100"
       :bad_width(i) => "width {i} must be from 0 to 1e100"
+      :bad_offset => "offset must be from -1e100 to 1e100"
       :bad_max_bend => "max_bend must be from 0 to pi radians"
       :bad_max_tilt => "max_tilt must be from 0 to pi radians"
       :characters_too_small => "the characters are too small to position on a path of this size"
@@ -48,6 +53,7 @@ const finest_detail = 1e-12
 pub fn check_input(path: [Point], widths: [F64], options: Options) fails Problem {
   if path.find_where(point => not is_in_range(point)) is some(i) { fail :bad_point(i) }
   if widths.find_where(width => not is_length(width)) is some(i) { fail :bad_width(i) }
+  if not is_length(options.offset.abs()) { fail :bad_offset }
   if not is_angle(options.max_bend) { fail :bad_max_bend }
   if not is_angle(options.max_tilt) { fail :bad_max_tilt }
 }

@@ -1,4 +1,6 @@
-// The curve that characters stand on, which is the line with its jitter ironed out.
+// The curve that characters stand on, which is the line with its jitter ironed out, moved sideways
+// by the offset. Measuring characters here, and not on the line, keeps them from crowding on the
+// inside of a curve and spreading on the outside.
 
 import ./line { Line, Point }
 
@@ -27,13 +29,19 @@ pub type Rail {
 // A place on a rail, and the index of the first station that's still ahead of it.
 pub type Spot { pub readonly station: Station, next: Size }
 
-// `character_width` is the label's average, which sets how much detail is worth following.
-pub fn Rail.new(take line: Line, character_width: F64) -> Rail {
-  reach = character_width / 2.0
+// `character_width` is the label's average, which sets how much detail is worth following. A
+// positive `shift` is toward the y axis where the line runs along the x axis.
+pub fn Rail.new(take line: Line, character_width: F64, shift: F64) -> Rail {
+  smoothing = character_width / 2.0
+
+  // A heading that swung around a right angle any faster would throw the inside rail into a loop.
+  reach = max(smoothing, 1.5 * shift.abs())
   var stations = List<Station>()
-  for along in station_distances(line, reach) {
-    heading = (line.point_at(along + reach) - line.point_at(along - reach)).normalize_or_zero()
-    position = line.smoothed_at(along, reach)
+  for along in station_distances(line, smoothing, reach) {
+    // Near an end, looking further one way than the other would skew the heading on a curve.
+    radius = max(smoothing, line.reach_at(along, reach))
+    heading = (line.point_at(along + radius) - line.point_at(along - radius)).normalize_or_zero()
+    position = line.smoothed_at(along, smoothing) + heading.perpendicular() * shift
     traveled = if stations.last() is some(last) {
       last.traveled + (position - last.position).length()
     } else {
@@ -46,14 +54,14 @@ pub fn Rail.new(take line: Line, character_width: F64) -> Rail {
   Rail { line, character_width, stations }
 }
 
-// Stations are close together near the line's corners, and skip its long straight parts, so a
-// line costs no more for being long.
-fn station_distances(line: Line, reach: F64) -> List<F64> {
+// Stations are close together at the line's corners, thin out away from them, and skip what's
+// beyond their `reach`, so a line costs no more for being long.
+fn station_distances(line: Line, smoothing: F64, reach: F64) -> List<F64> {
   var distances = List<F64>(), along = 0.0
   while along < line.length() {
     distances.push(along)
     (start, end) = line.segment_at(along)
-    next = along + reach / 2.0
+    next = along + max(smoothing, min(along - start, end - along)) / 2.0
     along = if along - start >= reach { max(next, end - reach) } else { next }
   }
 

@@ -4,7 +4,7 @@ fn Rail.step(self, along: F64, width: F64) -> Station? {
   (try @advance(try @spot_at(along), width)).station
 }
 
-fn rail_of(path: [Point]) -> Rail { Rail.new(measured(path), 8.0) }
+fn rail_of(path: [Point]) -> Rail { Rail.new(measured(path), 8.0, 0.0) }
 
 test "a step on a straight line goes one width" {
   rail = rail_of(path_of([(0, 0), (60, 80)]))
@@ -40,4 +40,12 @@ test "a step gives up in a tangle" {
 
 test "a long straight line needs only a few stations" {
   expect rail_of(path_of([(0, 0), (1e9, 0), (1e9, 1e9)])).stations.size < 12
+}
+
+test "an offset rail doesn't loop on the inside of a corner" {
+  rail = Rail.new(measured(path_of([(0, 0), (200, 0), (200, 200)])), 8.0, each(5.0, 20.0, 60.0))
+  for i in 1..rail.stations.size {
+    step = rail.stations[i].position - rail.stations[i - 1].position
+    expect step.dot(point(1, 1)) > 0.0
+  }
 }
