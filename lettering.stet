@@ -8,6 +8,7 @@ import ./src/line { Line }
 import ./src/options as input
 import ./src/rail { Rail }
 import ./src/search
+import ./src/spacing
 
 pub type Point = line.Point
 pub type Options = input.Options
@@ -18,8 +19,8 @@ pub type Label = label.Label
 
 pub data Layout { labels: List<Label> }
 
-// Places a label whose characters have these widths on the path's straightest stretch. Finding no
-// room for it isn't a failure, and gives a layout with no labels.
+// Places a label whose characters have these widths on the path's straightest stretch, and
+// repeats it if that's asked for. Finding no room isn't a failure, and gives no labels.
 pub fn place(path: [Point], widths: [F64], options: Options = Options {}) -> Layout fails Problem {
   input.check_input(path, widths, options)
   measured = Line.measure(path) else return Layout { labels: [] }
@@ -38,7 +39,10 @@ pub fn place(path: [Point], widths: [F64], options: Options = Options {}) -> Lay
   backward = Rail.new(measured.reversed(), character_width, shift)
   stretches = search.find_stretches(forward, widths, options)
     + search.find_stretches(backward, widths, options)
-  best = stretches.min_by(stretch => stretch.cost) else return Layout { labels: [] }
-  guide = if best.is_reversed { backward } else { forward }
-  Layout { labels: [label.set(guide, best.along, widths, options) else panic("it fit before")] }
+  labels = spacing.choose(stretches, options.repeat_gap).map(stretch => {
+    guide = if stretch.is_reversed { backward } else { forward }
+    label.set(guide, stretch.along, widths, options) else panic("it fit when it was tried")
+  })
+
+  Layout { labels }
 }

@@ -166,6 +166,32 @@ test "an offset past a curve's center doesn't letter the far side" {
   expect placed.end < 20.0 * pi
 }
 
+test "repeats spread evenly from the middle of a straight line" {
+  path = each(level(1000.0), List.filled_by(1001, i => point(F64(i), 0)))
+  labels = place(path, letters(5), Options { repeat_gap: 150.0 }).labels
+  expect labels.size == 5
+  for i, placed in labels { expect placed.start.is_near(75.0 + 200.0 * F64(i), 0.01) }
+}
+
+test "repeats settle on the straight parts, and each is upright" {
+  turn = arc(25.0, -90, 90).map(each => each + point(80, 25))
+  labels =
+    place([point(0, 0)] + turn + [point(0, 50)], letters(5), Options { repeat_gap: 40.0 }).labels
+  expect labels.map(placed => placed.is_reversed) == [false, true]
+  expect labels.all(placed => placed.straightness > 0.999)
+}
+
+test "a gap longer than the line leaves one label" {
+  expect only_label(level(1000.0), letters(5), Options { repeat_gap: 1e100 }).start
+    .is_near(475.0, 1e-9)
+}
+
+test "repeats with no gap don't overlap" {
+  labels = place(level(155.0), letters(5), Options { repeat_gap: 0.0 }).labels
+  expect labels.size == 3
+  expect labels[0].end <= labels[1].start and labels[1].end <= labels[2].start
+}
+
 test "no text or no line gives no label" {
   expect place(level(100.0), []).labels == []
   expect place(level(100.0), [0.0, 0.0]).labels == []
@@ -181,10 +207,12 @@ test "numbers that make no sense are refused" {
   expect place(level(100.0), letters(1), Options { max_bend: bad }) fails :bad_max_bend
   expect place(level(100.0), letters(1), Options { max_tilt: bad }) fails :bad_max_tilt
   expect place(level(100.0), letters(1), Options { offset: bad }) fails :bad_offset
+  expect place(level(100.0), letters(1), Options { repeat_gap: bad }) fails :bad_repeat_gap
 }
 
-test "a negative width, or an angle in degrees, is refused" {
+test "a negative length, or an angle in degrees, is refused" {
   expect place(level(100.0), [-1.0]) fails :bad_width(0)
+  expect place(level(100.0), letters(1), Options { repeat_gap: -1.0 }) fails :bad_repeat_gap
   expect place(level(100.0), letters(1), Options { max_bend: 25.0 }) fails :bad_max_bend
 }
 

@@ -18,6 +18,10 @@ pub data Options {
   // vertical, so that a wavering line can be labeled where it runs straight up.
   max_tilt: F64 = 110.0.to_radians(),
 
+  // The least distance along the path from the end of one label to the start of the next. With
+  // none, the label is placed once.
+  repeat_gap: F64? = none,
+
   y_axis: YAxis = :down,
 }
 
@@ -27,6 +31,7 @@ pub type Problem =
   | bad_offset
   | bad_max_bend
   | bad_max_tilt
+  | bad_repeat_gap
   | characters_too_small
 
 pub Problem is Shown {
@@ -37,6 +42,7 @@ pub Problem is Shown {
       :bad_offset => "offset must be from -1e100 to 1e100"
       :bad_max_bend => "max_bend must be from 0 to pi radians"
       :bad_max_tilt => "max_tilt must be from 0 to pi radians"
+      :bad_repeat_gap => "repeat_gap must be from 0 to 1e100"
       :characters_too_small => "the characters are too small to position on a path of this size"
     }
   }
@@ -56,6 +62,7 @@ pub fn check_input(path: [Point], widths: [F64], options: Options) fails Problem
   if not is_length(options.offset.abs()) { fail :bad_offset }
   if not is_angle(options.max_bend) { fail :bad_max_bend }
   if not is_angle(options.max_tilt) { fail :bad_max_tilt }
+  if options.repeat_gap is some(gap) and not is_length(gap) { fail :bad_repeat_gap }
 }
 
 // Refuses characters that rounding would lose among numbers as large as `extent`.

@@ -9,6 +9,9 @@ import ./rail { Rail }
 // How many starting places are tried in each label's width of line.
 const tries_per_label = 32.0
 
+// How many more are tried in the distance from one repeat to the next.
+const tries_per_repeat = 8.0
+
 // How much straightness a label gives up to be in the middle of the line, and not at an end. It's
 // about what a curve of 9 degrees over the whole label costs.
 const pull_to_middle = 0.001
@@ -19,19 +22,18 @@ const push_from_ends = 0.004
 
 // Where a label could go. Its glyphs aren't kept, as a long line has many stretches.
 pub data Stretch {
+  start: F64,  // As in Label.
+  end: F64,
   is_reversed: Bool,
   along: F64,  // The distance along the rail's line to set the label from.
   cost: F64,   // The lower, the better.
 }
 
 pub fn find_stretches(rail: Rail, widths: [F64], options: Options) -> List<Stretch> {
-  starting_places(rail.line, math.sum(widths)).filter_map(along => {
+  starting_places(rail.line, math.sum(widths), options.repeat_gap).filter_map(along => {
     trial = try label.set(rail, along, widths, options)
-    Stretch {
-      is_reversed: trial.is_reversed,
-      along,
-      cost: cost_of(trial, rail.line, rail.character_width),
-    }
+    cost = cost_of(trial, rail.line, rail.character_width)
+    Stretch { start: trial.start, end: trial.end, is_reversed: trial.is_reversed, along, cost }
   })
 }
 
@@ -43,8 +45,8 @@ fn cost_of(trial: Label, line: Line, character_width: F64) -> F64 {
 }
 
 // Places are tried closely around each corner. Away from them a segment is the same all along, so
-// only its middle is tried, however long it is.
-fn starting_places(line: Line, label_width: F64) -> List<F64> {
+// only its middle is tried, and the places that repeats could need.
+fn starting_places(line: Line, label_width: F64, repeat_gap: F64?) -> List<F64> {
   centered = (line.length() - label_width) / 2.0
   grid = Grid { origin: centered, step: label_width / tries_per_label }
   var places: List<F64> = [0.0, centered]
@@ -58,6 +60,12 @@ fn starting_places(line: Line, label_width: F64) -> List<F64> {
     } else {
       grid.add_marks(edit places, start, end)
     }
+  }
+
+  if repeat_gap is some(gap) {
+    // The step is a hair long, so that rounding can't bring two repeats too close.
+    step = (label_width + gap) * 1.000001 / tries_per_repeat
+    Grid { origin: centered, step }.add_marks(edit places, 0.0, line.length())
   }
 
   places
