@@ -3,6 +3,7 @@
 pub module
 
 import math
+import ./src/cutting
 import ./src/label
 import ./src/line { Line }
 import ./src/options as input
@@ -16,16 +17,27 @@ pub type YAxis = input.YAxis
 pub type Problem = input.Problem
 pub type Glyph = label.Glyph
 pub type Label = label.Label
+pub type Piece = cutting.Piece
 
-pub data Layout { labels: List<Label> }
+// Both lists are in their order along the path.
+pub data Layout {
+  labels: List<Label>,
+  pieces: List<Piece>,  // What's left of the line once room is cut for the labels.
+}
 
 // Places a label whose characters have these widths on the path's straightest stretch, and
-// repeats it if that's asked for. Finding no room isn't a failure, and gives no labels.
+// repeats it if that's asked for. Finding no room isn't a failure: it gives no labels, and the
+// whole line as one piece.
 pub fn place(path: [Point], widths: [F64], options: Options = Options {}) -> Layout fails Problem {
   input.check_input(path, widths, options)
-  measured = Line.measure(path) else return Layout { labels: [] }
+  measured = Line.measure(path) else return Layout { labels: [], pieces: [] }
+  labels = place_labels(measured, widths, options)
+  Layout { pieces: cutting.cut(measured, labels, options.padding), labels }
+}
+
+fn place_labels(measured: Line, widths: [F64], options: Options) -> List<Label> {
   width = math.sum(widths)
-  if width == 0.0 { return Layout { labels: [] } }
+  if width == 0.0 { return [] }
 
   character_width = width / F64(widths.size)
   input.check_precision(character_width, max(measured.extent(), options.offset.abs()))
@@ -39,10 +51,8 @@ pub fn place(path: [Point], widths: [F64], options: Options = Options {}) -> Lay
   backward = Rail.new(measured.reversed(), character_width, shift)
   stretches = search.find_stretches(forward, widths, options)
     + search.find_stretches(backward, widths, options)
-  labels = spacing.choose(stretches, options.repeat_gap).map(stretch => {
+  spacing.choose(stretches, options.repeat_gap).map(stretch => {
     guide = if stretch.is_reversed { backward } else { forward }
     label.set(guide, stretch.along, widths, options) else panic("it fit when it was tried")
   })
-
-  Layout { labels }
 }

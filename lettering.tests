@@ -192,6 +192,43 @@ test "repeats with no gap don't overlap" {
   expect labels[0].end <= labels[1].start and labels[1].end <= labels[2].start
 }
 
+fn expect_points(piece: Piece, pairs: [(F64, F64)]) {
+  expect piece.points.size == pairs.size
+  for i, expected in path_of(pairs) { expect is_near(piece.points[i], expected) }
+}
+
+test "room is cut for the label and its padding, and the corners stay" {
+  pieces = place(path_of([(0, 20), (0, 0), (100, 0), (100, 20)]), letters(4), Options {
+    padding: 3.0,
+  }).pieces
+
+  expect pieces.size == 2
+  expect_points(pieces[0], [(0, 20), (0, 0), (27, 0)])
+  expect_points(pieces[1], [(73, 0), (100, 0), (100, 20)])
+  expect pieces[1].start.is_near(93.0, 1e-9) and pieces[1].end == 140.0
+}
+
+test "pieces keep the path's direction under a flipped label" {
+  pieces = place(level(100.0).reversed(), letters(4)).pieces
+  expect pieces.size == 2
+  expect_points(pieces[0], [(100, 0), (70, 0)])
+  expect_points(pieces[1], [(30, 0), (0, 0)])
+}
+
+test "nothing is left where the cuts meet, or take the whole line" {
+  layout = place(level(200.0), letters(5), Options { repeat_gap: 10.0, padding: 6.0 })
+  expect layout.labels.size == 3 and layout.pieces.size == 2
+  expect place(level(60.0), letters(5), Options { padding: 9.0 }).pieces == []
+  expect place([point(0, 0), direction(F64(each(0..20))) * 50.0], letters(5)).pieces == []
+}
+
+test "a line with no label is left whole" {
+  path = path_of([(0, 0), (3, 4), (6, 0)])
+  expect place(path, each(letters(0), letters(5))).pieces
+    == [Piece { points: path, start: 0.0, end: 10.0 }]
+  expect place(level(0.0), letters(1)).pieces == []
+}
+
 test "no text or no line gives no label" {
   expect place(level(100.0), []).labels == []
   expect place(level(100.0), [0.0, 0.0]).labels == []
@@ -207,11 +244,13 @@ test "numbers that make no sense are refused" {
   expect place(level(100.0), letters(1), Options { max_bend: bad }) fails :bad_max_bend
   expect place(level(100.0), letters(1), Options { max_tilt: bad }) fails :bad_max_tilt
   expect place(level(100.0), letters(1), Options { offset: bad }) fails :bad_offset
+  expect place(level(100.0), letters(1), Options { padding: bad }) fails :bad_padding
   expect place(level(100.0), letters(1), Options { repeat_gap: bad }) fails :bad_repeat_gap
 }
 
 test "a negative length, or an angle in degrees, is refused" {
   expect place(level(100.0), [-1.0]) fails :bad_width(0)
+  expect place(level(100.0), letters(1), Options { padding: -1.0 }) fails :bad_padding
   expect place(level(100.0), letters(1), Options { repeat_gap: -1.0 }) fails :bad_repeat_gap
   expect place(level(100.0), letters(1), Options { max_bend: 25.0 }) fails :bad_max_bend
 }

@@ -22,6 +22,9 @@ pub data Options {
   // none, the label is placed once.
   repeat_gap: F64? = none,
 
+  // How much more of the line is cut away at each end of a label.
+  padding: F64 = 0.0,
+
   y_axis: YAxis = :down,
 }
 
@@ -32,6 +35,7 @@ pub type Problem =
   | bad_max_bend
   | bad_max_tilt
   | bad_repeat_gap
+  | bad_padding
   | characters_too_small
 
 pub Problem is Shown {
@@ -43,6 +47,7 @@ pub Problem is Shown {
       :bad_max_bend => "max_bend must be from 0 to pi radians"
       :bad_max_tilt => "max_tilt must be from 0 to pi radians"
       :bad_repeat_gap => "repeat_gap must be from 0 to 1e100"
+      :bad_padding => "padding must be from 0 to 1e100"
       :characters_too_small => "the characters are too small to position on a path of this size"
     }
   }
@@ -63,6 +68,7 @@ pub fn check_input(path: [Point], widths: [F64], options: Options) fails Problem
   if not is_angle(options.max_bend) { fail :bad_max_bend }
   if not is_angle(options.max_tilt) { fail :bad_max_tilt }
   if options.repeat_gap is some(gap) and not is_length(gap) { fail :bad_repeat_gap }
+  if not is_length(options.padding) { fail :bad_padding }
 }
 
 // Refuses characters that rounding would lose among numbers as large as `extent`.
