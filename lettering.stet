@@ -23,6 +23,8 @@ pub type Piece = cutting.Piece
 pub data Layout {
   labels: List<Label>,
   pieces: List<Piece>,  // What's left of the line once room is cut for the labels.
+  length: F64,          // The path's.
+  is_ring: Bool,        // Whether the path ends where it began.
 }
 
 // Places a label whose characters have these widths on the path's straightest stretch, and
@@ -30,9 +32,11 @@ pub data Layout {
 // whole line as one piece.
 pub fn place(path: [Point], widths: [F64], options: Options = Options {}) -> Layout fails Problem {
   input.check_input(path, widths, options)
-  measured = Line.measure(path) else return Layout { labels: [], pieces: [] }
+  measured = Line.measure(path)
+    else return Layout { labels: [], pieces: [], length: 0.0, is_ring: false }
   labels = place_labels(measured, widths, options)
-  Layout { pieces: cutting.cut(measured, labels, options.padding), labels }
+  pieces = cutting.cut(measured, labels, options.padding)
+  Layout { labels, pieces, length: measured.length(), is_ring: measured.is_ring }
 }
 
 fn place_labels(measured: Line, widths: [F64], options: Options) -> List<Label> {
@@ -51,7 +55,8 @@ fn place_labels(measured: Line, widths: [F64], options: Options) -> List<Label> 
   backward = Rail.new(measured.reversed(), character_width, shift)
   stretches = search.find_stretches(forward, widths, options)
     + search.find_stretches(backward, widths, options)
-  spacing.choose(stretches, options.repeat_gap).map(stretch => {
+  lap: F64? = if measured.is_ring { measured.length() } else { none }
+  spacing.choose(stretches, options.repeat_gap, lap).map(stretch => {
     guide = if stretch.is_reversed { backward } else { forward }
     label.set(guide, stretch.along, widths, options) else panic("it fit when it was tried")
   })

@@ -229,6 +229,51 @@ test "a line with no label is left whole" {
   expect place(level(0.0), letters(1)).pieces == []
 }
 
+test "a label can cross the seam of a ring, and leaves one piece" {
+  triangle = path_of([(0, 0), (35, 0), (0, 20), (-35, 0), (0, 0)])
+  layout = place(each(triangle, triangle.reversed()), letters(5))
+  expect layout.is_ring and layout.labels.size == 1 and layout.pieces.size == 1
+  placed = layout.labels[0]
+  expect placed.start < layout.length < placed.end
+  expect placed.glyphs.all(glyph => glyph.angle.abs() < 1e-9 and glyph.position.y.abs() < 1e-9)
+  expect layout.pieces[0].points.size == 5
+  expect layout.pieces[0].start.is_near(placed.end - layout.length, 1e-9)
+  expect layout.pieces[0].end.is_near(placed.start, 1e-9)
+}
+
+test "a ring's piece runs through the seam" {
+  layout = place(path_of([(0, 0), (50, 50), (-50, 50), (0, 0)]), letters(8))
+  expect layout.pieces.size == 1 and layout.pieces[0].points.size == 5
+  expect layout.pieces[0].points[1..4] == path_of([(-50, 50), (0, 0), (50, 50)])
+}
+
+test "on a circle, the label goes where it's level" {
+  from = each(0, 45, 90, 270)
+  placed = only_label(arc(100.0, from, from + 360), letters(5))
+  expect placed.glyphs[2].angle.to_degrees().abs() < 5.0
+}
+
+test "repeats keep their gap across the seam" {
+  gap = F64(each(1..15) * 20)
+  layout = place(arc(100.0, 0, 360), letters(5), Options { repeat_gap: gap })
+  labels = layout.labels
+  expect labels.size == layout.pieces.size
+  expect (labels.size >= 2) == (gap <= 260.0)
+  expect labels[0].start + layout.length - labels[labels.size - 1].end >= gap
+}
+
+test "a ring that's shorter than the gap still gets one label" {
+  expect place(arc(50.0, 0, 360), letters(3), Options { repeat_gap: 1000.0 }).labels.size == 1
+}
+
+test "a label doesn't lap a ring" {
+  figure_eight = List.filled_by(
+    361,
+    i => point(F64(i).to_radians().sin() * 30.0, F64(2 * i).to_radians().sin() * 15.0),
+  )
+  expect place(figure_eight, letters(20), Options { max_bend: pi, max_tilt: pi }).labels == []
+}
+
 test "no text or no line gives no label" {
   expect place(level(100.0), []).labels == []
   expect place(level(100.0), [0.0, 0.0]).labels == []

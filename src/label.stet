@@ -18,9 +18,9 @@ pub data Glyph { position: Point, angle: F64 }
 pub data Label {
   glyphs: List<Glyph>,  // One for each width, in the same order.
   start: F64,           // The label covers the path from this distance along it to `end`.
-  end: F64,
-  is_reversed: Bool,  // Whether it reads from `end` back to `start`, to be upright.
-  straightness: F64,  // The direct distance between its ends, over the distance along the curve.
+  end: F64,             // Across the seam of a ring, this is more than the path's length.
+  is_reversed: Bool,    // Whether it reads from `end` back to `start`, to be upright.
+  straightness: F64,    // The direct distance between its ends, over the distance along the curve.
 }
 
 // Sets the characters end to end from a distance along the rail's line. Returns none unless all of
@@ -52,6 +52,9 @@ pub fn set(rail: Rail, along: F64, widths: [F64], options: Options) -> Label? {
 
   span = spot.station.position - first.station.position
   if not is_upright(span, options.y_axis) { return none }
+
+  // On a ring, the text could otherwise run over its own beginning.
+  if spot.station.along - first.station.along > rail.line.length() { return none }
 
   (start, end) = rail.line.on_path(first.station.along, spot.station.along)
   straightness = span.length() / (spot.station.traveled - first.station.traveled)

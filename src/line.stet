@@ -4,10 +4,16 @@ import vectors { Vec2 }
 
 pub type Point = Vec2<F64>
 
-// `distances[i]` is how far along the line `points[i]` is.
+// A path is a ring if its ends are within this much of its length of each other, which allows for
+// a last point that was computed and not copied.
+const seam_tolerance = 1e-9
+
+// `distances[i]` is how far along the line `points[i]` is. On a ring, a distance that's negative
+// or more than the length carries on around it.
 pub type Line {
   pub readonly points: List<Point>,
   pub readonly distances: List<F64>,
+  pub readonly is_ring: Bool,
   pub readonly is_reversed: Bool = false,  // Whether it runs against the caller's path.
 } where points.size >= 2 and distances.size == points.size
 
@@ -24,17 +30,22 @@ pub fn Line.measure(path: [Point]) -> Line? {
   }
 
   if points.size < 2 { return none }
-  Line { points, distances }
+  seam = (points[points.size - 1] - points[0]).length()
+  is_ring = seam <= seam_tolerance * distances[distances.size - 1]
+  Line { points, distances, is_ring }
 }
 
 pub fn Line.reversed(self) -> Line {
   distances = @distances.reversed().map(distance => @length() - distance)
-  Line { points: @points.reversed(), distances, is_reversed: not @is_reversed }
+  Line { points: @points.reversed(), distances, is_ring: @is_ring, is_reversed: not @is_reversed }
 }
 
-// Converts a stretch of this line to distances along the caller's path.
+// Converts a stretch of this line to distances along the caller's path. One that crosses a ring's
+// seam ends beyond the ring's length.
 pub fn Line.on_path(self, start: F64, end: F64) -> (F64, F64) {
-  if @is_reversed { (@length() - end, @length() - start) } else { (start, end) }
+  if not @is_reversed { return (start, end) }
+  origin = if @is_ring and end > @length() { 2.0 * @length() } else { @length() }
+  (origin - end, origin - start)
 }
 
 pub fn Line.length(self) -> F64 { @distances[@distances.size - 1] }
@@ -46,8 +57,14 @@ pub fn Line.extent(self) -> F64 {
   largest
 }
 
-// A distance beyond an end of the line gives that end.
-pub fn Line.point_at(self, distance: F64) -> Point {
+// Returns the distance at which the lap that holds a distance began.
+fn Line.lap_start(self, distance: F64) -> F64 {
+  if @is_ring { (distance / @length()).floor() * @length() } else { 0.0 }
+}
+
+// A distance beyond an end of an open line gives that end.
+pub fn Line.point_at(self, along: F64) -> Point {
+  distance = along - @lap_start(along)
   next = @distances.partition_point(each => each <= distance)
   if next == 0 { return @points[0] }
   if next == @points.size { return @points[next - 1] }
@@ -64,21 +81,28 @@ pub fn Line.segment_at(self, distance: F64) -> (F64, F64) {
   (@distances[next - 1], @distances[next])
 }
 
-// Returns the part of the line between two distances, with every corner that's in it.
+// Returns the part of the line between two distances, with every corner that's in it. On a ring,
+// they can be up to a lap apart.
 pub fn Line.between(self, start: F64, end: F64) -> List<Point> {
   var part: List<Point> = [@point_at(start)]
-  for i in @distances.partition_point(each => each <= start)..@points.size {
-    if @distances[i] >= end { break }
-    part.push(@points[i])
-  }
-
+  lap = @lap_start(start)
+  @add_corners(edit part, start - lap, end - lap)
+  if @is_ring { @add_corners(edit part, 0.0, end - lap - @length()) }
   part.push(@point_at(end))
   part
 }
 
-// Returns as much of `reach` as the line has on both sides of a distance.
+fn Line.add_corners(self, edit part: List<Point>, after: F64, before: F64) {
+  for i in @distances.partition_point(each => each <= after)..@points.size {
+    if @distances[i] >= before { break }
+    part.push(@points[i])
+  }
+}
+
+// Returns as much of `reach` as the line has on both sides of a distance. On a ring, that's a
+// quarter of it, as the two sides would then start to close up again.
 pub fn Line.reach_at(self, distance: F64, reach: F64) -> F64 {
-  min(reach, min(distance, @length() - distance))
+  min(reach, if @is_ring { @length() / 4.0 } else { min(distance, @length() - distance) })
 }
 
 // Returns the average position of the line within `reach` of a distance, which irons out jitter.

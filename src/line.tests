@@ -33,3 +33,12 @@ test "smoothing rounds a corner, and leaves the ends and straight parts alone" {
   for x in [0.0, 1.0, 26.0] { expect is_near(elbow().smoothed_at(x, 4.0), point(x, 0)) }
   expect elbow().smoothed_at(70.0, 4.0) == point(30, 40)
 }
+
+test "distances carry on around a ring" {
+  ring = measured(path_of([(0, 0), (10, 0), (10, 10), (0, 10), (0, 0)]))
+  expect ring.is_ring and not elbow().is_ring
+  expect ring.point_at(-2.0) == point(0, 2) and ring.point_at(42.0) == point(2, 0)
+  expect ring.between(25.0, 55.0) == path_of([(5, 10), (0, 10), (0, 0), (10, 0), (10, 5)])
+  expect ring.between(-5.0, 5.0) == path_of([(0, 5), (0, 0), (5, 0)])
+  expect is_near(ring.smoothed_at(each(0.0, 40.0), 4.0), point(1, 1))
+}

@@ -51,6 +51,16 @@ pub fn Rail.new(take line: Line, character_width: F64, shift: F64) -> Rail {
     stations.push(Station { position, heading, along, traveled })
   }
 
+  // A second lap lets a label run across the seam.
+  if line.is_ring {
+    lap = stations[stations.size - 1]
+    stations += stations[1..].map(station => Station {
+      ..station,
+      along: lap.along + station.along,
+      traveled: lap.traveled + station.traveled,
+    })
+  }
+
   Rail { line, character_width, stations }
 }
 

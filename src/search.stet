@@ -1,6 +1,6 @@
 // Finds the stretches of a line that can take a label, and scores them.
 
-import math
+import math { pi }
 import ./label { Label }
 import ./line { Line }
 import ./options { Options }
@@ -15,6 +15,9 @@ const tries_per_repeat = 8.0
 // How much straightness a label gives up to be in the middle of the line, and not at an end. It's
 // about what a curve of 9 degrees over the whole label costs.
 const pull_to_middle = 0.001
+
+// A ring has no middle, so there a label gives up this much to be level, and not vertical.
+const pull_to_level = 0.001
 
 // How much it gives up to stay a character clear of an end. The rail is smoothed less there, so an
 // even curve would otherwise seem straightest at its tips.
@@ -38,10 +41,16 @@ pub fn find_stretches(rail: Rail, widths: [F64], options: Options) -> List<Stret
 }
 
 fn cost_of(trial: Label, line: Line, character_width: F64) -> F64 {
+  crookedness = 1.0 - trial.straightness
+  if line.is_ring {
+    lean = math.sum_of(trial.glyphs, glyph => glyph.angle) / F64(trial.glyphs.size)
+    return crookedness + pull_to_level * lean.abs() / (pi / 2.0)
+  }
+
   off_center = ((trial.start + trial.end) / line.length() - 1.0).abs()
   clearance = min(trial.start, line.length() - trial.end)
   crowding = max(1.0 - clearance / character_width, 0.0)
-  1.0 - trial.straightness + pull_to_middle * off_center + push_from_ends * crowding
+  crookedness + pull_to_middle * off_center + push_from_ends * crowding
 }
 
 // Places are tried closely around each corner. Away from them a segment is the same all along, so
