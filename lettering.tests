@@ -274,6 +274,12 @@ test "a label doesn't lap a ring" {
   expect place(figure_eight, letters(20), Options { max_bend: pi, max_tilt: pi }).labels == []
 }
 
+test "a hairpin at a ring's seam doesn't score as straighter than straight" {
+  there_and_back = [point(0, 0), direction((-178.0).to_radians()) * 109.0, point(0, 0)]
+  placed = only_label(there_and_back, [1.0], Options { offset: -28.0, y_axis: :up })
+  expect placed.straightness.is_near(1.0, 1e-9)
+}
+
 test "no text or no line gives no label" {
   expect place(level(100.0), []).labels == []
   expect place(level(100.0), [0.0, 0.0]).labels == []

@@ -42,26 +42,27 @@ pub fn Rail.new(take line: Line, character_width: F64, shift: F64) -> Rail {
     radius = max(smoothing, line.reach_at(along, reach))
     heading = (line.point_at(along + radius) - line.point_at(along - radius)).normalize_or_zero()
     position = line.smoothed_at(along, smoothing) + heading.perpendicular() * shift
-    traveled = if stations.last() is some(last) {
-      last.traveled + (position - last.position).length()
-    } else {
-      0.0
-    }
-
-    stations.push(Station { position, heading, along, traveled })
+    add_station(edit stations, position, heading, along)
   }
 
   // A second lap lets a label run across the seam.
   if line.is_ring {
-    lap = stations[stations.size - 1]
-    stations += stations[1..].map(station => Station {
-      ..station,
-      along: lap.along + station.along,
-      traveled: lap.traveled + station.traveled,
-    })
+    for station in copy stations[1..] {
+      add_station(edit stations, station.position, station.heading, line.length() + station.along)
+    }
   }
 
   Rail { line, character_width, stations }
+}
+
+fn add_station(edit stations: List<Station>, position: Point, heading: Point, along: F64) {
+  traveled = if stations.last() is some(last) {
+    last.traveled + (position - last.position).length()
+  } else {
+    0.0
+  }
+
+  stations.push(Station { position, heading, along, traveled })
 }
 
 // Stations are close together at the line's corners, thin out away from them, and skip what's

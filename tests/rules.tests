@@ -1,0 +1,225 @@
+// Checks the rules in NOTES.md on generated paths, with geometry that's worked out afresh here.
+
+import math { pi }
+import random
+import ../lettering { Label, Layout, Options, Point, YAxis, place }
+import ../src/shapes { direction, is_near, point }
+
+type Degrees = Int where 0 <= it <= 180
+type Turn = Int where -180 <= it <= 180
+type Length = Int where 0 <= it <= 150
+type Width = Int where 0 <= it <= 14
+type Offset = Int where -30 <= it <= 30
+
+// A corner is sharp, and a curve spreads its turn over its length.
+type Move = corner(Turn, Length) | curve(Turn, Length)
+
+data Request {
+  moves: List<Move>,
+  is_closed: Bool,
+  first_width: Width,
+  other_widths: List<Width>,
+  offset: Offset,
+  max_bend: Degrees,
+  max_tilt: Degrees?,
+  repeat_gap: Length?,
+  padding: Width,
+  y_axis: YAxis,
+}
+
+fn Request.path(self) -> List<Point> {
+  var path: List<Point> = [point(0, 0)], heading = 0.0
+  for move in @moves {
+    (turn, length, steps) = match move {
+      :corner(degrees, size) => (degrees, size, 1)
+      :curve(degrees, size) => (degrees, size, 12)
+    }
+
+    for _ in 0..steps {
+      heading += F64(turn).to_radians() / F64(steps)
+      path.push(path[path.size - 1] + direction(heading) * (F64(length) / F64(steps)))
+    }
+  }
+
+  if @is_closed { path.push(path[0]) }
+  path
+}
+
+fn Request.widths(self) -> List<F64> {
+  [F64(@first_width)] + @other_widths.map(width => F64(width))
+}
+
+fn Request.options(self) -> Options {
+  Options {
+    offset: F64(@offset),
+    max_bend: F64(@max_bend).to_radians(),
+    max_tilt: F64(@max_tilt else 110).to_radians(),
+    repeat_gap: @repeat_gap.map(gap => F64(gap)),
+    padding: F64(@padding),
+    y_axis: @y_axis,
+  }
+}
+
+fn length_of(path: [Point]) -> F64 {
+  var length = 0.0
+  for i in 1..path.size { length += (path[i] - path[i - 1]).length() }
+  length
+}
+
+// Starts over at the end of the path, as on a ring.
+fn walk(path: [Point], distance: F64) -> Point {
+  var left = distance
+  for _ in 0..2 {
+    for i in 1..path.size {
+      step = (path[i] - path[i - 1]).length()
+      if step > 0.0 and left <= step + 1e-9 { return path[i - 1].mix(path[i], left / step) }
+      left -= step
+    }
+  }
+
+  panic("{distance} is off the path")
+}
+
+fn expect_whole_and_in_order(label: Label, path: [Point], widths: [F64], options: Options) {
+  expect label.glyphs.size == widths.size
+
+  // Each character begins where the one before it ends. One that's too thin to have its own angle
+  // may be out by its width.
+  average = math.sum(widths) / F64(widths.size)
+  var joints = List<Point>(), slack = 0.0
+  for i, glyph in label.glyphs {
+    half = direction(glyph.angle) * (widths[i] / 2.0)
+    own_slack = if widths[i] < average / 10.0 { widths[i] } else { 1e-4 }
+    if i == 0 { joints.push(glyph.position - half) }
+    expect is_near(glyph.position - half, joints[i], slack + own_slack)
+    joints.push(glyph.position + half)
+    slack = own_slack
+  }
+
+  // Smoothing can move the text by a quarter of a character.
+  (from, to) = if label.is_reversed { (label.end, label.start) } else { (label.start, label.end) }
+  reach = options.offset.abs() + average / 2.0
+  expect is_near(joints[0], walk(path, from), reach)
+  expect is_near(joints[widths.size], walk(path, to), reach)
+  expect joints[widths.size].x >= joints[0].x - average / 5.0
+}
+
+fn expect_readable(label: Label, options: Options) {
+  for i, glyph in label.glyphs {
+    expect glyph.angle.abs() <= options.max_tilt
+    if i > 0 {
+      alignment = direction(glyph.angle).dot(direction(label.glyphs[i - 1].angle))
+      expect alignment >= options.max_bend.cos() - 1e-12
+    }
+  }
+
+  expect 0.0 < label.straightness <= 1.0 + 1e-9
+}
+
+fn expect_spaced(layout: Layout, options: Options) {
+  for i, label in layout.labels {
+    expect 0.0 <= label.start < label.end
+    expect label.end <= layout.length + if layout.is_ring { label.start } else { 0.0 }
+    for earlier in layout.labels[..i] {
+      gap = options.repeat_gap else panic("repeats weren't asked for")
+      expect label.start - earlier.end >= gap - 1e-9
+      if layout.is_ring {
+        expect earlier.start + layout.length - label.end >= gap - 1e-9
+      }
+    }
+  }
+}
+
+fn expect_cut(layout: Layout, path: [Point], padding: F64) {
+  for i, piece in layout.pieces {
+    expect is_near(piece.points[0], walk(path, piece.start), 1e-6)
+    expect is_near(piece.points[piece.points.size - 1], walk(path, piece.end), 1e-6)
+    expect length_of(piece.points).is_near(piece.end - piece.start, 1e-6)
+    if i > 0 { expect layout.pieces[i - 1].end < piece.start }
+  }
+
+  // Each place on the line is either in one piece, or in the room for a label.
+  if layout.length == 0.0 { return }
+  for i in 0..200 {
+    along = layout.length * (F64(i) + 1.0 / pi) / 200.0
+    laps: List<F64> = if layout.is_ring { [-1.0, 0.0, 1.0] } else { [0.0] }
+    places = laps.map(lap => along + lap * layout.length)
+    is_room =
+      layout.labels.any(label => places.any(at => label.start - padding < at < label.end + padding))
+    drawn = layout.pieces.count(piece => places.any(at => piece.start <= at <= piece.end))
+    expect drawn == if is_room { 0 } else { 1 }
+  }
+}
+
+fn expect_rules(path: [Point], widths: [F64], options: Options) -> Layout {
+  layout = place(path, widths, options)
+  expect layout.length.is_near(length_of(path), 1e-9)
+  for label in layout.labels {
+    expect_whole_and_in_order(label, path, widths, options)
+    expect_readable(label, options)
+  }
+
+  expect_spaced(layout, options)
+  expect_cut(layout, path, options.padding)
+  layout
+}
+
+test "every layout keeps the rules" (request: Request) {
+  _ = expect_rules(request.path(), request.widths(), request.options())
+}
+
+// Generated requests are mostly small, and many have no room for a label.
+test "long winding paths get labels, and keep the rules" {
+  set_time_limit(120s)
+  var rng = random.new(each(0..60))
+  moves = List.filled_by(20, _ => {
+    (turn, length) = (rng.below(241) - 120, 30 + rng.below(121))
+    if rng.below(4) == 0 { Move.corner(turn, length) } else { Move.curve(turn, length) }
+  })
+
+  request = Request {
+    moves,
+    is_closed: rng.below(2) == 0,
+    first_width: 9,
+    other_widths: List.filled_by(rng.below(8), _ => rng.below(15)),
+    offset: rng.below(31) - 15,
+    max_bend: 15 + rng.below(30),
+    max_tilt: none,
+    repeat_gap: rng.below(100),
+    padding: rng.below(15),
+    y_axis: if rng.below(2) == 0 { :up } else { :down },
+  }
+
+  expect expect_rules(request.path(), request.widths(), request.options()).labels.size >= 5
+}
+
+test "a straight stretch with room always gets a label" (request: Request, turn: Turn) {
+  // The room that's needed is the label's width, and a margin at each end for the corner.
+  widths = request.widths() + [1.0]
+  margin = max(math.sum(widths) / F64(widths.size), 3.0 * F64(request.offset).abs())
+  before = Request { ..request, is_closed: false }.path()
+  corner =
+    before[before.size - 1] + direction(F64(turn).to_radians()) * (math.sum(widths) + 2.0 * margin)
+  path = before + before.map(each => each + corner)
+  options = Options { ..request.options(), max_tilt: Options {}.max_tilt }
+  expect expect_rules(path, widths, options).labels.size >= 1
+}
+
+// A generated F64 can be anything, so this is about panics and endless loops.
+test "any numbers give a layout or a refusal" (
+  pairs: List<(F64, F64)>,
+  widths: List<F64>,
+  offset: F64,
+  padding: F64,
+) {
+  path = pairs.map(((x, y)) => point(x, y))
+  layout = place(path, widths.map(width => width.abs()), Options {
+    offset,
+    padding: padding.abs(),
+  }) catch _ {
+    return
+  }
+
+  expect layout.labels.all(label => label.glyphs.all(glyph => glyph.position.is_finite()))
+  expect layout.pieces.all(piece => piece.points.all(each => each.is_finite()))
+}
