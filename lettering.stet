@@ -31,6 +31,14 @@ pub data Layout {
 // repeats it if that's asked for. Finding no room isn't a failure: it gives no labels, and the
 // whole line as one piece.
 pub fn place(path: [Point], widths: [F64], options: Options = Options {}) -> Layout fails Problem {
+  claim if succeeds {
+    every placed in result.labels {
+      placed.glyphs.size == widths.size
+        and placed.bends_within(options.max_bend)
+        and placed.tilts_within(options.max_tilt)
+    }
+  }
+
   input.check_input(path, widths, options)
   measured = Line.measure(path)
     else return Layout { labels: [], pieces: [], length: 0.0, is_ring: false }

@@ -23,9 +23,23 @@ pub data Label {
   straightness: F64,    // The direct distance between its ends, over the distance along the curve.
 }
 
+pub spec fn Label.bends_within(self, max_bend: F64) -> Bool {
+  every i in 1..@glyphs.size { (@glyphs[i].angle - @glyphs[i - 1].angle).abs() <= max_bend }
+}
+
+pub spec fn Label.tilts_within(self, max_tilt: F64) -> Bool {
+  every glyph in @glyphs { glyph.angle.abs() <= max_tilt }
+}
+
 // Sets the characters end to end from a distance along the rail's line. Returns none unless all of
 // them fit within the limits, and the label is upright.
 pub fn set(rail: Rail, along: F64, widths: [F64], options: Options) -> Label? {
+  claim if result is some(label) {
+    label.glyphs.size == widths.size
+      and label.bends_within(options.max_bend)
+      and label.tilts_within(options.max_tilt)
+  }
+
   first = try rail.spot_at(along)
   var glyphs = List<Glyph>(), spot = first, angle = angle_of(first.station.heading)
   glyphs.reserve(widths.size)
