@@ -31,12 +31,18 @@ pub data Layout {
 // repeats it if that's asked for. Finding no room isn't a failure: it gives no labels, and the
 // whole line as one piece.
 pub fn place(path: [Point], widths: [F64], options: Options = Options {}) -> Layout fails Problem {
+  // Every label is whole and readable.
   claim if succeeds {
     every placed in result.labels {
       placed.glyphs.size == widths.size
         and placed.bends_within(options.max_bend)
         and placed.tilts_within(options.max_tilt)
     }
+  }
+
+  // Repeats keep their distance, both ways around a ring.
+  claim if succeeds {
+    are_apart(result.labels, options.repeat_gap, result.is_ring, result.length)
   }
 
   input.check_input(path, widths, options)
@@ -47,7 +53,21 @@ pub fn place(path: [Point], widths: [F64], options: Options = Options {}) -> Lay
   Layout { labels, pieces, length: measured.length(), is_ring: measured.is_ring }
 }
 
+spec fn are_apart(labels: [Label], repeat_gap: F64?, is_ring: Bool, length: F64) -> Bool {
+  gap = repeat_gap else return labels.size <= 1
+  every j in 0..labels.size {
+    every i in 0..j {
+      labels[i].end + gap <= labels[j].start
+        and (not is_ring or labels[j].end + gap <= labels[i].start + length)
+    }
+  }
+}
+
 fn place_labels(measured: Line, widths: [F64], options: Options) -> List<Label> {
+  claim if succeeds {
+    are_apart(result, options.repeat_gap, measured.is_ring, measured.length())
+  }
+
   width = math.sum(widths)
   if width == 0.0 { return [] }
 
@@ -63,9 +83,17 @@ fn place_labels(measured: Line, widths: [F64], options: Options) -> List<Label> 
   backward = Rail.new(measured.reversed(), character_width, shift)
   stretches = search.find_stretches(forward, widths, options)
     + search.find_stretches(backward, widths, options)
-  lap: F64? = if measured.is_ring { measured.length() } else { none }
-  spacing.choose(stretches, options.repeat_gap, lap).map(stretch => {
+  lap = if measured.is_ring { measured.length() } else { F64.infinity() }
+  chosen = spacing.choose(stretches, options.repeat_gap, lap)
+  var labels = List<Label>()
+  for i, stretch in chosen {
+    invariant labels.size == i and every k in 0..i {
+      labels[k].start == chosen[k].start and labels[k].end == chosen[k].end
+    }
+
     guide = if stretch.is_reversed { backward } else { forward }
-    label.set(guide, stretch.along, widths, options) else panic("it fit when it was tried")
-  })
+    labels.push(search.label_on(stretch, guide, widths, options))
+  }
+
+  labels
 }

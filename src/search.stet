@@ -30,7 +30,7 @@ pub data Stretch {
   is_reversed: Bool,
   along: F64,  // The distance along the rail's line to set the label from.
   cost: F64,   // The lower, the better.
-}
+} where start <= end
 
 pub fn find_stretches(rail: Rail, widths: [F64], options: Options) -> List<Stretch> {
   starting_places(rail.line, math.sum(widths), options.repeat_gap).filter_map(along => {
@@ -38,6 +38,15 @@ pub fn find_stretches(rail: Rail, widths: [F64], options: Options) -> List<Stret
     cost = cost_of(trial, rail.line, rail.character_width)
     Stretch { start: trial.start, end: trial.end, is_reversed: trial.is_reversed, along, cost }
   })
+}
+
+// Sets the label again, on the rail that the stretch was found on.
+pub fn label_on(stretch: Stretch, rail: Rail, widths: [F64], options: Options) -> Label {
+  claim result.start == stretch.start and result.end == stretch.end
+
+  again = label.set(rail, stretch.along, widths, options) else panic("it fit when it was tried")
+  if again.start != stretch.start or again.end != stretch.end { panic("it's set as it was tried") }
+  again
 }
 
 fn cost_of(trial: Label, line: Line, character_width: F64) -> F64 {

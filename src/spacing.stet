@@ -2,55 +2,102 @@
 
 import ./search { Stretch }
 
-// `lap` is the path's length, if it's a ring.
-pub fn choose(take stretches: List<Stretch>, repeat_gap: F64?, lap: F64?) -> List<Stretch> {
+// Each stretch is clear of the later ones, and of every other one's next lap.
+pub spec fn are_spaced(stretches: [Stretch], gap: F64, lap: F64) -> Bool {
+  every j in 0..stretches.size {
+    every i in 0..j { is_clear(stretches[i], stretches[j], gap, lap) }
+  }
+}
+
+// `lap` is how far it is until the path comes around again, which is infinite unless it's a ring.
+pub fn choose(take stretches: List<Stretch>, repeat_gap: F64?, lap: F64) -> List<Stretch> {
+  claim if repeat_gap is some(gap) { are_spaced(result, gap, lap) } else { result.size <= 1 }
+
   if repeat_gap is some(gap) { return choose_spaced(stretches, gap, lap) }
   if stretches.min_by(stretch => stretch.cost) is some(best) { [best] } else { [] }
 }
 
-// From the start of the first chosen stretch, to where the gap after the last one ends.
-data Span { start: F64, clear_from: F64 }
-
 // Takes the best stretch, then the best that's at least `gap` from it, and so on until none is
 // left. Returns them in their order along the path.
-fn choose_spaced(take stretches: List<Stretch>, gap: F64, lap: F64?) -> List<Stretch> {
+fn choose_spaced(take stretches: List<Stretch>, gap: F64, lap: F64) -> List<Stretch> {
+  claim are_spaced(result, gap, lap)
+
   stretches.sort_by(stretch => stretch.start)
-  var best_first = List.filled_by(stretches.size, i => i)
-  best_first.sort_by(i => stretches[i].cost)
-
-  // A stretch's territory is itself and those that start too soon after it. Two stretches clash
-  // exactly when their territories overlap.
-  var is_chosen = List.filled(stretches.size, false)
-  var is_occupied = List.filled(stretches.size, false)
-  var covered: Span? = none
-  for first in best_first {
-    if is_occupied[first] { continue }
-    clear_from = stretches[first].end + gap
-
-    // The last label on a ring also has to be clear of the first one's next lap.
-    var widened = Span { start: stretches[first].start, clear_from }
-    if covered is some(span) {
-      widened = Span {
-        start: min(span.start, widened.start),
-        clear_from: max(span.clear_from, clear_from),
-      }
-
-      if lap is some(length) and not (widened.clear_from <= widened.start + length) { continue }
-    }
-
-    beyond = first + 1 + stretches[first + 1..].partition_point(other => other.start < clear_from)
-
-    // Most clashes show at the far end, which saves a scan.
-    if is_occupied[beyond - 1] or is_occupied[first..beyond].has(true) { continue }
-    for i in first..beyond { is_occupied[i] = true }
-    is_chosen[first] = true
-    covered = widened
-  }
-
+  is_chosen = mark_chosen(stretches, gap, lap)
   var chosen = List<Stretch>()
   for i, stretch in stretches {
+    invariant are_spaced(chosen, gap, lap)
+    invariant every earlier in chosen {
+      every j in i..stretches.size {
+        if is_chosen[j] { is_clear(earlier, stretches[j], gap, lap) }
+      }
+    }
+
     if is_chosen[i] { chosen.push(stretch) }
   }
 
   chosen
+}
+
+spec fn is_clear(earlier: Stretch, later: Stretch, gap: F64, lap: F64) -> Bool {
+  earlier.end + gap <= later.start and later.end + gap <= earlier.start + lap
+}
+
+spec fn marks_are_spaced(stretches: [Stretch], is_chosen: [Bool], gap: F64, lap: F64) -> Bool {
+  is_chosen.size == stretches.size and every j in 0..stretches.size {
+    every i in 0..j {
+      if is_chosen[i] and is_chosen[j] { is_clear(stretches[i], stretches[j], gap, lap) }
+    }
+  }
+}
+
+// A stretch's territory is itself and those that start too soon after it. Two stretches clash
+// exactly when their territories overlap, or they meet across a ring's seam.
+fn mark_chosen(stretches: [Stretch], gap: F64, lap: F64) -> List<Bool> {
+  proved require every j in 0..stretches.size {
+    every i in 0..j { stretches[i].start <= stretches[j].start }
+  }
+
+  claim marks_are_spaced(stretches, result, gap, lap)
+
+  var best_first = List.filled_by(stretches.size, i => i)
+  best_first.sort_by(i => stretches[i].cost)
+  var is_chosen = List.filled(stretches.size, false)
+  var is_occupied = List.filled(stretches.size, false)
+
+  // Where the gap after the last label ends, and where the first label comes around again.
+  var last_clear = -F64.infinity(), first_return = F64.infinity()
+  for first in best_first {
+    invariant is_occupied.size == stretches.size
+      and marks_are_spaced(stretches, is_chosen, gap, lap)
+    invariant every i in 0..stretches.size {
+      if is_chosen[i] {
+        is_occupied[i]
+          and stretches[i].end + gap <= last_clear
+          and first_return <= stretches[i].start + lap
+      }
+    }
+
+    invariant every j in 0..stretches.size {
+      every i in 0..j {
+        if is_chosen[i] and not is_occupied[j] { stretches[i].end + gap <= stretches[j].start }
+      }
+    }
+
+    if is_occupied[first] { continue }
+    clear_from = stretches[first].end + gap
+    returns_at = stretches[first].start + lap
+    if not (clear_from <= first_return and last_clear <= returns_at) { continue }
+    beyond = first + 1 + stretches[first + 1..].partition_point(other => other.start < clear_from)
+    prove every j in beyond..stretches.size { clear_from <= stretches[j].start }
+
+    // Most clashes show at the far end, which saves a scan.
+    if is_occupied[beyond - 1] or is_occupied[first..beyond].has(true) { continue }
+    is_occupied[first..beyond].fill(true)
+    is_chosen[first] = true
+    last_clear = max(last_clear, clear_from)
+    first_return = min(first_return, returns_at)
+  }
+
+  is_chosen
 }

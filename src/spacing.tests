@@ -5,14 +5,14 @@ fn stretch_of(start: Int, end: Int, cost: Int) -> Stretch {
   Stretch { start: F64(start), end: F64(end), cost: F64(cost), is_reversed: false, along: 0.0 }
 }
 
-fn are_apart(a: Stretch, b: Stretch, gap: F64, lap: F64?) -> Bool {
+fn are_apart(a: Stretch, b: Stretch, gap: F64, lap: F64) -> Bool {
   (first, second) = if a.start < b.start { (a, b) } else { (b, a) }
-  if lap is some(length) and first.start + length - second.end < gap { return false }
+  if first.start + lap - second.end < gap { return false }
   second.start - first.end >= gap
 }
 
 // Tries each stretch, best first, against every one that's been taken.
-fn plain_choice(stretches: [Stretch], gap: F64, lap: F64?) -> List<Stretch> {
+fn plain_choice(stretches: [Stretch], gap: F64, lap: F64) -> List<Stretch> {
   var taken = List<Stretch>()
   for stretch in stretches.sorted_by(each => (each.cost, each.start)) {
     if taken.all(other => are_apart(other, stretch, gap, lap)) { taken.push(stretch) }
@@ -27,16 +27,16 @@ test "the choice is the plain one" (
   is_ring: Bool,
 ) {
   stretches = drawn.map(((start, size, cost)) => stretch_of(start, start + size + 1, cost))
-  lap: F64? = if is_ring { 61.0 } else { none }
+  lap = if is_ring { 61.0 } else { F64.infinity() }
   expect choose_spaced(stretches, F64(gap), lap) == plain_choice(stretches, F64(gap), lap)
 }
 
 test "a gap of exactly the size asked for is enough" {
   stretches = [stretch_of(0, 10, 1), stretch_of(14, 24, 2), stretch_of(15, 25, 3)]
-  expect choose_spaced(stretches, 5.0, none) == [stretches[0], stretches[2]]
+  expect choose_spaced(stretches, 5.0, F64.infinity()) == [stretches[0], stretches[2]]
 }
 
 test "a stretch can't enclose a better one" {
   stretches = [stretch_of(0, 50, 2), stretch_of(10, 12, 1), stretch_of(30, 32, 3)]
-  expect choose_spaced(stretches, 1.0, none) == [stretches[1], stretches[2]]
+  expect choose_spaced(stretches, 1.0, F64.infinity()) == [stretches[1], stretches[2]]
 }
