@@ -45,6 +45,11 @@ pub fn place(path: [Point], widths: [F64], options: Options = Options {}) -> Lay
     are_apart(result.labels, options.repeat_gap, result.is_ring, result.length)
   }
 
+  // No option can put two labels on the same part of the path.
+  claim if succeeds {
+    every i in 1..result.labels.size { result.labels[i - 1].end <= result.labels[i].start }
+  }
+
   input.check_input(path, widths, options)
   measured = Line.measure(path)
     else return Layout { labels: [], pieces: [], length: 0.0, is_ring: false }
