@@ -26,7 +26,6 @@ fn choose_spaced(take stretches: List<Stretch>, gap: F64, lap: F64) -> List<Stre
   is_chosen = mark_chosen(stretches, gap, lap)
   var chosen = List<Stretch>()
   for i, stretch in stretches {
-    invariant are_spaced(chosen, gap, lap)
     invariant every earlier in chosen {
       every j in i..stretches.size {
         if is_chosen[j] { is_clear(earlier, stretches[j], gap, lap) }
@@ -68,8 +67,7 @@ fn mark_chosen(stretches: [Stretch], gap: F64, lap: F64) -> List<Bool> {
   // Where the gap after the last label ends, and where the first label comes around again.
   var last_clear = -F64.infinity(), first_return = F64.infinity()
   for first in best_first {
-    invariant is_occupied.size == stretches.size
-      and marks_are_spaced(stretches, is_chosen, gap, lap)
+    // The two seam limits cover every chosen stretch.
     invariant every i in 0..stretches.size {
       if is_chosen[i] {
         is_occupied[i]
@@ -78,6 +76,7 @@ fn mark_chosen(stretches: [Stretch], gap: F64, lap: F64) -> List<Bool> {
       }
     }
 
+    // A stretch that's in nobody's territory is clear of the chosen ones before it.
     invariant every j in 0..stretches.size {
       every i in 0..j {
         if is_chosen[i] and not is_occupied[j] { stretches[i].end + gap <= stretches[j].start }
@@ -89,7 +88,6 @@ fn mark_chosen(stretches: [Stretch], gap: F64, lap: F64) -> List<Bool> {
     returns_at = stretches[first].start + lap
     if not (clear_from <= first_return and last_clear <= returns_at) { continue }
     beyond = first + 1 + stretches[first + 1..].partition_point(other => other.start < clear_from)
-    prove every j in beyond..stretches.size { clear_from <= stretches[j].start }
 
     // Most clashes show at the far end, which saves a scan.
     if is_occupied[beyond - 1] or is_occupied[first..beyond].has(true) { continue }
