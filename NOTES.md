@@ -18,3 +18,23 @@
 5. Characters neither crowd nor spread on a curve, whatever the offset.
 6. The pieces are all of my line except the room for the text, and none of that room.
 7. If there's a straight stretch with room for my label, I get a label.
+
+## Other rules that a user would notice
+- Straightness is the direct distance between a label's ends, over the distance along its curve.
+- A label gives up as much as 0.001 of straightness to be nearer the middle of the line, or on a ring
+  to be more level. It gives up as much as 0.004 more to stay a character clear of the line's ends.
+- Repeats are chosen straightest first, so the number that's placed can be fewer than would fit.
+- Stretches are tried every 1/32 of the label's width, and in the middle of each long segment. One
+  with less room to spare than that can be missed.
+- A corner affects the text for half an average character on each side, or 1.5 times the offset if
+  that's more. So a stretch between sharp corners needs that much more room.
+- The text follows the line averaged over one character's width. The pieces keep the exact points,
+  apart from repeated ones.
+- A character under a tenth of the average width, such as a combining accent, keeps the angle of the
+  one before it.
+- Whatever the bend limit, no character is set more than 60° off the line's own direction, as it
+  would be across a hairpin or inside a curve that's tighter than the offset. Nor is one set where
+  eight characters' worth of line tangles up within one.
+- A path is a ring if its ends are within a billionth of its length. A ring that's too short for
+  the repeat gap still gets one label.
+- Text with no width gets no label. A path with no length has no pieces either.
