@@ -83,6 +83,13 @@ test "the one leg of a zigzag that's long enough is found" {
   expect place(zigzag, letters(7)).labels == []
 }
 
+test "an offset label needs only 1.5 times the offset at each corner" {
+  length = each(70.0, 76.0)
+  path = path_of([(0, 35), (0, 0), (length, 0), (length, -35)])
+  placed = only_label(path, List.filled(5, 8.0), Options { offset: 10.0, max_bend: 0.0 })
+  expect is_near(placed.glyphs[2].position, point(length / 2.0, -10))
+}
+
 test "a single character keeps off a corner" {
   placed = only_label(path_of([(0, 0), (50, 50), (100, 0)]), letters(1))
   expect placed.glyphs[0].angle.abs().to_degrees().is_near(45.0, 1.0)

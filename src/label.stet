@@ -41,7 +41,8 @@ pub fn set(rail: Rail, along: F64, widths: [F64], options: Options) -> Label? {
   }
 
   first = try rail.spot_at(along)
-  var glyphs = List<Glyph>(), spot = first, angle = angle_of(first.station.heading)
+  var glyphs = List<Glyph>(), spot = first
+  var angle = starting_angle(first.station.heading, options.max_tilt)
   glyphs.reserve(widths.size)
   for width in widths {
     next = try rail.advance(spot, width)
@@ -91,6 +92,14 @@ fn follows_line(chord: Point, station: Station) -> Bool {
 }
 
 fn angle_of(direction: Point) -> F64 { direction.y.atan2(direction.x) }
+
+// Beside a corner, rounding can tip the heading of a straight stretch. That mustn't slant level
+// text, or take text that's just at the tilt limit over it.
+fn starting_angle(heading: Point, max_tilt: F64) -> F64 {
+  angle = angle_of(heading)
+  if angle.abs() < least_turn / 2.0 { return 0.0 }
+  if angle.abs() < max_tilt + least_turn / 2.0 { angle.clamp(-max_tilt, max_tilt) } else { angle }
+}
 
 // Angles aren't wrapped around, since a label that passed from pi to -pi would be upside down.
 fn is_gentle(angle: F64, next_angle: F64, max_bend: F64) -> Bool {

@@ -66,14 +66,21 @@ fn add_station(edit stations: List<Station>, position: Point, heading: Point, al
 }
 
 // Stations are close together at the line's corners, thin out away from them, and skip what's
-// beyond their `reach`, so a line costs no more for being long.
+// beyond their `reach`, so a line costs no more for being long. There's one exactly where a
+// corner's reach ends, or the rail would go on bending until the next.
 fn station_distances(line: Line, smoothing: F64, reach: F64) -> List<F64> {
   var distances = List<F64>(), along = 0.0
   while along < line.length() {
     distances.push(along)
     (start, end) = line.segment_at(along)
     next = along + max(smoothing, min(along - start, end - along)) / 2.0
-    along = if along - start >= reach { max(next, end - reach) } else { next }
+    along = if along < start + reach {
+      min(next, start + reach)
+    } else if along < end - reach {
+      end - reach
+    } else {
+      next
+    }
   }
 
   distances.push(line.length())

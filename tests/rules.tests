@@ -193,16 +193,35 @@ test "long winding paths get labels, and keep the rules" {
   expect expect_rules(request.path(), request.widths(), request.options()).labels.size >= 5
 }
 
+// How far a corner affects the text on each side, as NOTES.md gives it.
+fn corner_margin(widths: [F64], offset: F64) -> F64 {
+  max(math.sum(widths) / F64(widths.size) / 2.0, 1.5 * offset.abs())
+}
+
 test "a straight stretch with room always gets a label" (request: Request, turn: Turn) {
-  // The room that's needed is the label's width, and a margin at each end for the corner.
   widths = request.widths() + [1.0]
-  margin = max(math.sum(widths) / F64(widths.size), 3.0 * F64(request.offset).abs())
+  room = math.sum(widths) + 2.0 * corner_margin(widths, F64(request.offset))
   before = Request { ..request, is_closed: false }.path()
-  corner =
-    before[before.size - 1] + direction(F64(turn).to_radians()) * (math.sum(widths) + 2.0 * margin)
+  corner = before[before.size - 1] + direction(F64(turn).to_radians()) * room
   path = before + before.map(each => each + corner)
   options = Options { ..request.options(), max_tilt: Options {}.max_tilt }
   expect expect_rules(path, widths, options).labels.size >= 1
+}
+
+// The other legs are shorter, and the text may not bend, or lean any more than this leg does.
+test "the only straight stretch gets a label, with no room to spare" {
+  var rng = random.new(each(0..500))
+  widths = List.filled_by(2 + rng.below(8), _ => F64(1 + rng.below(14)))
+  offset = if rng.below(4) == 0 { 0.0 } else { F64(rng.below(61) - 30) }
+  room = math.sum(widths) + 2.0 * corner_margin(widths, offset)
+  degrees = if rng.below(2) == 0 { 45 * rng.below(8) } else { rng.below(360) }
+  slope = F64(degrees).to_radians()
+  leg = [point(0, 0), direction(slope) * room]
+  before = leg[0] + direction(slope + F64(10 + rng.below(341)).to_radians()) * room * rng.float()
+  after = leg[1] + direction(slope + F64(190 + rng.below(341)).to_radians()) * room * rng.float()
+  max_tilt = F64(min(degrees % 180, 180 - degrees % 180)).to_radians()
+  options = Options { offset, max_bend: 0.0, max_tilt }
+  expect expect_rules([before, leg[0], leg[1], after], widths, options).labels.size == 1
 }
 
 // A generated F64 can be anything, so this is about panics and endless loops.
