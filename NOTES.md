@@ -24,10 +24,11 @@
 - A label gives up as much as 0.001 of straightness to be nearer the middle of the line, or on a ring
   to be more level. It gives up as much as 0.004 more to stay a character clear of the line's ends.
 - Repeats are chosen straightest first, so the number that's placed can be fewer than would fit.
-- Stretches are tried every 1/32 of the label's width, and in the middle of each long segment. One
-  with less room to spare than that can be missed.
+- Stretches are tried every 1/32 of the label's width, and in the middle of each straight one. A
+  curved one with less room to spare than that can be missed.
 - A corner affects the text for half an average character on each side, or 1.5 times the offset if
-  that's more. So a stretch between sharp corners needs that much more room.
+  that's more. So a straight stretch needs that much more room at each end that has a corner. A point
+  that the line runs straight through isn't a corner, and nor is an open line's end.
 - The text follows the line averaged over one character's width. The pieces keep the exact points,
   apart from repeated ones.
 - A character under a tenth of the average width, such as a combining accent, keeps the angle of the

@@ -8,6 +8,12 @@ pub type Point = Vec2<F64>
 // a last point that was computed and not copied.
 const seam_tolerance = 1e-9
 
+// A point where the line turns by less than this isn't a corner, as rounding can turn it that much.
+const least_corner = 1e-7
+
+// A part of a line, between two distances along it.
+pub data Span { start: F64, end: F64 }
+
 // `distances[i]` is how far along the line `points[i]` is. On a ring, a distance that's negative
 // or more than the length carries on around it.
 pub type Line {
@@ -79,6 +85,41 @@ pub fn Line.segment_at(self, distance: F64) -> (F64, F64) {
 
   next = @distances.partition_point(each => each <= distance)
   (@distances[next - 1], @distances[next])
+}
+
+// Returns the straight parts of the line, in order, leaving out what's within `margin` of a corner.
+// One that runs through a ring's seam is given twice: from before 0, and to beyond the length.
+pub fn Line.straight_spans(self, margin: F64) -> List<Span> {
+  var corners = List<F64>(), last_corner = @points[0]
+  for i in 1..@points.size - 1 {
+    if is_corner(@points[i] - last_corner, @points[i + 1] - @points[i]) {
+      corners.push(@distances[i])
+      last_corner = @points[i]
+    }
+  }
+
+  // An open line's ends aren't corners, and a ring's seam may not be.
+  (before, after) = if not @is_ring {
+    (-margin, @length() + margin)
+  } else if corners.is_empty()
+      or is_corner(@points[@points.size - 1] - last_corner, @points[1] - @points[0]) {
+    (0.0, @length())
+  } else {
+    (corners[corners.size - 1] - @length(), corners[0] + @length())
+  }
+
+  corners.push(after)
+  var spans = List<Span>(), start = before + margin
+  for corner in corners {
+    if start < corner - margin { spans.push(Span { start, end: corner - margin }) }
+    start = corner + margin
+  }
+
+  spans
+}
+
+fn is_corner(arriving: Point, leaving: Point) -> Bool {
+  arriving.cross(leaving).abs() >= least_corner * arriving.dot(leaving)
 }
 
 // Returns the part of the line between two distances, with every corner that's in it. On a ring,

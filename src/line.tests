@@ -42,3 +42,18 @@ test "distances carry on around a ring" {
   expect ring.between(-5.0, 5.0) == path_of([(0, 5), (0, 0), (5, 0)])
   expect is_near(ring.smoothed_at(each(0.0, 40.0), 4.0), point(1, 1))
 }
+
+test "straight spans run between corners, and through other points" {
+  line = measured(path_of([(0, 0), (10, 0), (30, 0), (30, 3), (50, 3), (40, 3)]))
+  expect line.straight_spans(2.0).map(span => (span.start, span.end))
+    == [(0.0, 28.0), (35.0, 51.0), (55.0, 63.0)]
+}
+
+test "a ring's seam only ends a straight span if it's a corner" {
+  at_corner = measured(path_of([(0, 0), (10, 0), (0, 0)]))
+  expect at_corner.straight_spans(1.0).map(span => (span.start, span.end))
+    == [(1.0, 9.0), (11.0, 19.0)]
+  midway = measured(path_of([(4, 0), (10, 0), (0, 0), (4, 0)]))
+  expect midway.straight_spans(1.0).map(span => (span.start, span.end))
+    == [(-3.0, 5.0), (7.0, 15.0), (17.0, 25.0)]
+}

@@ -2,7 +2,7 @@
 // by the offset. Measuring characters here, and not on the line, keeps them from crowding on the
 // inside of a curve and spreading on the outside.
 
-import ./line { Line, Point }
+import ./line { Line, Point, Span }
 
 // A walk gives up after this many widths of line have failed to yield one character. The line is
 // a tangle there, and following it from every starting place would take quadratic time.
@@ -23,6 +23,7 @@ pub data Station {
 pub type Rail {
   pub readonly line: Line,
   pub readonly character_width: F64,
+  pub readonly straight_spans: List<Span>,  // The parts of the line that no corner affects.
   stations: List<Station>,
 } where stations.size >= 2
 
@@ -36,8 +37,9 @@ pub fn Rail.new(take line: Line, character_width: F64, shift: F64) -> Rail {
 
   // A heading that swung around a right angle any faster would throw the inside rail into a loop.
   reach = max(smoothing, 1.5 * shift.abs())
+  straight_spans = line.straight_spans(reach)
   var stations = List<Station>()
-  for along in station_distances(line, smoothing, reach) {
+  for along in station_distances(line, straight_spans, smoothing, reach) {
     // Near an end, looking further one way than the other would skew the heading on a curve.
     radius = max(smoothing, line.reach_at(along, reach))
     heading = (line.point_at(along + radius) - line.point_at(along - radius)).normalize_or_zero()
@@ -52,7 +54,7 @@ pub fn Rail.new(take line: Line, character_width: F64, shift: F64) -> Rail {
     }
   }
 
-  Rail { line, character_width, stations }
+  Rail { line, character_width, straight_spans, stations }
 }
 
 fn add_station(edit stations: List<Station>, position: Point, heading: Point, along: F64) {
@@ -65,22 +67,23 @@ fn add_station(edit stations: List<Station>, position: Point, heading: Point, al
   stations.push(Station { position, heading, along, traveled })
 }
 
-// Stations are close together at the line's corners, thin out away from them, and skip what's
-// beyond their `reach`, so a line costs no more for being long. There's one exactly where a
-// corner's reach ends, or the rail would go on bending until the next.
-fn station_distances(line: Line, smoothing: F64, reach: F64) -> List<F64> {
-  var distances = List<F64>(), along = 0.0
+// Stations are close together at the line's points, thin out away from them, and skip what's beyond
+// their `reach`, so a line costs no more for being long.
+fn station_distances(line: Line, straight_spans: [Span], smoothing: F64, reach: F64) -> List<F64> {
+  var distances = List<F64>(), along = 0.0, spans_passed = 0
   while along < line.length() {
     distances.push(along)
     (start, end) = line.segment_at(along)
-    next = along + max(smoothing, min(along - start, end - along)) / 2.0
-    along = if along < start + reach {
-      min(next, start + reach)
-    } else if along < end - reach {
-      end - reach
-    } else {
-      next
+    var next = along + max(smoothing, min(along - start, end - along)) / 2.0
+    if along >= start + reach { next = max(next, end - reach) }
+
+    // A straight span has a station at each end, or the rail would go on bending into it.
+    while straight_spans.get(spans_passed) is some(span) and span.end <= along { spans_passed += 1 }
+    if straight_spans.get(spans_passed) is some(span) {
+      next = min(next, if along < span.start { span.start } else { span.end })
     }
+
+    along = next
   }
 
   distances.push(line.length())

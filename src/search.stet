@@ -33,7 +33,7 @@ pub data Stretch {
 } where start <= end
 
 pub fn find_stretches(rail: Rail, widths: [F64], options: Options) -> List<Stretch> {
-  starting_places(rail.line, math.sum(widths), options.repeat_gap).filter_map(along => {
+  starting_places(rail, math.sum(widths), options.repeat_gap).filter_map(along => {
     trial = try label.set(rail, along, widths, options)
     cost = cost_of(trial, rail.line, rail.character_width)
     Stretch { start: trial.start, end: trial.end, is_reversed: trial.is_reversed, along, cost }
@@ -64,7 +64,8 @@ fn cost_of(trial: Label, line: Line, character_width: F64) -> F64 {
 
 // Places are tried closely around each corner. Away from them a segment is the same all along, so
 // only its middle is tried, and the places that repeats could need.
-fn starting_places(line: Line, label_width: F64, repeat_gap: F64?) -> List<F64> {
+fn starting_places(rail: Rail, label_width: F64, repeat_gap: F64?) -> List<F64> {
+  line = rail.line
   centered = (line.length() - label_width) / 2.0
   grid = Grid { origin: centered, step: label_width / tries_per_label }
   var places: List<F64> = [0.0, centered]
@@ -77,6 +78,14 @@ fn starting_places(line: Line, label_width: F64, repeat_gap: F64?) -> List<F64> 
       grid.add_marks(edit places, end - 2.0 * label_width, end)
     } else {
       grid.add_marks(edit places, start, end)
+    }
+  }
+
+  // The grid can miss a straight span that has little room to spare.
+  for span in rail.straight_spans {
+    place = (span.start + span.end - label_width) / 2.0
+    if span.end - span.start > label_width - grid.step and place < line.length() {
+      places.push(place)
     }
   }
 

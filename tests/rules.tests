@@ -208,20 +208,35 @@ test "a straight stretch with room always gets a label" (request: Request, turn:
   expect expect_rules(path, widths, options).labels.size >= 1
 }
 
+type Setting = between_corners | at_start | at_end | across_seam
+
 // The other legs are shorter, and the text may not bend, or lean any more than this leg does.
 test "the only straight stretch gets a label, with no room to spare" {
-  var rng = random.new(each(0..500))
+  var rng = random.new(each(0..200))
+  setting = each(Setting.all)
   widths = List.filled_by(2 + rng.below(8), _ => F64(1 + rng.below(14)))
   offset = if rng.below(4) == 0 { 0.0 } else { F64(rng.below(61) - 30) }
-  room = math.sum(widths) + 2.0 * corner_margin(widths, offset)
+  corners = if setting is :at_start | :at_end { 1.0 } else { 2.0 }
+  room = math.sum(widths) + corners * corner_margin(widths, offset)
   degrees = if rng.below(2) == 0 { 45 * rng.below(8) } else { rng.below(360) }
   slope = F64(degrees).to_radians()
-  leg = [point(0, 0), direction(slope) * room]
-  before = leg[0] + direction(slope + F64(10 + rng.below(341)).to_radians()) * room * rng.float()
-  after = leg[1] + direction(slope + F64(190 + rng.below(341)).to_radians()) * room * rng.float()
+
+  // The points that lie along the leg aren't corners.
+  fractions = [0.0] + List.filled_by(1 + rng.below(4), _ => rng.float()).sorted() + [1.0]
+  leg = fractions.map(fraction => direction(slope) * room * fraction)
+  (first, last) = (leg[0], leg[leg.size - 1])
+  before = first + direction(slope + F64(10 + rng.below(341)).to_radians()) * room * rng.float()
+  after = last + direction(slope + F64(190 + rng.below(341)).to_radians()) * room * rng.float()
+  apex = first.mix(last, 0.5) + (last - first).perpendicular() * (0.1 + rng.float() / 2.0)
+  path = match setting {
+    :between_corners => [before] + each([first, last], leg) + [after]
+    :at_start => each([first, last], leg) + [after]
+    :at_end => [before] + each([first, last], leg)
+    :across_seam => leg[1..] + [apex] + leg[..2]
+  }
+
   max_tilt = F64(min(degrees % 180, 180 - degrees % 180)).to_radians()
-  options = Options { offset, max_bend: 0.0, max_tilt }
-  expect expect_rules([before, leg[0], leg[1], after], widths, options).labels.size == 1
+  expect expect_rules(path, widths, Options { offset, max_bend: 0.0, max_tilt }).labels.size == 1
 }
 
 // A generated F64 can be anything, so this is about panics and endless loops.
