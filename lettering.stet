@@ -2,12 +2,12 @@
 
 pub module
 
-import math
 import ./src/cutting
 import ./src/label
 import ./src/line { Line }
 import ./src/options as input
 import ./src/rail { Rail }
+import ./src/reading
 import ./src/search
 import ./src/spacing
 
@@ -15,7 +15,7 @@ pub type Point = line.Point
 pub type Options = input.Options
 pub type YAxis = input.YAxis
 pub type Problem = input.Problem
-pub type Glyph = label.Glyph
+pub type Glyph = reading.Glyph
 pub type Label = label.Label
 pub type Piece = cutting.Piece
 
@@ -37,6 +37,15 @@ pub fn place(path: [Point], widths: [F64], options: Options = Options {}) -> Lay
       placed.glyphs.size == widths.size
         and placed.bends_within(options.max_bend)
         and placed.tilts_within(options.max_tilt)
+    }
+  }
+
+  // Its characters are in order, and neither crowd nor spread.
+  claim if succeeds {
+    average = widths.sum() / F64(widths.size)
+    every placed in result.labels {
+      reading.are_in_order(placed.glyphs, widths, average)
+        and reading.are_end_to_end(placed.glyphs, widths, average)
     }
   }
 
@@ -73,7 +82,13 @@ fn place_labels(measured: Line, widths: [F64], options: Options) -> List<Label> 
     are_apart(result, options.repeat_gap, measured.is_ring, measured.length())
   }
 
-  width = math.sum(widths)
+  claim if succeeds {
+    every placed in result {
+      placed.keeps_rules(widths, widths.sum() / F64(widths.size), options)
+    }
+  }
+
+  width = widths.sum()
   if width == 0.0 { return [] }
 
   character_width = width / F64(widths.size)
@@ -95,6 +110,8 @@ fn place_labels(measured: Line, widths: [F64], options: Options) -> List<Label> 
     invariant labels.size == i and every k in 0..i {
       labels[k].start == chosen[k].start and labels[k].end == chosen[k].end
     }
+
+    invariant every placed in labels { placed.keeps_rules(widths, character_width, options) }
 
     guide = if stretch.is_reversed { backward } else { forward }
     labels.push(search.label_on(stretch, guide, widths, options))

@@ -57,6 +57,12 @@ test "an accent of no width turns with its letter" {
   expect is_near(glyphs[2].position, glyphs[1].position + direction(glyphs[1].angle) * 5.0)
 }
 
+test "thin characters don't double back around a hairpin" {
+  widths = [99.0] + List.filled(100, 0.05)
+  expect place(path_of([(0, 0), (100, 0), (95, 0)]), widths).labels == []
+  expect only_label(level(105.0), widths).glyphs.map(glyph => glyph.position.x).is_sorted()
+}
+
 test "a straight stretch beats a gentle curve in the middle" {
   bow = arc(100.0, 180, 330)
   tail = bow[bow.size - 1] + direction(60.0.to_radians()) * 70.0

@@ -3,17 +3,10 @@
 import ./line { Point }
 import ./options { Options, YAxis }
 import ./rail { Rail, Station }
-
-// A character narrower than this much of the average, such as a combining accent, has no direction
-// of its own, and keeps that of the one before it.
-const thin = 0.1
+import ./reading { Glyph, thin }
 
 // A smaller turn than this is rounding. Ignoring it lets a bend limit of 0 accept a straight line.
 const least_turn = 1e-6
-
-// Draw the character centered on `position`, and rotated by `angle` from the x axis toward the y
-// axis.
-pub data Glyph { position: Point, angle: F64 }
 
 pub data Label {
   glyphs: List<Glyph>,  // One for each width, in the same order.
@@ -31,14 +24,21 @@ pub spec fn Label.tilts_within(self, max_tilt: F64) -> Bool {
   every glyph in @glyphs { glyph.angle.abs() <= max_tilt }
 }
 
+// All that `place` claims of a single label.
+pub spec fn Label.keeps_rules(self, widths: [F64], average: F64, options: Options) -> Bool {
+  opaque
+
+  @glyphs.size == widths.size
+    and @bends_within(options.max_bend)
+    and @tilts_within(options.max_tilt)
+    and reading.are_in_order(@glyphs, widths, average)
+    and reading.are_end_to_end(@glyphs, widths, average)
+}
+
 // Sets the characters end to end from a distance along the rail's line. Returns none unless all of
 // them fit within the limits, and the label is upright.
 pub fn set(rail: Rail, along: F64, widths: [F64], options: Options) -> Label? {
-  claim if result is some(label) {
-    label.glyphs.size == widths.size
-      and label.bends_within(options.max_bend)
-      and label.tilts_within(options.max_tilt)
-  }
+  claim if result is some(label) { label.keeps_rules(widths, rail.character_width, options) }
 
   first = try rail.spot_at(along)
   var glyphs = List<Glyph>(), spot = first
@@ -67,6 +67,7 @@ pub fn set(rail: Rail, along: F64, widths: [F64], options: Options) -> Label? {
 
   span = spot.station.position - first.station.position
   if not is_upright(span, options.y_axis) { return none }
+  if not reading.is_legible(glyphs, widths, rail.character_width) { return none }
 
   // On a ring, the text could otherwise run over its own beginning.
   if spot.station.along - first.station.along > rail.line.length() { return none }

@@ -33,6 +33,8 @@ pub type Spot { pub readonly station: Station, next: Size }
 // `character_width` is the label's average, which sets how much detail is worth following. A
 // positive `shift` is toward the y axis where the line runs along the x axis.
 pub fn Rail.new(take line: Line, character_width: F64, shift: F64) -> Rail {
+  claim identical(result.character_width, character_width)
+
   smoothing = character_width / 2.0
 
   // A heading that swung around a right angle any faster would throw the inside rail into a loop.

@@ -43,6 +43,7 @@ pub fn find_stretches(rail: Rail, widths: [F64], options: Options) -> List<Stret
 // Sets the label again, on the rail that the stretch was found on.
 pub fn label_on(stretch: Stretch, rail: Rail, widths: [F64], options: Options) -> Label {
   claim result.start == stretch.start and result.end == stretch.end
+  claim result.keeps_rules(widths, rail.character_width, options)
 
   again = label.set(rail, stretch.along, widths, options) else panic("it fit when it was tried")
   if again.start != stretch.start or again.end != stretch.end { panic("it's set as it was tried") }
