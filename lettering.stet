@@ -49,6 +49,13 @@ pub fn place(path: [Point], widths: [F64], options: Options = Options {}) -> Lay
     }
   }
 
+  // It reads from left to right, whatever the tilt limit.
+  claim if succeeds {
+    every placed in result.labels {
+      reading.reads_rightward(placed.glyphs, widths, options.y_axis)
+    }
+  }
+
   // Repeats keep their distance, both ways around a ring.
   claim if succeeds {
     are_apart(result.labels, options.repeat_gap, result.is_ring, result.length)

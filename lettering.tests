@@ -130,6 +130,19 @@ test "a vertical label reads upward, whichever way y grows" {
     .is_near(pi / 2.0, 1e-9)
 }
 
+test "a line that's all but vertical gets a label within a tilt limit of 90 degrees" {
+  path = path_of([(0, 0), (F64(each(-30..=30)) * 1e-5, 100)])
+  _ = only_label(path, letters(3), Options { max_tilt: pi / 2.0, y_axis: each(YAxis.all) })
+}
+
+test "with no tilt limit, a label still reads rightward" {
+  heading = direction(F64(each(0..72) * 5).to_radians())
+  options = Options { max_tilt: pi, repeat_gap: 0.0 }
+  labels = place([point(0, 0), heading * 100.0], letters(each(1, 3)), options).labels
+  expect labels.size >= 3
+  expect labels.all(placed => placed.glyphs.all(glyph => glyph.angle.abs() <= pi / 2.0 + 1e-9))
+}
+
 test "a label isn't wrapped so far around that its ends are upside down" {
   horseshoe = arc(40.0, 110, 430)
   expect place(horseshoe, letters(20)).labels == []

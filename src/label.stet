@@ -1,7 +1,7 @@
 // Sets one copy of the text on a rail.
 
 import ./line { Point }
-import ./options { Options, YAxis }
+import ./options { Options }
 import ./rail { Rail, Station }
 import ./reading { Glyph, thin }
 
@@ -33,10 +33,11 @@ pub spec fn Label.keeps_rules(self, widths: [F64], average: F64, options: Option
     and @tilts_within(options.max_tilt)
     and reading.are_in_order(@glyphs, widths, average)
     and reading.are_end_to_end(@glyphs, widths, average)
+    and reading.reads_rightward(@glyphs, widths, options.y_axis)
 }
 
 // Sets the characters end to end from a distance along the rail's line. Returns none unless all of
-// them fit within the limits, and the label is upright.
+// them fit within the limits, and the label is legible.
 pub fn set(rail: Rail, along: F64, widths: [F64], options: Options) -> Label? {
   claim if result is some(label) { label.keeps_rules(widths, rail.character_width, options) }
 
@@ -65,25 +66,15 @@ pub fn set(rail: Rail, along: F64, widths: [F64], options: Options) -> Label? {
     spot = next
   }
 
-  span = spot.station.position - first.station.position
-  if not is_upright(span, options.y_axis) { return none }
-  if not reading.is_legible(glyphs, widths, rail.character_width) { return none }
+  if not reading.is_legible(glyphs, widths, rail.character_width, options.y_axis) { return none }
 
   // On a ring, the text could otherwise run over its own beginning.
   if spot.station.along - first.station.along > rail.line.length() { return none }
 
   (start, end) = rail.line.on_path(first.station.along, spot.station.along)
+  span = spot.station.position - first.station.position
   straightness = span.length() / (spot.station.traveled - first.station.traveled)
   Label { glyphs, start, end, is_reversed: rail.line.is_reversed, straightness }
-}
-
-// Text reads from left to right. If it's vertical, give or take rounding, it reads upward.
-fn is_upright(span: Point, y_axis: YAxis) -> Bool {
-  if span.x.abs() > least_turn * span.y.abs() { return span.x > 0.0 }
-  match y_axis {
-    :down => span.y < 0.0
-    :up => span.y > 0.0
-  }
 }
 
 // Whether a character is within 60 degrees of the line's own direction. A rail runs across or

@@ -2,10 +2,16 @@
 // they hold whatever the rail was like.
 
 import ./line { Point }
+import ./options { YAxis }
 
 // A character narrower than this much of the average, such as a combining accent, has no direction
 // of its own, and keeps that of the one before it.
 pub const thin = 0.1
+
+// A label counts as vertical if it leans from vertical by no more than this, which allows for
+// rounding. It's less than `label.starting_angle` forgives, so that with a tilt limit of 90
+// degrees, every straight line is accepted in one direction or the other.
+const vertical_lean = 1e-7
 
 // Draw the character centered on `position`, and rotated by `angle` from the x axis toward the y
 // axis.
@@ -27,6 +33,19 @@ pub spec fn are_end_to_end(glyphs: [Glyph], widths: [F64], average: F64) -> Bool
     gap = left_edge(glyphs[i], widths[i]) - right_edge(glyphs[i - 1], widths[i - 1])
     gap.length() <= leeway(widths[i - 1], average) + leeway(widths[i], average)
   }
+}
+
+// The text ends to the right of where it begins, or straight above it.
+pub spec fn reads_rightward(glyphs: [Glyph], widths: [F64], y_axis: YAxis) -> Bool {
+  if glyphs.size == 0 or glyphs.size != widths.size { return false }
+  last = glyphs.size - 1
+  span = right_edge(glyphs[last], widths[last]) - left_edge(glyphs[0], widths[0])
+  points_right_or_up(span, y_axis)
+}
+
+spec fn points_right_or_up(span: Point, y_axis: YAxis) -> Bool {
+  rises = if y_axis == :up { span.y > 0.0 } else { span.y < 0.0 }
+  span.x > 1e-7 * span.y.abs() or (rises and span.x.abs() <= 1e-7 * span.y.abs())
 }
 
 // An accent turns with its letter and not with the curve, so its edges can stray further.
@@ -60,16 +79,20 @@ fn Drawn.follows(self, previous: Drawn, average: F64) -> Bool {
     and (previous.width + @width < thin * average or is_ahead)
 }
 
-// Walking a rail nearly always gives glyphs that pass, but accents can follow it around a hairpin.
-pub fn is_legible(glyphs: [Glyph], widths: [F64], average: F64) -> Bool {
+// Whether the glyphs are in order, end to end and upright. Walking a rail nearly always sees to the
+// first two, but accents can follow it back around a hairpin.
+pub fn is_legible(glyphs: [Glyph], widths: [F64], average: F64, y_axis: YAxis) -> Bool {
   require glyphs.size == widths.size
 
   claim if result {
-    are_in_order(glyphs, widths, average) and are_end_to_end(glyphs, widths, average)
+    are_in_order(glyphs, widths, average)
+      and are_end_to_end(glyphs, widths, average)
+      and reads_rightward(glyphs, widths, y_axis)
   }
 
   if glyphs.is_empty() { return false }
-  var previous = Drawn(glyphs[0], widths[0], average)
+  first = Drawn(glyphs[0], widths[0], average)
+  var previous = first
   for i in 1..glyphs.size {
     invariant identical(previous, Drawn(glyphs[i - 1], widths[i - 1], average))
     invariant are_in_order(glyphs[..i], widths[..i], average)
@@ -80,5 +103,18 @@ pub fn is_legible(glyphs: [Glyph], widths: [F64], average: F64) -> Bool {
     previous = drawn
   }
 
-  true
+  is_upright((previous.center + previous.half) - (first.center - first.half), y_axis)
+}
+
+fn is_upright(span: Point, y_axis: YAxis) -> Bool {
+  claim if result { points_right_or_up(span, y_axis) }
+
+  if span.x.abs() <= vertical_lean * span.y.abs() {
+    return match y_axis {
+      :down => span.y < 0.0
+      :up => span.y > 0.0
+    }
+  }
+
+  span.x > vertical_lean * span.y.abs()
 }

@@ -2,9 +2,9 @@ import math { pi }
 import ./shapes { point }
 
 // Each glyph is given as its x, y and angle.
-fn passes(places: [(F64, F64, F64)], widths: [F64]) -> Bool {
+fn passes(places: [(F64, F64, F64)], widths: [F64], y_axis: YAxis = :down) -> Bool {
   glyphs = places.map(((x, y, angle)) => Glyph { position: point(x, y), angle })
-  is_legible(glyphs, widths, math.sum(widths) / F64(widths.size))
+  is_legible(glyphs, widths, math.sum(widths) / F64(widths.size), y_axis)
 }
 
 test "characters that meet end to end pass, even around a corner" {
@@ -27,4 +27,12 @@ test "characters that crowd, spread or step sideways by a fiftieth don't pass" {
 test "an accent comes after its letter, and not inside it" {
   expect passes([(5, 0, 0), (10.2, 0.1, 0)], [10.0, 0.4])
   expect not passes([(5, 0, 0), (9.8, 0, 0)], [10.0, 0.4])
+}
+
+test "text that runs leftward or straight down doesn't pass" {
+  expect not passes([(15, 0, pi), (5, 0, pi)], [10.0, 10.0], each(YAxis.all))
+  expect not passes([(0, 0, each(1.6, -1.6))], [10.0], each(YAxis.all))
+  expect passes([(0, 0, -pi / 2.0)], [10.0], :down)
+    and not passes([(0, 0, pi / 2.0)], [10.0], :down)
+  expect passes([(0, 0, pi / 2.0)], [10.0], :up) and not passes([(0, 0, -pi / 2.0)], [10.0], :up)
 }
