@@ -3,62 +3,8 @@
 import math { pi }
 import random
 import ../lettering { Label, Layout, Options, Point, YAxis, place }
-import ../src/shapes { direction, is_near, point }
-
-type Degrees = Int where 0 <= it <= 180
-type Turn = Int where -180 <= it <= 180
-type Length = Int where 0 <= it <= 150
-type Width = Int where 0 <= it <= 14
-type Offset = Int where -30 <= it <= 30
-
-// A corner is sharp, and a curve spreads its turn over its length.
-type Move = corner(Turn, Length) | curve(Turn, Length)
-
-data Request {
-  moves: List<Move>,
-  is_closed: Bool,
-  first_width: Width,
-  other_widths: List<Width>,
-  offset: Offset,
-  max_bend: Degrees,
-  max_tilt: Degrees?,
-  repeat_gap: Length?,
-  padding: Width,
-  y_axis: YAxis,
-}
-
-fn Request.path(self) -> List<Point> {
-  var path: List<Point> = [point(0, 0)], heading = 0.0
-  for move in @moves {
-    (turn, length, steps) = match move {
-      :corner(degrees, size) => (degrees, size, 1)
-      :curve(degrees, size) => (degrees, size, 12)
-    }
-
-    for _ in 0..steps {
-      heading += F64(turn).to_radians() / F64(steps)
-      path.push(path[path.size - 1] + direction(heading) * (F64(length) / F64(steps)))
-    }
-  }
-
-  if @is_closed { path.push(path[0]) }
-  path
-}
-
-fn Request.widths(self) -> List<F64> {
-  [F64(@first_width)] + @other_widths.map(width => F64(width))
-}
-
-fn Request.options(self) -> Options {
-  Options {
-    offset: F64(@offset),
-    max_bend: F64(@max_bend).to_radians(),
-    max_tilt: F64(@max_tilt else 110).to_radians(),
-    repeat_gap: @repeat_gap.map(gap => F64(gap)),
-    padding: F64(@padding),
-    y_axis: @y_axis,
-  }
-}
+import ../src/shapes { arc, direction, is_near, point }
+import ./requests { Request, Turn, winding_request }
 
 fn length_of(path: [Point]) -> F64 {
   var length = 0.0
@@ -78,6 +24,84 @@ fn walk(path: [Point], distance: F64) -> Point {
   }
 
   panic("{distance} is off the path")
+}
+
+// How far a corner affects the text on each side, as NOTES.md gives it.
+fn corner_margin(widths: [F64], offset: F64) -> F64 {
+  max(math.sum(widths) / F64(widths.size) / 2.0, 1.5 * offset.abs())
+}
+
+// Returns the points from one distance to another. On a ring, they may be off either end.
+fn part_of(path: [Point], layout: Layout, start: F64, end: F64) -> List<Point> {
+  var part = List<Point>()
+  laps: List<F64> = if layout.is_ring { [-1.0, 0.0, 1.0, 2.0] } else { [0.0] }
+  for lap in laps {
+    var along = lap * layout.length
+    for i in 1..path.size {
+      step = (path[i] - path[i - 1]).length()
+      if step > 1e-9 and along < end and start < along + step {
+        if part.is_empty() {
+          part.push(path[i - 1].mix(path[i], max(start - along, 0.0) / step))
+        }
+
+        part.push(path[i - 1].mix(path[i], min(end - along, step) / step))
+      }
+
+      along += step
+    }
+  }
+
+  part
+}
+
+fn distance_to(part: [Point], target: Point) -> F64 {
+  var least = F64.infinity()
+  for i in 1..part.size {
+    step = part[i] - part[i - 1]
+    fraction =
+      ((target - part[i - 1]).dot(step) / max(step.length_squared(), 1e-30)).clamp(0.0, 1.0)
+    least = min(least, (part[i - 1] + step * fraction - target).length())
+  }
+
+  least
+}
+
+// The way that's up for text that's read in a direction.
+fn above(reading: Point, y_axis: YAxis) -> Point {
+  if y_axis == :up { point(-reading.y, reading.x) } else { point(reading.y, -reading.x) }
+}
+
+fn expect_offset(label: Label, layout: Layout, path: [Point], widths: [F64], options: Options) {
+  average = math.sum(widths) / F64(widths.size)
+  offset = options.offset
+  covered = part_of(path, layout, label.start, label.end)
+  for i, glyph in label.glyphs {
+    expect distance_to(covered, glyph.position) <= offset.abs() + (widths[i] + average) / 2.0
+  }
+
+  (from, to) = if label.is_reversed { (label.end, label.start) } else { (label.start, label.end) }
+  for (i, along, side) in [(0, from, -1.0), (widths.size - 1, to, 1.0)] {
+    if widths[i] < average / 10.0 { continue }
+    reading = direction(label.glyphs[i].angle)
+    lift = label.glyphs[i].position + reading * (side * widths[i] / 2.0) - walk(path, along)
+
+    // However the line turns, the text is on the right side, as it's within 60 degrees of the line.
+    height = lift.dot(above(reading, options.y_axis))
+    expect (if offset < 0.0 { -height } else { height }) >= (offset.abs() - average) / 2.0
+
+    // It's at exactly the offset where the line is straight, and nearly where the line turns
+    // little.
+    margin = corner_margin(widths, offset)
+    near = part_of(path, layout, along - 1.5 * margin, along + 1.5 * margin)
+    steps = List.filled_by(near.size - 1, k => near[k + 1] - near[k])
+    headings = steps.filter(step => step.length() > 1e-6).map(step => step / step.length())
+    heading = headings[headings.size / 2]
+    turn = headings.map(other => (other - heading).length()).max() else 0.0
+    up = above(if label.is_reversed { -heading } else { heading }, options.y_axis)
+    if turn < 1.0 {
+      expect is_near(lift, up * offset, turn * (offset.abs() + margin) + 1e-4)
+    }
+  }
 }
 
 fn expect_whole_and_in_order(label: Label, path: [Point], widths: [F64], options: Options) {
@@ -154,8 +178,10 @@ fn expect_cut(layout: Layout, path: [Point], padding: F64) {
 fn expect_rules(path: [Point], widths: [F64], options: Options) -> Layout {
   layout = place(path, widths, options)
   expect layout.length.is_near(length_of(path), 1e-9)
+  expect layout.is_ring == (layout.length > 0.0 and is_near(path[0], path[path.size - 1]))
   for label in layout.labels {
     expect_whole_and_in_order(label, path, widths, options)
+    expect_offset(label, layout, path, widths, options)
     expect_readable(label, options)
   }
 
@@ -168,34 +194,29 @@ test "every layout keeps the rules" (request: Request) {
   _ = expect_rules(request.path(), request.widths(), request.options())
 }
 
-// Generated requests are mostly small, and many have no room for a label.
 test "long winding paths get labels, and keep the rules" {
   set_time_limit(120s)
-  var rng = random.new(each(0..60))
-  moves = List.filled_by(20, _ => {
-    (turn, length) = (rng.below(241) - 120, 30 + rng.below(121))
-    if rng.below(4) == 0 { Move.corner(turn, length) } else { Move.curve(turn, length) }
-  })
-
-  request = Request {
-    moves,
-    is_closed: rng.below(2) == 0,
-    first_width: 9,
-    other_widths: List.filled_by(rng.below(8), _ => rng.below(15)),
-    offset: rng.below(31) - 15,
-    max_bend: 15 + rng.below(30),
-    max_tilt: none,
-    repeat_gap: rng.below(100),
-    padding: rng.below(15),
-    y_axis: if rng.below(2) == 0 { :up } else { :down },
-  }
-
+  request = winding_request(each(0..60), 20)
   expect expect_rules(request.path(), request.widths(), request.options()).labels.size >= 5
 }
 
-// How far a corner affects the text on each side, as NOTES.md gives it.
-fn corner_margin(widths: [F64], offset: F64) -> F64 {
-  max(math.sum(widths) / F64(widths.size) / 2.0, 1.5 * offset.abs())
+test "on a circle, every character is at the offset" {
+  var rng = random.new(each(0..100))
+  radius = F64(80 + rng.below(200))
+  from = rng.below(360)
+  curve = arc(radius, from, from + if rng.below(2) == 0 { 360 } else { 120 + rng.below(200) })
+  path = if rng.below(2) == 0 { curve } else { curve.reversed() }
+  widths = List.filled_by(1 + rng.below(6), _ => F64(2 + rng.below(13)))
+  options = Options { offset: F64(rng.below(61) - 30), repeat_gap: 20.0, y_axis: each(YAxis.all) }
+  labels = expect_rules(path, widths, options).labels
+  expect not labels.is_empty()
+  for label in labels {
+    for i, glyph in label.glyphs {
+      // A character is a chord, so its center is a little inside the curve.
+      foot = glyph.position - above(direction(glyph.angle), options.y_axis) * options.offset
+      expect foot.length().hypot(widths[i] / 2.0).is_near(radius, 0.5)
+    }
+  }
 }
 
 test "a straight stretch with room always gets a label" (request: Request, turn: Turn) {

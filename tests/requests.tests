@@ -1,0 +1,82 @@
+// Generates the paths, widths and options that the rules are checked on.
+
+import random
+import ../lettering { Options, Point, YAxis }
+import ../src/shapes { direction, point }
+
+pub type Degrees = Int where 0 <= it <= 180
+pub type Turn = Int where -180 <= it <= 180
+pub type Length = Int where 0 <= it <= 150
+pub type Width = Int where 0 <= it <= 14
+pub type Offset = Int where -30 <= it <= 30
+
+// A corner is sharp, and a curve spreads its turn over its length.
+pub type Move = corner(Turn, Length) | curve(Turn, Length)
+
+pub data Request {
+  moves: List<Move>,
+  is_closed: Bool,
+  first_width: Width,
+  other_widths: List<Width>,
+  offset: Offset,
+  max_bend: Degrees,
+  max_tilt: Degrees?,
+  repeat_gap: Length?,
+  padding: Width,
+  y_axis: YAxis,
+}
+
+pub fn Request.path(self) -> List<Point> {
+  var path: List<Point> = [point(0, 0)], heading = 0.0
+  for move in @moves {
+    (turn, length, steps) = match move {
+      :corner(degrees, size) => (degrees, size, 1)
+      :curve(degrees, size) => (degrees, size, 12)
+    }
+
+    for _ in 0..steps {
+      heading += F64(turn).to_radians() / F64(steps)
+      path.push(path[path.size - 1] + direction(heading) * (F64(length) / F64(steps)))
+    }
+  }
+
+  if @is_closed { path.push(path[0]) }
+  path
+}
+
+pub fn Request.widths(self) -> List<F64> {
+  [F64(@first_width)] + @other_widths.map(width => F64(width))
+}
+
+pub fn Request.options(self) -> Options {
+  Options {
+    offset: F64(@offset),
+    max_bend: F64(@max_bend).to_radians(),
+    max_tilt: F64(@max_tilt else 110).to_radians(),
+    repeat_gap: @repeat_gap.map(gap => F64(gap)),
+    padding: F64(@padding),
+    y_axis: @y_axis,
+  }
+}
+
+// Generated requests are mostly small, and many have no room for a label. These have plenty.
+pub fn winding_request(seed: Int, move_count: Size) -> Request {
+  var rng = random.new(seed)
+  moves = List.filled_by(move_count, _ => {
+    (turn, length) = (rng.below(241) - 120, 30 + rng.below(121))
+    if rng.below(4) == 0 { Move.corner(turn, length) } else { Move.curve(turn, length) }
+  })
+
+  Request {
+    moves,
+    is_closed: rng.below(2) == 0,
+    first_width: 9,
+    other_widths: List.filled_by(rng.below(8), _ => rng.below(15)),
+    offset: rng.below(31) - 15,
+    max_bend: 15 + rng.below(30),
+    max_tilt: none,
+    repeat_gap: rng.below(100),
+    padding: rng.below(15),
+    y_axis: if rng.below(2) == 0 { :up } else { :down },
+  }
+}
