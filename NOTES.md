@@ -25,7 +25,8 @@
   to be more level. It gives up as much as 0.004 more to stay a character clear of the line's ends.
 - Repeats are chosen straightest first, so the number that's placed can be fewer than would fit.
 - Stretches are tried every 1/32 of the label's width, and in the middle of each straight one. A
-  curved one with less room to spare than that can be missed.
+  curved one with less room to spare than that can be missed. With an offset of more than five labels'
+  widths, they're tried less closely, at about every 1/170 of the offset.
 - A corner affects the text for half an average character on each side, or 1.5 times the offset if
   that's more. So a straight stretch needs that much more room at each end that has a corner. A point
   that the line runs straight through isn't a corner, and nor is an open line's end.

@@ -105,6 +105,11 @@ test "a line of any length is quick if it has few points" {
   expect only_label(level(1e12), letters(2)).start.is_near(5e11 - 10.0, 1e-3)
 }
 
+test "an offset of any size is quick" {
+  path = path_of([(0, 0), (1e10, 0), (1e10, 1e9)])
+  expect only_label(path, letters(2), Options { offset: 1e9 }).straightness > 0.999
+}
+
 test "a line that runs leftward is lettered from its far end" {
   placed =
     only_label(path_of([(100, 0), (0, 0), (0, -15)]), [10.0, 4.0, 6.0], Options { max_bend: 0.0 })

@@ -23,6 +23,7 @@ pub data Station {
 pub type Rail {
   pub readonly line: Line,
   pub readonly character_width: F64,
+  pub readonly reach: F64,                  // How far along the line a corner affects the rail.
   pub readonly straight_spans: List<Span>,  // The parts of the line that no corner affects.
   stations: List<Station>,
 } where stations.size >= 2
@@ -56,7 +57,7 @@ pub fn Rail.new(take line: Line, character_width: F64, shift: F64) -> Rail {
     }
   }
 
-  Rail { line, character_width, straight_spans, stations }
+  Rail { line, character_width, reach, straight_spans, stations }
 }
 
 fn add_station(edit stations: List<Station>, position: Point, heading: Point, along: F64) {

@@ -9,6 +9,9 @@ import ./rail { Rail }
 // How many starting places are tried in each label's width of line.
 const tries_per_label = 32.0
 
+// A huge offset spreads a corner over many labels' widths, so this limits the tries in its reach.
+const most_tries_per_reach = 256.0
+
 // How many more are tried in the distance from one repeat to the next.
 const tries_per_repeat = 8.0
 
@@ -54,7 +57,7 @@ fn cost_of(trial: Label, line: Line, character_width: F64) -> F64 {
   crookedness = 1.0 - trial.straightness
   if line.is_ring {
     lean = math.sum_of(trial.glyphs, glyph => glyph.angle) / F64(trial.glyphs.size)
-    return crookedness + pull_to_level * lean.abs() / (pi / 2.0)
+    return crookedness + pull_to_level * min(lean.abs() / (pi / 2.0), 1.0)
   }
 
   off_center = ((trial.start + trial.end) / line.length() - 1.0).abs()
@@ -68,15 +71,17 @@ fn cost_of(trial: Label, line: Line, character_width: F64) -> F64 {
 fn starting_places(rail: Rail, label_width: F64, repeat_gap: F64?) -> List<F64> {
   line = rail.line
   centered = (line.length() - label_width) / 2.0
-  grid = Grid { origin: centered, step: label_width / tries_per_label }
+  spacing = max(label_width / tries_per_label, rail.reach / most_tries_per_reach)
+  grid = Grid { origin: centered, step: spacing }
+  near = max(label_width, rail.reach)
   var places: List<F64> = [0.0, centered]
   for i in 1..line.distances.size {
     start = line.distances[i - 1]
     end = line.distances[i]
     if end - start >= label_width { places.push((start + end - label_width) / 2.0) }
-    if end - start > 3.0 * label_width {
-      grid.add_marks(edit places, start, start + label_width)
-      grid.add_marks(edit places, end - 2.0 * label_width, end)
+    if end - start > 2.0 * near + label_width {
+      grid.add_marks(edit places, start, start + near)
+      grid.add_marks(edit places, end - near - label_width, end)
     } else {
       grid.add_marks(edit places, start, end)
     }
