@@ -14,12 +14,15 @@ fn length_of(path: [Point]) -> F64 {
 
 // Starts over at the end of the path, as on a ring.
 fn walk(path: [Point], distance: F64) -> Point {
-  var left = distance
+  var along = 0.0
   for _ in 0..2 {
     for i in 1..path.size {
       step = (path[i] - path[i - 1]).length()
-      if step > 0.0 and left <= step + 1e-9 { return path[i - 1].mix(path[i], left / step) }
-      left -= step
+      if step > 0.0 and distance <= along + step + 1e-9 {
+        return path[i - 1].mix(path[i], (distance - along) / step)
+      }
+
+      along += step
     }
   }
 
