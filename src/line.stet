@@ -1,6 +1,7 @@
 // A path of points, measured so that a place on it can be named by its distance from the start.
 
 import vectors { Vec2 }
+import ./ruler { Ruler }
 
 pub type Point = Vec2<F64>
 
@@ -21,6 +22,7 @@ pub type Line {
   pub readonly distances: List<F64>,
   pub readonly is_ring: Bool,
   pub readonly is_reversed: Bool = false,  // Whether it runs against the caller's path.
+  ruler: Ruler,
 } where points.size >= 2 and distances.size == points.size
 
 // Returns none if the path has no length. A repeated point is dropped, as it gives no direction.
@@ -38,12 +40,20 @@ pub fn Line.measure(path: [Point]) -> Line? {
   if points.size < 2 { return none }
   seam = (points[points.size - 1] - points[0]).length()
   is_ring = seam <= seam_tolerance * distances[distances.size - 1]
-  Line { points, distances, is_ring }
+  ruler = Ruler.new(distances, distance => distance)
+  Line { points, distances, is_ring, ruler }
 }
 
 pub fn Line.reversed(self) -> Line {
   distances = @distances.reversed().map(distance => @length() - distance)
-  Line { points: @points.reversed(), distances, is_ring: @is_ring, is_reversed: not @is_reversed }
+  ruler = Ruler.new(distances, distance => distance)
+  Line {
+    points: @points.reversed(),
+    distances,
+    is_ring: @is_ring,
+    is_reversed: not @is_reversed,
+    ruler,
+  }
 }
 
 // Converts a stretch of this line to distances along the caller's path. One that crosses a ring's
@@ -68,10 +78,15 @@ fn Line.lap_start(self, distance: F64) -> F64 {
   if @is_ring { (distance / @length()).floor() * @length() } else { 0.0 }
 }
 
+// Returns how many of the points are at or before a distance.
+fn Line.points_through(self, distance: F64) -> Size {
+  @ruler.count_through(@distances, each => each, distance)
+}
+
 // A distance beyond an end of an open line gives that end.
 pub fn Line.point_at(self, along: F64) -> Point {
   distance = along - @lap_start(along)
-  next = @distances.partition_point(each => each <= distance)
+  next = @points_through(distance)
   if next == 0 { return @points[0] }
   if next == @points.size { return @points[next - 1] }
 
@@ -83,7 +98,7 @@ pub fn Line.point_at(self, along: F64) -> Point {
 pub fn Line.segment_at(self, distance: F64) -> (F64, F64) {
   require 0.0 <= distance < @length()
 
-  next = @distances.partition_point(each => each <= distance)
+  next = @points_through(distance)
   (@distances[next - 1], @distances[next])
 }
 
@@ -134,7 +149,7 @@ pub fn Line.between(self, start: F64, end: F64) -> List<Point> {
 }
 
 fn Line.add_corners(self, edit part: List<Point>, after: F64, before: F64) {
-  for i in @distances.partition_point(each => each <= after)..@points.size {
+  for i in @points_through(after)..@points.size {
     if @distances[i] >= before { break }
     part.push(@points[i])
   }

@@ -3,6 +3,7 @@
 // inside of a curve and spreading on the outside.
 
 import ./line { Line, Point, Span }
+import ./ruler { Ruler }
 
 // A walk gives up after this many widths of line have failed to yield one character. The line is
 // a tangle there, and following it from every starting place would take quadratic time.
@@ -26,6 +27,7 @@ pub type Rail {
   pub readonly reach: F64,                  // How far along the line a corner affects the rail.
   pub readonly straight_spans: List<Span>,  // The parts of the line that no corner affects.
   stations: List<Station>,
+  ruler: Ruler,
 } where stations.size >= 2
 
 // A place on a rail, and the index of the first station that's still ahead of it.
@@ -57,7 +59,8 @@ pub fn Rail.new(take line: Line, character_width: F64, shift: F64) -> Rail {
     }
   }
 
-  Rail { line, character_width, reach, straight_spans, stations }
+  ruler = Ruler.new(stations, station => station.along)
+  Rail { line, character_width, reach, straight_spans, stations, ruler }
 }
 
 fn add_station(edit stations: List<Station>, position: Point, heading: Point, along: F64) {
@@ -95,7 +98,7 @@ fn station_distances(line: Line, straight_spans: [Span], smoothing: F64, reach: 
 
 // Returns none for a distance that's off the rail.
 pub fn Rail.spot_at(self, along: F64) -> Spot? {
-  next = @stations.partition_point(station => station.along <= along)
+  next = @ruler.count_through(@stations, station => station.along, along)
   if next == 0 or next == @stations.size { return none }
 
   behind = @stations[next - 1]
