@@ -54,8 +54,22 @@ which are those that average under 1e-100, or under 1e-12 of the path's length, 
 - The path's `length`, and whether it `is_ring`.
 
 Labels are only kept apart along the path. Nothing looks for collisions with other lines, or with a
-part of the same line that doubles back. The work grows with the points and the repeats, and a
-million points take about two seconds and 200 MB.
+part of the same line that doubles back.
+
+## Time and memory
+The work grows with the number of points, and with how many characters long the line is, though one
+segment counts for at most about three labels' widths. Repeats need memory for every stretch that's
+tried, which is more for a short label, and with them all of a long segment counts. These are for
+characters 8 wide, on one core, including the path itself:
+
+| Points | Apart | Characters | One label | With `offset` 10 and `repeat_gap` 200 |
+|-|-|-|-|-|
+| 1,000,000 | 1 | 10 | 1 s, 170 MB | 1.5 s, 190 MB |
+| 1,000,000 | 20 | 10 | 11 s, 680 MB | 22 s, 1.5 GB |
+| 1,000,000 | 20 | 3 | 15 s, 820 MB | 46 s, 2.9 GB |
+| 100,000 | 200 | 10 | 9 s, 140 MB | 16 s, 800 MB |
+
+Nothing limits the number of repeats, so clip a path to the view before you label it.
 
 ## What's proved, and what's tested
 Proved of every layout that `place` returns, in floating-point arithmetic:

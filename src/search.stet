@@ -35,12 +35,27 @@ pub data Stretch {
   cost: F64,   // The lower, the better.
 } where start <= end
 
+// With no repeats, it keeps only the best, since a long line's stretches can take gigabytes.
 pub fn find_stretches(rail: Rail, widths: [F64], options: Options) -> List<Stretch> {
-  starting_places(rail, math.sum(widths), options.repeat_gap).filter_map(along => {
-    trial = try label.set(rail, along, widths, options)
+  var found = List<Stretch>()
+  for along in starting_places(rail, widths.sum(), options.repeat_gap) {
+    trial = label.set(rail, along, widths, options) else continue
     cost = cost_of(trial, rail.line, rail.character_width)
-    Stretch { start: trial.start, end: trial.end, is_reversed: trial.is_reversed, along, cost }
-  })
+    if options.repeat_gap is none and found.last() is some(best) {
+      if cost >= best.cost { continue }
+      found.clear()
+    }
+
+    found.push(Stretch {
+      start: trial.start,
+      end: trial.end,
+      is_reversed: trial.is_reversed,
+      along,
+      cost,
+    })
+  }
+
+  found
 }
 
 // Sets the label again, on the rail that the stretch was found on.

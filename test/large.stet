@@ -25,6 +25,12 @@ fn main() {
   check("a million points", river, 10, Options { offset: 10.0, repeat_gap: 200.0 }, 1800, 3800)
   check("a label of 10,000 characters", river[..200_000], 10_000, Options {}, 1, 1)
 
+  // These have points that are further apart, so it's their length that takes the time.
+  road = List.filled_by(1_000_000, i => Point { x: 20.0 * F64(i), y: 30.0 * (F64(i) / 9.0).sin() })
+  check("a million points, 20 apart", road, 10, Options {}, 1, 1)
+  route = List.filled_by(100_000, i => Point { x: 200.0 * F64(i), y: 30.0 * F64(i).sin() })
+  check("100,000 points, 200 apart", route, 10, Options {}, 1, 1)
+
   straight = [Point { x: 0.0, y: 0.0 }, Point { x: 1e7, y: 0.0 }]
   check("100,000 repeats", straight, 5, Options { repeat_gap: 60.0 }, 99_999, 100_000)
 
