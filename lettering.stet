@@ -31,6 +31,13 @@ pub data Layout {
 // repeats it if that's asked for. Finding no room isn't a failure: it gives no labels, and the
 // whole line as one piece.
 pub fn place(path: [Point], widths: [F64], options: Options = Options {}) -> Layout fails Problem {
+  // A number that's out of range is refused, and nothing else is but characters that are too small.
+  claim if input.is_valid(path, widths, options) {
+    succeeds or fails :characters_too_small
+  } else {
+    fails
+  }
+
   // Every label is whole and readable.
   claim if succeeds {
     every placed in result.labels {
@@ -85,6 +92,7 @@ spec fn are_apart(labels: [Label], repeat_gap: F64?, is_ring: Bool, length: F64)
 }
 
 fn place_labels(measured: Line, widths: [F64], options: Options) -> List<Label> {
+  claim succeeds or fails :characters_too_small
   claim if succeeds {
     are_apart(result, options.repeat_gap, measured.is_ring, measured.length())
   }

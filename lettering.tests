@@ -343,3 +343,22 @@ test "characters that rounding would swallow are refused" {
   expect place(level(100.0), letters(1), Options { offset: 1e20 }) fails :characters_too_small
   expect place(level(1e-150), [1e-151]) fails :characters_too_small
 }
+
+test "characters are accepted down to the limits that README.md gives" {
+  expect only_label(level(1e12), [1.01]).glyphs.size == 1
+  expect place(level(1e12), [0.99]) fails :characters_too_small
+  expect only_label(level(1e-99), [1.01e-100]).glyphs.size == 1
+  expect place(level(1e-99), [0.99e-100]) fails :characters_too_small
+  expect only_label(path_of([(-1e100, 1e100), (1e100, 1e100)]), [1e100]).glyphs.size == 1
+}
+
+test "a refusal names what's wrong" {
+  expect "{Problem.bad_point(3)}".starts_with("point 3 ")
+  expect "{Problem.bad_width(4)}".starts_with("width 4 ")
+  expect "{Problem.characters_too_small}".contains("too small")
+  expect "{Problem.bad_offset}".starts_with("offset ")
+  expect "{Problem.bad_max_bend}".starts_with("max_bend ")
+  expect "{Problem.bad_max_tilt}".starts_with("max_tilt ")
+  expect "{Problem.bad_repeat_gap}".starts_with("repeat_gap ")
+  expect "{Problem.bad_padding}".starts_with("padding ")
+}

@@ -60,8 +60,21 @@ const smallest = 1e-100
 // An F64 has 16 digits, so this leaves 4 for a position within a character.
 const finest_detail = 1e-12
 
+// The ranges that README.md gives.
+pub spec fn is_valid(path: [Point], widths: [F64], options: Options) -> Bool {
+  (every point in path { point.x.abs() <= 1e100 and point.y.abs() <= 1e100 })
+    and (every width in widths { 0.0 <= width <= 1e100 })
+    and options.offset.abs() <= 1e100
+    and 0.0 <= options.max_bend <= pi
+    and 0.0 <= options.max_tilt <= pi
+    and 0.0 <= (options.repeat_gap else 0.0) <= 1e100
+    and 0.0 <= options.padding <= 1e100
+}
+
 // Each test is written so that a NaN fails it.
 pub fn check_input(path: [Point], widths: [F64], options: Options) fails Problem {
+  claim succeeds == is_valid(path, widths, options)
+
   if path.find_where(point => not is_in_range(point)) is some(i) { fail :bad_point(i) }
   if widths.find_where(width => not is_length(width)) is some(i) { fail :bad_width(i) }
   if not is_length(options.offset.abs()) { fail :bad_offset }
