@@ -69,8 +69,12 @@ pub fn place(path: [Point], widths: [F64], options: Options = Options {}) -> Lay
   }
 
   // No option can put two labels on the same part of the path.
+  claim if succeeds { cutting.are_ordered(result.labels) }
+
+  // The pieces are the line between the labels, and none of the room for them.
   claim if succeeds {
-    every i in 1..result.labels.size { result.labels[i - 1].end <= result.labels[i].start }
+    cutting.fill_gaps(result.pieces, result.labels, options.padding, result.length, result.is_ring)
+      and cutting.are_clear(result.pieces, result.labels, options.padding)
   }
 
   input.check_input(path, widths, options)
@@ -93,6 +97,10 @@ spec fn are_apart(labels: [Label], repeat_gap: F64?, is_ring: Bool, length: F64)
 
 fn place_labels(measured: Line, widths: [F64], options: Options) -> List<Label> {
   claim succeeds or fails :characters_too_small
+  claim if succeeds {
+    every placed in result { placed.start <= placed.end }
+  }
+
   claim if succeeds {
     are_apart(result, options.repeat_gap, measured.is_ring, measured.length())
   }
