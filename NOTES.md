@@ -33,10 +33,12 @@
 - The text follows the line averaged over one character's width. The pieces keep the exact points,
   apart from repeated ones.
 - A character under a tenth of the average width, such as a combining accent, keeps the angle of the
-  one before it.
+  one before it. A stretch isn't used if such a character would stray from its place in the text.
 - Whatever the bend limit, no character is set more than 60° off the line's own direction, as it
   would be across a hairpin or inside a curve that's tighter than the offset. Nor is one set where
   eight characters' worth of line tangles up within one.
+- A turn of under a millionth of a radian is taken for rounding. More than a billion characters'
+  widths from the origin, rounding is larger, so a bend limit of 0 can refuse a straight stretch.
 - A path is a ring if its ends are within a billionth of its length. A ring that's too short for
   the repeat gap still gets one label.
 - Text with no width gets no label. A path with no length has no pieces either.

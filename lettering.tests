@@ -302,7 +302,13 @@ test "a label doesn't lap a ring" {
     361,
     i => point(F64(i).to_radians().sin() * 30.0, F64(2 * i).to_radians().sin() * 15.0),
   )
-  expect place(figure_eight, letters(20), Options { max_bend: pi, max_tilt: pi }).labels == []
+  options = Options { max_bend: pi, max_tilt: pi }
+  expect place(figure_eight, letters(20), options).labels == []
+
+  // Stood on end, it never heads left, so only its length of 366 can stop the text.
+  standing = figure_eight.map(each => each.perpendicular() * 2.0)
+  expect only_label(standing, letters(36), options).glyphs.size == 36
+  expect place(standing, letters(each(37..45)), options).labels == []
 }
 
 test "a hairpin at a ring's seam doesn't score as straighter than straight" {

@@ -263,6 +263,41 @@ test "the only straight stretch gets a label, with no room to spare" {
   expect expect_rules(path, widths, Options { offset, max_bend: 0.0, max_tilt }).labels.size == 1
 }
 
+// Scaling by a power of 2 is exact, so any difference is a length or a tolerance that's built in.
+test "the units don't matter" {
+  request = winding_request(each(0..10), 6)
+  scale = 2.0.powi(each(-320, -20, 20, 310))
+  options = request.options()
+  plain = place(request.path(), request.widths(), options)
+  scaled = place(
+    request.path().map(each => each * scale),
+    request.widths().map(width => width * scale),
+    Options {
+      ..options,
+      offset: options.offset * scale,
+      repeat_gap: options.repeat_gap.map(gap => gap * scale),
+      padding: options.padding * scale,
+    },
+  )
+
+  expect not plain.labels.is_empty()
+  expect scaled.labels.map(
+    label => label.glyphs.map(glyph => (glyph.position / scale, glyph.angle))
+  ) == plain.labels.map(label => label.glyphs.map(glyph => (glyph.position, glyph.angle)))
+  expect scaled.pieces.map(piece => piece.points.map(each => each / scale))
+    == plain.pieces.map(piece => piece.points)
+}
+
+// Rounding is at its worst here, and could fail the check that characters are end to end.
+test "a path that's as far from the origin as is allowed gets its labels" {
+  request = winding_request(each(0..40), 10)
+  widths = request.widths()
+  far = point(0.99e12, -0.99e12) * (math.sum(widths) / F64(widths.size))
+  near_count = place(request.path(), widths, request.options()).labels.size
+  far_count = place(request.path().map(each => each + far), widths, request.options()).labels.size
+  expect near_count >= 3 and (far_count - near_count).abs() <= 2
+}
+
 // A generated F64 can be anything, so this is about panics and endless loops.
 test "any numbers give a layout or a refusal" (
   pairs: List<(F64, F64)>,
