@@ -70,6 +70,12 @@ test "a straight stretch beats a gentle curve in the middle" {
   expect placed.straightness > 0.9999 and placed.start > 250.0
 }
 
+test "a straight stretch at the very end beats a curve that's over 0.005 less straight" {
+  // On a radius of 100, a label of 40 has a straightness of 0.993.
+  path = [point(-41, -100)] + arc(100.0, 270, 340)
+  expect only_label(path, letters(4)).straightness > 0.999
+}
+
 test "the gentler of two curves is chosen" {
   tight = arc(40.0, 180, 270).map(each => each + point(0, 40))
   wide = arc(200.0, 270, 286).map(each => each + point(0, 200))
@@ -272,6 +278,12 @@ test "a label can cross the seam of a ring, and leaves one piece" {
   expect layout.pieces[0].end.is_near(placed.start, 1e-9)
 }
 
+test "a path is only a ring if its ends are within a billionth of its length" {
+  miss = each(0.9e-7, 1.1e-7)
+  square = path_of([(0, 0), (25, 0), (25, 25), (0, 25), (0, miss)])
+  expect place(square, letters(1)).is_ring == (miss < 1e-7)
+}
+
 test "a ring's piece runs through the seam" {
   layout = place(path_of([(0, 0), (50, 50), (-50, 50), (0, 0)]), letters(8))
   expect layout.pieces.size == 1 and layout.pieces[0].points.size == 5
@@ -367,4 +379,16 @@ test "a refusal names what's wrong" {
   expect "{Problem.bad_max_tilt}".starts_with("max_tilt ")
   expect "{Problem.bad_repeat_gap}".starts_with("repeat_gap ")
   expect "{Problem.bad_padding}".starts_with("padding ")
+}
+
+// The claims are about whatever limits are given, so they say nothing of these.
+test "the defaults are those that README.md gives" {
+  expect Options {} == Options {
+    offset: 0.0,
+    max_bend: 25.0.to_radians(),
+    max_tilt: 110.0.to_radians(),
+    repeat_gap: none,
+    padding: 0.0,
+    y_axis: :down,
+  }
 }

@@ -12,6 +12,11 @@ test "the tries grow with the line's length, up to three labels' widths for each
   expect F64(starting_places(rail, 80.0, none).size) <= 34.0 * labels_long + 5.0
 }
 
+test "a curve is tried at every 1/32 of the label's width" {
+  places = starting_places(wave(20.0), 80.0, none).filter(place => place >= 0.0).sorted()
+  for i in 1..places.size { expect places[i] - places[i - 1] <= 2.5 + 1e-9 }
+}
+
 test "with no repeats, only the best stretch is kept" {
   widths = List.filled(10, 8.0)
   kept = find_stretches(wave(20.0), widths, Options {})
