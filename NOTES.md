@@ -4,9 +4,12 @@
   path between the end of one and the start of the next, which is the stricter reading.
 - **Does "upright" apply to the label, or to each character?** A label as a whole always reads left
   to right, or upward if it's vertical. Single characters may lean a little past vertical, up to
-  `max_tilt`, or else a line that wavers as it runs north could never be labeled.
+  `max_tilt`, or else a line that wavers as it runs north could never be labeled. A caller who raises
+  `max_tilt` can get characters that are upside down, in a label that still reads left to right.
 - **Which side does the offset go to when a label is flipped?** Always above the text as it's read,
   so that all of a line's labels look alike, whichever way its points run.
+- **Does a straight stretch get a label if it's steeper than `max_tilt`?** No, the caller's limit
+  comes before rule 7. With the default limit, no stretch is too steep.
 - **Should a label avoid other parts of its own line?** The spec only measures along the path, so
   where a path crosses or retraces itself, a label can meet the line or another repeat.
 

@@ -72,18 +72,40 @@ characters 8 wide, on one core, including the path itself:
 Nothing limits the number of repeats, so clip a path to the view before you label it.
 
 ## What's proved, and what's tested
-Proved of every layout that `place` returns, in floating-point arithmetic:
+All of this is about every layout that `place` returns, in floating-point arithmetic.
+
+**Proved:**
 - Each label has exactly one glyph for each width.
-- Neighboring characters' angles differ by at most `max_bend`, and none leans by more than `max_tilt`.
 - Labels are in order along the path, and each `end` is at least `repeat_gap` before every later
   `start`. On a ring, that also holds across the seam. With no `repeat_gap`, there's at most one label.
+- A piece runs from each label's padding to the next one's, and to each end of an open line, unless
+  that's under 1e-14 of the line. With no label, one piece runs the whole length. No piece runs into
+  a label or its padding. This is about the pieces' `start` and `end`, and stops at a ring's seam.
+- A number that's out of range is refused. If there's none, the only possible refusal is
+  `characters_too_small`.
 
-The geometry behind those numbers is only tested, on examples and generated paths. That covers:
-- measuring the path and recognizing a ring, and that a label's glyphs lie between its `start` and `end`;
-- that characters are in order, end to end, at the offset, and read from left to right;
-- that a label is found where there's room, and on the straightest stretch;
-- that the pieces are exactly the rest of the line;
-- refusing bad input, and not panicking or hanging on any other.
+**Checked on every call.** A stretch that breaks one of these is passed over, and it's proved that no
+label is returned without passing. They're about the glyphs as you draw them.
+- Neighboring characters' angles differ by at most `max_bend`, and none leans by more than `max_tilt`.
+- Characters are in order: each center is ahead of the last, in the direction that the two are read.
+  That leaves out a pair that together is under a tenth of the average width.
+- Each character begins where the last one ends, to within a hundredth of the widest of the two and
+  the average. One that's under a tenth of the average may be out by half its own width more.
+- The text ends to the right of where it begins, or straight above it (within 1e-7 radians), whatever
+  `max_tilt` is. Only `max_tilt` limits single characters, so if you raise it, some can be upside down.
 
-A chosen label is set a second time to get its glyphs. That it lands on the same stretch is checked
-on every call.
+A chosen label is set a second time to get its glyphs. That it lands on the same stretch is also
+checked on every call, and would be a panic.
+
+**Only tested,** on examples and generated paths. Nothing above says that any label is found, or ties
+a glyph or a piece's points to your path. So these are left to tests:
+- that a straight stretch with room gets a label, with no more room at its corners than NOTES.md gives;
+- that the straightest stretch is chosen, against a search that's four times as close, and that its
+  score is right, on arcs;
+- that the text is at the offset, on the right side, and beside the path between `start` and `end`;
+- measuring the path and recognizing a ring, which give the `length` and `is_ring` that the proofs use;
+- the pieces' points and order, that no two overlap, and the pieces at a ring's seam;
+- when characters are too small, and not panicking or hanging on other input.
+
+Time and memory were measured by hand. test/large.stet runs inputs of that size, and only checks how
+many labels they get.
