@@ -8,7 +8,7 @@ import ./src/line { Line }
 import ./src/options as input
 import ./src/rail { Rail }
 import ./src/reading
-import ./src/search
+import ./src/search { Stretch }
 import ./src/spacing
 
 pub type Point = line.Point
@@ -140,5 +140,17 @@ fn place_labels(measured: Line, widths: [F64], options: Options) -> List<Label> 
     labels.push(search.label_on(stretch, guide, widths, options))
   }
 
+  // The labels are as far apart as their stretches, which is slow to prove amid all the rest.
+  proof if options.repeat_gap is some(gap) { spacing_carries_over(chosen, labels, gap, lap) }
+
   labels
+}
+
+proof fn spacing_carries_over(chosen: [Stretch], labels: [Label], gap: F64, lap: F64) {
+  require spacing.are_spaced(chosen, gap, lap), labels.size == chosen.size
+  require every k in 0..labels.size {
+    labels[k].start == chosen[k].start and labels[k].end == chosen[k].end
+  }
+
+  claim are_apart(labels, gap, true, lap)
 }
