@@ -107,6 +107,13 @@ test "a single character keeps off a corner" {
   expect placed.glyphs[0].angle.abs().to_degrees().is_near(45.0, 1.0)
 }
 
+test "an offset label goes beside a long leg, and not across the tip of a hairpin" {
+  peak = path_of([(-9, 500), (0, 0), (9, 500)])
+  placed = only_label(peak, List.filled(3, 8.0), Options { offset: 20.0 })
+  expect placed.end < 500.0 or placed.start > 500.1
+  expect placed.glyphs.all(glyph => glyph.angle.abs().to_degrees().is_near(89.0, 1.0))
+}
+
 test "a line of any length is quick if it has few points" {
   expect only_label(level(1e12), letters(2)).start.is_near(5e11 - 10.0, 1e-3)
 }
