@@ -33,13 +33,17 @@
 - A corner affects the text for half an average character on each side, or 1.5 times the offset if
   that's more. So a straight stretch needs that much more room at each end that has a corner. A point
   that the line runs straight through isn't a corner, and nor is an open line's end.
+- Offset text starts to turn before a corner, so there it can slant from the line, and be nearer to
+  it. Outside the corner, it keeps 0.8 of the offset, less a quarter of a character.
 - The text follows the line averaged over one character's width. The pieces keep the exact points,
   apart from repeated ones.
 - A character under a tenth of the average width, such as a combining accent, keeps the angle of the
   one before it. A stretch isn't used if such a character would stray from its place in the text.
 - Whatever the bend limit, no character is set more than 60° off the line's own direction, as it
-  would be across a hairpin or inside a curve that's tighter than the offset. Nor is one set where
-  eight characters' worth of line tangles up within one.
+  would be across a hairpin or inside a curve that's tighter than the offset. That direction is taken
+  over all that a corner affects, so offset text can curve around the outside of a hairpin, or run
+  along a zigzag that's finer than the offset.
+- No character is set where eight characters' worth of line tangles up within one.
 - A turn of under a millionth of a radian is taken for rounding. More than a billion characters'
   widths from the origin, rounding is larger, so a bend limit of 0 can refuse a straight stretch.
 - A path is a ring if its ends are within a billionth of its length. A ring that's too short for

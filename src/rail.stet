@@ -13,9 +13,13 @@ const tangle_widths = 8.0
 // exact fit.
 const overhang = 1e-9
 
+// A step in a swing needn't turn by less than this, however long it is. That keeps a swing to 40
+// steps, and changes a label's straightness by about 0.0003.
+const least_swing = 0.05
+
 pub data Station {
   position: Point,
-  heading: Point,  // The way that the line runs here, as a unit vector, or 0 where it doubles back.
+  heading: Point,  // The way that the line runs here: a unit vector, or shorter where it swings.
   along: F64,      // The distance along the line that this stands for.
   traveled: F64,   // The distance along the rail itself.
 }
@@ -43,13 +47,15 @@ pub fn Rail.new(take line: Line, character_width: F64, shift: F64) -> Rail {
   // A heading that swung around a right angle any faster would throw the inside rail into a loop.
   reach = max(smoothing, 1.5 * shift.abs())
   straight_spans = line.straight_spans(reach)
-  var stations = List<Station>()
+  var stations = List<Station>(), last_foot: Station? = none
   for along in station_distances(line, straight_spans, smoothing, reach) {
     // Near an end, looking further one way than the other would skew the heading on a curve.
     radius = max(smoothing, line.reach_at(along, reach))
     heading = (line.point_at(along + radius) - line.point_at(along - radius)).normalize_or_zero()
-    position = line.smoothed_at(along, smoothing) + heading.perpendicular() * shift
-    add_station(edit stations, position, heading, along)
+    foot = Station { position: line.smoothed_at(along, smoothing), heading, along, traveled: 0.0 }
+    if last_foot is some(last) { add_swing(edit stations, last, foot, shift, smoothing / 2.0) }
+    add_station(edit stations, foot.position + heading.perpendicular() * shift, heading, along)
+    last_foot = foot
   }
 
   // A second lap lets a label run across the seam.
@@ -71,6 +77,20 @@ fn add_station(edit stations: List<Station>, position: Point, heading: Point, al
   }
 
   stations.push(Station { position, heading, along, traveled })
+}
+
+// Where the heading swings between two places on the line, the offset carries the rail a long way
+// around. This adds stations on that curve, about `step` apart. A shortcut across it would be too
+// near the line, and would score as straight.
+fn add_swing(edit stations: List<Station>, from: Station, to: Station, shift: F64, step: F64) {
+  swing = (to.heading - from.heading).length()
+  steps = (swing / max(step / shift.abs(), least_swing)).ceil().to_int()
+    else panic("headings are no longer than 1")
+  for i in 1..steps {
+    foot = from.mix(to, F64(i) / F64(steps))
+    position = foot.position + foot.heading.normalize_or_zero().perpendicular() * shift
+    add_station(edit stations, position, foot.heading, foot.along)
+  }
 }
 
 // Stations are close together at the line's points, thin out away from them, and skip what's beyond

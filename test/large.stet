@@ -37,4 +37,5 @@ fn main() {
   var rng = random.new(1)
   parked = List.filled_by(1_000_000, _ => Point { x: rng.float(), y: rng.float() })
   check("a million points in one spot", parked, 10, Options { repeat_gap: 200.0 }, 0, 0)
+  check("the same, with an offset", parked, 10, Options { offset: 10.0, repeat_gap: 200.0 }, 0, 0)
 }
