@@ -72,7 +72,8 @@ test "a straight stretch beats a gentle curve in the middle" {
 
 test "a straight stretch at the very end beats a curve that's over 0.005 less straight" {
   // On a radius of 100, a label of 40 has a straightness of 0.993.
-  path = [point(-41, -100)] + arc(100.0, 270, 340)
+  // The stretch runs into the curve, or meets it at a corner, which leaves no room to slide along.
+  path = each([point(-41, -100)] + arc(100.0, 270, 340), [point(-145.5, 0)] + arc(100.0, 180, 300))
   expect only_label(path, letters(4)).straightness > 0.999
 }
 

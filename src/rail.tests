@@ -38,6 +38,14 @@ test "a step gives up in a tangle" {
   expect rail.step(190.0, 8.0) is not none
 }
 
+// Characters are 8 wide here, so that's 64 of line, which includes the way out of the scribble.
+test "a tangle is eight characters' worth of line, even for a narrow character" {
+  width = each(8, 2)
+  line_needed = each(60, 70)
+  scribble = List.filled_by(line_needed - width, i => point(F64(i % 2), 0))
+  expect (rail_of(scribble + [point(100, 0)]).step(0.0, F64(width)) is none) == (line_needed > 64)
+}
+
 test "a long straight line needs only a few stations" {
   expect rail_of(path_of([(0, 0), (1e9, 0), (1e9, 1e9)])).stations.size < 12
 }
