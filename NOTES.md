@@ -11,7 +11,13 @@
 - **Does a straight stretch get a label if it's steeper than `max_tilt`?** No, the caller's limit
   comes before rule 7. With the default limit, no stretch is too steep.
 - **Should a label avoid other parts of its own line?** The spec only measures along the path, so
-  where a path crosses or retraces itself, a label can meet the line or another repeat.
+  where a path crosses or retraces itself, a label can meet the line or another repeat. It can also
+  happen inside a sharp corner: on (0, 0), (130, 480), (260, 0), with characters 8 wide and an offset
+  of 10, the label starts on the other leg. To avoid it, we'd need to be told the text's height.
+- **Should a noisy line be simplified first?** It isn't, so a series of 20,000 points across 800
+  pixels that wavers by half a pixel is a tangle, and gets no label, though it looks straight.
+- **Should the number of repeats be limited?** It isn't, so two points a billion apart, with a repeat
+  every 280, take 50 s and 2 GB, and a much longer line runs out of memory instead of being refused.
 
 ## Rules that must always hold
 1. My label is placed whole, with its characters in order, or it isn't placed at all.

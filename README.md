@@ -54,13 +54,16 @@ which are those that average under 1e-100, or under 1e-12 of the path's length, 
 - The path's `length`, and whether it `is_ring`.
 
 Labels are only kept apart along the path. Nothing looks for collisions with other lines, or with a
-part of the same line that doubles back.
+part of the same line that doubles back, such as the other side of a sharp corner.
+
+A line whose jitter makes it about eight times as long as it looks gets no label, so simplify a dense,
+noisy series first.
 
 ## Time and memory
 The work grows with the number of points, and with how many characters long the line is, though one
-segment counts for at most about three labels' widths. Repeats need memory for every stretch that's
-tried, which is more for a short label, and with them all of a long segment counts. These are for
-characters 8 wide, on one core, including the path itself:
+segment counts for at most about three labels' widths, or 17 with a large offset. Repeats need memory
+for every stretch that's tried, which is more for a short label, and with them all of a long segment
+counts. These are for characters 8 wide, on one core, including the path itself:
 
 | Points | Apart | Characters | One label | With `offset` 10 and `repeat_gap` 200 |
 |-|-|-|-|-|
@@ -68,6 +71,9 @@ characters 8 wide, on one core, including the path itself:
 | 1,000,000 | 20 | 10 | 11 s, 680 MB | 22 s, 1.5 GB |
 | 1,000,000 | 20 | 3 | 15 s, 820 MB | 46 s, 2.9 GB |
 | 100,000 | 200 | 10 | 9 s, 140 MB | 16 s, 800 MB |
+
+An offset needs more memory where the line is tangled. A million points in one spot take 280 MB with
+an offset of 10, and 740 MB with one of 100.
 
 Nothing limits the number of repeats, so clip a path to the view before you label it.
 
@@ -102,7 +108,8 @@ a glyph or a piece's points to your path. So these are left to tests:
 - that a straight stretch with room gets a label, with no more room at its corners than NOTES.md gives;
 - that the straightest stretch is chosen, against a search that's four times as close, and that its
   score is right, on arcs;
-- that the text is at the offset, on the right side, and beside the path between `start` and `end`;
+- that the text is at the offset, on the right side, and beside the path between `start` and `end`,
+  and that outside a corner it's no nearer than NOTES.md gives;
 - measuring the path and recognizing a ring, which give the `length` and `is_ring` that the proofs use;
 - the pieces' points and order, that no two overlap, and the pieces at a ring's seam;
 - when characters are too small, and not panicking or hanging on other input.
