@@ -57,6 +57,24 @@ test "a stretch is tried that's far from a corner, but within the reach of a lar
   expect_straightest(path, [0.0, 8.0], options)
 }
 
+test "a label can curve onto a leg that's just at the tilt limit" {
+  request = Request {
+    moves: [:curve(3, 6), :corner(2, 21)],
+    is_closed: false,
+    first_width: 11,
+    other_widths: [0, 8],
+    offset: -7,
+    max_bend: 1,
+    max_tilt: 5,
+    repeat_gap: none,
+    padding: 0,
+    y_axis: :down,
+  }
+
+  expect place(request.path(), request.widths(), request.options()).labels.size == 1
+  expect_straightest(request.path(), request.widths(), request.options())
+}
+
 // The score itself is checked here, against that of a circular arc.
 test "the gentlest of several arcs is chosen, and scored as an arc" {
   var rng = random.new(each(0..100))
