@@ -319,6 +319,24 @@ test "the only straight stretch gets a label, with no room to spare" {
   expect expect_rules(path, widths, Options { offset, max_bend: 0.0, max_tilt }).labels.size == 1
 }
 
+// The line's steepest legs are just at the limit, and most labels run onto or off one.
+test "rounding at the tilt limit doesn't decide where labels go" {
+  var rng = random.new(each(0..200))
+  steepest = F64(1 + rng.below(89)).to_radians()
+  var path: List<Point> = [point(0, 0)]
+  for i in 0..8 {
+    slope = if i % 2 == 0 { max(steepest - 0.3 * rng.float(), 0.0) } else { steepest }
+    path.push(path[i] + direction(slope) * (10.0 + 30.0 * rng.float()))
+  }
+
+  widths = List.filled_by(2 + rng.below(5), _ => F64(4 + rng.below(7)))
+  options = Options { offset: F64(rng.below(9) - 4), repeat_gap: each(none, 0.0) }
+  at_limit = expect_rules(path, widths, Options { ..options, max_tilt: steepest }).labels
+  with_slack = place(path, widths, Options { ..options, max_tilt: steepest + 1e-9 }).labels
+  expect not at_limit.is_empty()
+  expect at_limit.map(label => label.start) == with_slack.map(label => label.start)
+}
+
 // Scaling by a power of 2 is exact, so any difference is a length or a tolerance that's built in.
 test "the units don't matter" {
   request = winding_request(each(0..10), 6)
