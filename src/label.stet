@@ -43,7 +43,7 @@ pub fn set(rail: Rail, along: F64, widths: [F64], options: Options) -> Label? {
 
   first = try rail.spot_at(along)
   var glyphs = List<Glyph>(), spot = first
-  var angle = starting_angle(first.station.heading, options.max_tilt)
+  var angle = angle_of(first.station.heading, options.max_tilt)
   glyphs.reserve(widths.size)
   for width in widths {
     next = try rail.advance(spot, width)
@@ -53,7 +53,7 @@ pub fn set(rail: Rail, along: F64, widths: [F64], options: Options) -> Label? {
         return none
       }
 
-      own_angle = angle_of(chord)
+      own_angle = angle_of(chord, options.max_tilt)
       if (own_angle - angle).abs() >= least_turn { angle = own_angle }
     }
 
@@ -83,12 +83,10 @@ fn follows_line(chord: Point, station: Station) -> Bool {
   chord.dot(station.heading) > 0.5 * chord.length()
 }
 
-fn angle_of(direction: Point) -> F64 { direction.y.atan2(direction.x) }
-
-// Beside a corner, rounding can tip the heading of a straight stretch. That mustn't slant level
-// text, or take text that's just at the tilt limit over it.
-fn starting_angle(heading: Point, max_tilt: F64) -> F64 {
-  angle = angle_of(heading)
+// Rounding can tip the direction of a straight stretch. That mustn't slant level text, or take text
+// that's just at the tilt limit over it.
+fn angle_of(direction: Point, max_tilt: F64) -> F64 {
+  angle = direction.y.atan2(direction.x)
   if angle.abs() < least_turn / 2.0 { return 0.0 }
   if angle.abs() < max_tilt + least_turn / 2.0 { angle.clamp(-max_tilt, max_tilt) } else { angle }
 }

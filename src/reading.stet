@@ -9,7 +9,7 @@ import ./options { YAxis }
 pub const thin = 0.1
 
 // A label counts as vertical if it leans from vertical by no more than this, which allows for
-// rounding. It's less than `label.starting_angle` forgives, so that with a tilt limit of 90
+// rounding. It's less than `label.angle_of` forgives, so that with a tilt limit of 90
 // degrees, every straight line is accepted in one direction or the other.
 const vertical_lean = 1e-7
 
