@@ -25,10 +25,15 @@ fn expect_straightest(path: [Point], widths: [F64], options: Options) {
   shift = if options.y_axis == :up { options.offset } else { -options.offset }
   step = widths.sum() / 128.0
   tries = (layout.length / step).to_int() else panic("the path is short")
+
+  // Like the search's, these tries are counted from the middle. Otherwise one of the search's could
+  // fall between two of them, on a spot that alone is over a limit.
+  centered = (layout.length - widths.sum()) / 2.0
+  first = centered - (centered / step).floor() * step
   for line in [measured(path), measured(path).reversed()] {
     guide = Rail.new(line, average, shift)
     scores = List.filled_by(tries, i => {
-      rival = label.set(guide, F64(i) * step, widths, options) else return 0.0
+      rival = label.set(guide, first + F64(i) * step, widths, options) else return 0.0
       rival.straightness - allowance(rival, layout.length, layout.is_ring, average)
     })
 
@@ -55,6 +60,25 @@ test "a stretch is tried that's far from a corner, but within the reach of a lar
     path_of([(0, 0), (33, 0)]) + [point(33, 0) + direction(68.0.to_radians()) * 6.0, point(0, 0)]
   options = Options { offset: -17.0, max_bend: 1.0.to_radians(), y_axis: :up }
   expect_straightest(path, [0.0, 8.0], options)
+}
+
+// The text fits along about 1/25 of its width, but for a spot in the middle where it bends by 12.06
+// degrees. NOTES.md lets the search miss both halves.
+test "a stretch that's split by a spot just over the bend limit isn't a rival" {
+  request = Request {
+    moves: [:curve(128, 35), :corner(-77, 1)],
+    is_closed: true,
+    first_width: 0,
+    other_widths: [9, 6, 2, 8],
+    offset: -19,
+    max_bend: 12,
+    max_tilt: none,
+    repeat_gap: none,
+    padding: 0,
+    y_axis: :up,
+  }
+
+  expect_straightest(request.path(), request.widths(), request.options())
 }
 
 test "a label can curve onto a leg that's just at the tilt limit" {
