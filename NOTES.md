@@ -1,34 +1,29 @@
 # Notes
 ## Open questions about the spec
-- **Is the distance between repeats measured between their middles, or their ends?** It's the clear
-  path between the end of one and the start of the next, which is the stricter reading.
-- **Does "upright" apply to the label, or to each character?** A label as a whole always reads left
-  to right, or upward if it's vertical. Single characters may lean a little past vertical, up to
-  `max_tilt`, or else a line that wavers as it runs north could never be labeled. A caller who raises
-  `max_tilt` can get characters that are upside down, in a label that still reads left to right.
-- **Which side does the offset go to when a label is flipped?** Always above the text as it's read,
-  so that all of a line's labels look alike, whichever way its points run.
-- **Does a straight stretch get a label if it's steeper than `max_tilt`?** No, the caller's limit
-  comes before rule 7. With the default limit, no stretch is too steep.
 - **Should a label avoid other parts of its own line?** The spec only measures along the path, so
   where a path crosses or retraces itself, a label can meet the line or another repeat. It can also
   happen inside a sharp corner: on (0, 0), (130, 480), (260, 0), with characters 8 wide and an offset
   of 10, the label starts on the other leg. To avoid it, we'd need to be told the text's height.
-- **Should a noisy line be simplified first?** It isn't, so a series of 20,000 points across 800
-  pixels that wavers by half a pixel is a tangle, and gets no label, though it looks straight.
 - **Should the number of repeats be limited?** It isn't, so two points a billion apart, with a repeat
   every 280, take 50 s and 2 GB, and a much longer line runs out of memory instead of being refused.
 
 ## Rules that must always hold
+These hold with any smoothing.
 1. My label is placed whole, with its characters in order, or it isn't placed at all.
 2. Neighboring characters never turn by more than my bend limit.
-3. Repeats are at least as far apart along the path as I asked, even across the seam of a ring.
+3. Repeats are at least as far apart along my path as I asked, even across the seam of a ring.
 4. My text is never upside down.
 5. Characters neither crowd nor spread on a curve, whatever the offset.
-6. The pieces are all of my line except the room for the text, and none of that room.
-7. If there's a straight stretch with room for my label, I get a label.
+6. The pieces are my own line, never the smoothed one. They're all of it except the room for the
+   text, and none of that room.
+7. If there's a straight stretch with room for my label, I get a label, unless it's steeper than my
+   `max_tilt`. With the default limit, no stretch is too steep.
 
 ## Other rules that a user would notice
+- The gap between repeats is the clear path from the end of one to the start of the next.
+- "Upright" is of the whole label, which always reads left to right, or upward if it's vertical.
+  Single characters may lean past vertical, up to `max_tilt`, and be upside down if that's raised.
+- The offset is above the text as it's read, whichever way the line's points run.
 - Straightness is the direct distance between a label's ends, over the distance along its curve.
 - A label gives up as much as 0.001 of straightness to be nearer the middle of the line, or on a ring
   to be more level. It gives up as much as 0.004 more to stay a character clear of the line's ends.
@@ -36,6 +31,8 @@
 - Stretches are tried every 1/32 of the label's width, and in the middle of each straight one. A
   curved one with less room to spare than that can be missed. With an offset of more than five labels'
   widths, they're tried less closely, at about every 1/170 of the offset.
+- With repeats, a long straight segment is also tried at least eight times in each repeat's length
+  (the label and the gap, plus a millionth for rounding), so that repeats aren't needlessly sparse.
 - A corner affects the text for half an average character on each side, or 1.5 times the offset if
   that's more. So a straight stretch needs that much more room at each end that has a corner. A point
   that the line runs straight through isn't a corner, and nor is an open line's end.
@@ -55,3 +52,13 @@
 - A path is a ring if its ends are within a billionth of its length. A ring that's too short for
   the repeat gap still gets one label.
 - Text with no width gets no label. A path with no length has no pieces either.
+
+With a `smoothing` above 0 (at 0, it changes no answer):
+- The text follows the path averaged over about that length, as it looks on the page. Jitter that
+  makes the path longer than it looks doesn't weaken the smoothing, or count as a tangle.
+- The offset, the straightness, the choice of stretch, `repeat_gap` and `padding` go by the smoothed
+  line. Along the path itself, the gap and the padding are never smaller than was asked.
+- `length`, `is_ring`, and each `start` and `end` belong to the path. A label's `start` and `end` mark
+  the part of the path that its text stands for.
+- A ring is smoothed across its seam. A straight line stays where it is, at its full length.
+- A straight stretch may need up to `smoothing` more room at each end that has a corner.
