@@ -226,6 +226,13 @@ test "repeats settle on the straight parts, and each is upright" {
   expect labels.all(placed => placed.straightness > 0.999)
 }
 
+test "repeats aren't needlessly sparse on the legs of a corner" {
+  path = path_of([(0, 0), (300, 0), (300, 300)])
+  labels = place(path, List.filled(5, 8.0), Options { repeat_gap: 100.0 }).labels
+  expect labels.size == 4
+  for i, start in [17.5, 157.5, 305.0, 455.0] { expect labels[i].start.is_near(start, 0.01) }
+}
+
 test "a gap longer than the line leaves one label" {
   expect only_label(level(1000.0), letters(5), Options { repeat_gap: 1e100 }).start
     .is_near(475.0, 1e-9)

@@ -17,6 +17,21 @@ test "a curve is tried at every 1/32 of the label's width" {
   for i in 1..places.size { expect places[i] - places[i - 1] <= 2.5 + 1e-9 }
 }
 
+type Length = Int where 0 <= it <= 400
+
+test "a long straight segment is tried eight times in each repeat's length" (
+  width: Length,
+  gap: Length,
+) {
+  label_width = 8.0 + F64(width)
+  rail = Rail.new(measured([point(0, 0), point(9000, 0), point(9000, 7000)]), 8.0, 0.0)
+  places = (starting_places(rail, label_width, F64(gap)) + [16_000.0]).sorted()
+
+  // NOTES.md allows a millionth for rounding.
+  step = (label_width + F64(gap)) * (1.0 + 1e-6) / 8.0
+  for i in 1..places.size { expect places[i] - places[i - 1] <= step + 1e-9 }
+}
+
 test "with no repeats, only the best stretch is kept" {
   widths = List.filled(10, 8.0)
   kept = find_stretches(wave(20.0), widths, Options {})
