@@ -238,6 +238,17 @@ test "a gap longer than the line leaves one label" {
     .is_near(475.0, 1e-9)
 }
 
+// A failing test prints this count, where the labels themselves could be too many to print.
+fn count_labels(path: [Point], options: Options) -> Size {
+  place(path, List.filled(10, 8.0), options).labels.size
+}
+
+test "a line with room for over a million repeats is refused" {
+  path = level(each(280_000_280.0, 1e9))
+  expect count_labels(path, Options { repeat_gap: 200.0 }) fails _
+  expect count_labels(path, Options {}) == 1
+}
+
 test "repeats with no gap don't overlap" {
   labels = place(level(155.0), letters(5), Options { repeat_gap: 0.0 }).labels
   expect labels.size == 3
