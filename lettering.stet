@@ -38,6 +38,11 @@ pub fn place(path: [Point], widths: [F64], options: Options = Options {}) -> Lay
     fails
   }
 
+  // No layout comes from a line that could take over a million repeats.
+  claim if succeeds {
+    not has_too_many_repeats(result.length, widths, options.repeat_gap)
+  }
+
   // Every label is whole and readable.
   claim if succeeds {
     every placed in result.labels {
@@ -83,6 +88,11 @@ pub fn place(path: [Point], widths: [F64], options: Options = Options {}) -> Lay
   labels = place_labels(measured, widths, options)
   pieces = cutting.cut(measured, labels, options.padding)
   Layout { labels, pieces, length: measured.length(), is_ring: measured.is_ring }
+}
+
+spec fn has_too_many_repeats(length: F64, widths: [F64], repeat_gap: F64?) -> Bool {
+  gap = repeat_gap else return false
+  widths.sum() > 0.0 and length > 1_000_000.0 * (widths.sum() + gap)
 }
 
 spec fn are_apart(labels: [Label], repeat_gap: F64?, is_ring: Bool, length: F64) -> Bool {
