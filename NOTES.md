@@ -4,8 +4,6 @@
   where a path crosses or retraces itself, a label can meet the line or another repeat. It can also
   happen inside a sharp corner: on (0, 0), (130, 480), (260, 0), with characters 8 wide and an offset
   of 10, the label starts on the other leg. To avoid it, we'd need to be told the text's height.
-- **Should the number of repeats be limited?** It isn't, so two points a billion apart, with a repeat
-  every 280, take 50 s and 2 GB, and a much longer line runs out of memory instead of being refused.
 
 ## Rules that must always hold
 These hold with any smoothing.

@@ -43,6 +43,8 @@ pieces can run across its seam.
 It fails with a `Problem` if a length is negative (an offset may be), a number isn't finite or is
 beyond 1e100, or an angle is outside 0 to pi. It also refuses characters that rounding would swallow,
 which are those that average under 1e-100, or under 1e-12 of the path's length, coordinates or offset.
+After those, with a `repeat_gap`, it refuses a line that's more than 1,000,000 times as long as the
+label's width plus the gap, with `too_many_repeats`.
 
 ## What comes out
 - `labels`, in their order along the path. If no stretch will do, there are none, which isn't a
@@ -75,7 +77,7 @@ counts. These are for characters 8 wide, on one core, including the path itself:
 An offset needs more memory where the line is tangled. A million points in one spot take 280 MB with
 an offset of 10, and 740 MB with one of 100.
 
-Nothing limits the number of repeats, so clip a path to the view before you label it.
+A million repeats of ten characters take 15 s and 600 MB, so clip a long path to the view first.
 
 ## What's proved, and what's tested
 All of this is about every layout that `place` returns, in floating-point arithmetic.
@@ -87,8 +89,9 @@ All of this is about every layout that `place` returns, in floating-point arithm
 - A piece runs from each label's padding to the next one's, and to each end of an open line, unless
   that's under 1e-14 of the line. With no label, one piece runs the whole length. No piece runs into
   a label or its padding. This is about the pieces' `start` and `end`, and stops at a ring's seam.
-- A number that's out of range is refused. If there's none, the only possible refusal is
-  `characters_too_small`.
+- A number that's out of range is refused. If there's none, the only possible refusals are
+  `characters_too_small` and, with a `repeat_gap`, `too_many_repeats`.
+- No layout comes from a line that's over the limit on repeats, unless the text has no width.
 
 **Checked on every call.** A stretch that breaks one of these is passed over, and it's proved that no
 label is returned without passing. They're about the glyphs as you draw them.

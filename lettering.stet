@@ -31,9 +31,12 @@ pub data Layout {
 // repeats it if that's asked for. Finding no room isn't a failure: it gives no labels, and the
 // whole line as one piece.
 pub fn place(path: [Point], widths: [F64], options: Options = Options {}) -> Layout fails Problem {
-  // A number that's out of range is refused, and nothing else is but characters that are too small.
+  // A number that's out of range is refused. Nothing else is, but characters that are too small,
+  // and repeats that are too many.
   claim if input.is_valid(path, widths, options) {
-    succeeds or fails :characters_too_small
+    succeeds
+      or fails :characters_too_small
+      or (options.repeat_gap is not none and fails :too_many_repeats)
   } else {
     fails
   }
@@ -106,7 +109,10 @@ spec fn are_apart(labels: [Label], repeat_gap: F64?, is_ring: Bool, length: F64)
 }
 
 fn place_labels(measured: Line, widths: [F64], options: Options) -> List<Label> {
-  claim succeeds or fails :characters_too_small
+  spec is_too_long = has_too_many_repeats(measured.length(), widths, options.repeat_gap)
+
+  claim if is_too_long { fails } else { succeeds or fails :characters_too_small }
+  claim succeeds or fails :characters_too_small or fails :too_many_repeats
   claim if succeeds {
     every placed in result { placed.start <= placed.end }
   }
@@ -122,10 +128,11 @@ fn place_labels(measured: Line, widths: [F64], options: Options) -> List<Label> 
   }
 
   width = widths.sum()
-  if width == 0.0 { return [] }
+  if width <= 0.0 { return [] }
 
   character_width = width / F64(widths.size)
   input.check_precision(character_width, max(measured.extent(), options.offset.abs()))
+  input.check_repeats(measured.length(), width, options.repeat_gap)
   shift = match options.y_axis {
     :down => -options.offset
     :up => options.offset

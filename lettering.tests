@@ -245,8 +245,15 @@ fn count_labels(path: [Point], options: Options) -> Size {
 
 test "a line with room for over a million repeats is refused" {
   path = level(each(280_000_280.0, 1e9))
-  expect count_labels(path, Options { repeat_gap: 200.0 }) fails _
+  expect count_labels(path, Options { repeat_gap: 200.0 }) fails :too_many_repeats
   expect count_labels(path, Options {}) == 1
+}
+
+test "the other refusals come before that of too many repeats, and so does having no text" {
+  options = Options { repeat_gap: 0.0 }
+  expect place(level(1e20), letters(1), options) fails :characters_too_small
+  expect place(level(1e9), letters(1), Options { ..options, padding: -1.0 }) fails :bad_padding
+  expect place(level(1e9), each([0.0], letters(0)), options).labels == []
 }
 
 test "repeats with no gap don't overlap" {
@@ -400,6 +407,7 @@ test "a refusal names what's wrong" {
   expect "{Problem.bad_point(3)}".starts_with("point 3 ")
   expect "{Problem.bad_width(4)}".starts_with("width 4 ")
   expect "{Problem.characters_too_small}".contains("too small")
+  expect "{Problem.too_many_repeats}".contains("repeat_gap")
   expect "{Problem.bad_offset}".starts_with("offset ")
   expect "{Problem.bad_max_bend}".starts_with("max_bend ")
   expect "{Problem.bad_max_tilt}".starts_with("max_tilt ")

@@ -37,6 +37,7 @@ pub type Problem =
   | bad_repeat_gap
   | bad_padding
   | characters_too_small
+  | too_many_repeats
 
 pub Problem is Shown {
   fn text(self) -> Text {
@@ -49,6 +50,7 @@ pub Problem is Shown {
       :bad_repeat_gap => "repeat_gap must be from 0 to 1e100"
       :bad_padding => "padding must be from 0 to 1e100"
       :characters_too_small => "the characters are too small to position on a path of this size"
+      :too_many_repeats => "the line is over 1,000,000 times the label's width plus repeat_gap"
     }
   }
 }
@@ -59,6 +61,9 @@ const smallest = 1e-100
 
 // An F64 has 16 digits, so this leaves 4 for a position within a character.
 const finest_detail = 1e-12
+
+// A million repeats of a short label take about half a gigabyte.
+const most_repeats = 1e6
 
 // The ranges that README.md gives.
 pub spec fn is_valid(path: [Point], widths: [F64], options: Options) -> Bool {
@@ -87,6 +92,13 @@ pub fn check_input(path: [Point], widths: [F64], options: Options) fails Problem
 // Refuses characters that rounding would lose among numbers as large as `extent`.
 pub fn check_precision(character_width: F64, extent: F64) fails Problem {
   if character_width < max(extent * finest_detail, smallest) { fail :characters_too_small }
+}
+
+// Refuses a line with room for so many repeats that they could use up all memory.
+pub fn check_repeats(line_length: F64, label_width: F64, repeat_gap: F64?) fails Problem {
+  if repeat_gap is some(gap) and line_length > most_repeats * (label_width + gap) {
+    fail :too_many_repeats
+  }
 }
 
 fn is_in_range(point: Point) -> Bool { is_length(point.x.abs()) and is_length(point.y.abs()) }

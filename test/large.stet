@@ -33,6 +33,9 @@ fn main() {
 
   straight = [Point { x: 0.0, y: 0.0 }, Point { x: 1e7, y: 0.0 }]
   check("100,000 repeats", straight, 5, Options { repeat_gap: 60.0 }, 99_999, 100_000)
+  check("a repeat every 280", straight, 10, Options { repeat_gap: 200.0 }, 35_713, 35_713)
+  longest = [Point { x: 0.0, y: 0.0 }, Point { x: 8e6, y: 0.0 }]
+  check("the most repeats allowed", longest, 1, Options { repeat_gap: 0.0 }, 999_000, 1_000_000)
 
   var rng = random.new(1)
   parked = List.filled_by(1_000_000, _ => Point { x: rng.float(), y: rng.float() })
