@@ -20,3 +20,8 @@ pub fn arc(radius: F64, from_degrees: Int, to_degrees: Int) -> List<Point> {
 }
 
 pub fn direction(angle: F64) -> Point { point(angle.cos(), angle.sin()) }
+
+// 20,001 points across 800, which go from `-waver` to `waver` and back at every step.
+pub fn dense_series(waver: F64) -> List<Point> {
+  List.filled_by(20_001, i => point(F64(i) / 25.0, if i % 2 == 0 { -waver } else { waver }))
+}
