@@ -2,6 +2,7 @@
 
 pub module
 
+import ./src/course { Course }
 import ./src/cutting
 import ./src/label
 import ./src/line { Line }
@@ -41,8 +42,9 @@ pub fn place(path: [Point], widths: [F64], options: Options = Options {}) -> Lay
     fails
   }
 
-  // No layout comes from a line that could take over a million repeats.
-  claim if succeeds {
+  // No layout comes from a line that could take over a million repeats. With smoothing, that's the
+  // smoothed line, which `place_labels` has a claim on.
+  claim if succeeds and options.smoothing == 0.0 {
     not has_too_many_repeats(result.length, widths, options.repeat_gap)
   }
 
@@ -88,9 +90,10 @@ pub fn place(path: [Point], widths: [F64], options: Options = Options {}) -> Lay
   input.check_input(path, widths, options)
   measured = Line.measure(path)
     else return Layout { labels: [], pieces: [], length: 0.0, is_ring: false }
-  labels = place_labels(measured, widths, options)
-  pieces = cutting.cut(measured, labels, options.padding)
-  Layout { labels, pieces, length: measured.length(), is_ring: measured.is_ring }
+  course = plan_course(measured, widths, options)
+  labels = place_labels(course, widths, options)
+  pieces = cutting.cut(course.path, labels, options.padding)
+  Layout { labels, pieces, length: course.path.length(), is_ring: course.path.is_ring }
 }
 
 spec fn has_too_many_repeats(length: F64, widths: [F64], repeat_gap: F64?) -> Bool {
@@ -108,17 +111,26 @@ spec fn are_apart(labels: [Label], repeat_gap: F64?, is_ring: Bool, length: F64)
   }
 }
 
-fn place_labels(measured: Line, widths: [F64], options: Options) -> List<Label> {
-  spec is_too_long = has_too_many_repeats(measured.length(), widths, options.repeat_gap)
+// Text with no width gets no label, so it's never too small, and needs no smoothing.
+fn plan_course(take measured: Line, widths: [F64], options: Options) -> Course {
+  width = widths.sum()
+  if width <= 0.0 { return Course.unsmoothed(measured) }
 
-  claim if is_too_long { fails } else { succeeds or fails :characters_too_small }
-  claim succeeds or fails :characters_too_small or fails :too_many_repeats
+  character_width = width / F64(widths.size)
+  input.check_precision(character_width, max(measured.extent(), options.offset.abs()))
+  Course.new(measured, options.smoothing, character_width)
+}
+
+fn place_labels(course: Course, widths: [F64], options: Options) -> List<Label> {
+  spec is_too_long = has_too_many_repeats(course.line().length(), widths, options.repeat_gap)
+
+  claim if is_too_long { fails :too_many_repeats } else { succeeds }
   claim if succeeds {
     every placed in result { placed.start <= placed.end }
   }
 
   claim if succeeds {
-    are_apart(result, options.repeat_gap, measured.is_ring, measured.length())
+    are_apart(result, options.repeat_gap, course.path.is_ring, course.path.length())
   }
 
   claim if succeeds {
@@ -130,20 +142,19 @@ fn place_labels(measured: Line, widths: [F64], options: Options) -> List<Label> 
   width = widths.sum()
   if width <= 0.0 { return [] }
 
+  input.check_repeats(course.line().length(), width, options.repeat_gap)
   character_width = width / F64(widths.size)
-  input.check_precision(character_width, max(measured.extent(), options.offset.abs()))
-  input.check_repeats(measured.length(), width, options.repeat_gap)
   shift = match options.y_axis {
     :down => -options.offset
     :up => options.offset
   }
 
   // Both directions are searched, and each keeps the stretches where it's upright.
-  forward = Rail.new(measured, character_width, shift)
-  backward = Rail.new(measured.reversed(), character_width, shift)
-  stretches = search.find_stretches(forward, widths, options)
-    + search.find_stretches(backward, widths, options)
-  lap = if measured.is_ring { measured.length() } else { F64.infinity() }
+  forward = Rail.new(course.line(), character_width, shift)
+  backward = Rail.new(course.line().reversed(), character_width, shift)
+  stretches = search.find_stretches(course, forward, widths, options)
+    + search.find_stretches(course, backward, widths, options)
+  lap = if course.path.is_ring { course.path.length() } else { F64.infinity() }
   chosen = spacing.choose(stretches, options.repeat_gap, lap)
   var labels = List<Label>()
   for i, stretch in chosen {
@@ -154,7 +165,7 @@ fn place_labels(measured: Line, widths: [F64], options: Options) -> List<Label> 
     invariant every placed in labels { placed.keeps_rules(widths, character_width, options) }
 
     guide = if stretch.is_reversed { backward } else { forward }
-    labels.push(search.label_on(stretch, guide, widths, options))
+    labels.push(search.label_on(stretch, course, guide, widths, options))
   }
 
   // The labels are as far apart as their stretches, which is slow to prove amid all the rest.

@@ -370,7 +370,7 @@ test "no text or no line gives no label" {
 }
 
 test "numbers that make no sense are refused" {
-  bad = each(F64.nan(), F64.infinity(), -F64.infinity(), 1e200)
+  bad = each(F64.nan(), F64.infinity(), -F64.infinity(), 1e101, 1e200)
   expect place(path_of([(0, 0), (bad, 0)]), letters(1)) fails :bad_point(1)
   expect place(path_of([(0, bad)]), letters(1)) fails :bad_point(0)
   expect place(level(100.0), [1.0, 2.0, bad]) fails :bad_width(2)
@@ -379,12 +379,14 @@ test "numbers that make no sense are refused" {
   expect place(level(100.0), letters(1), Options { offset: bad }) fails :bad_offset
   expect place(level(100.0), letters(1), Options { padding: bad }) fails :bad_padding
   expect place(level(100.0), letters(1), Options { repeat_gap: bad }) fails :bad_repeat_gap
+  expect place(level(100.0), letters(1), Options { smoothing: bad }) fails :bad_smoothing
 }
 
 test "a negative length, or an angle in degrees, is refused" {
   expect place(level(100.0), [-1.0]) fails :bad_width(0)
   expect place(level(100.0), letters(1), Options { padding: -1.0 }) fails :bad_padding
   expect place(level(100.0), letters(1), Options { repeat_gap: -1.0 }) fails :bad_repeat_gap
+  expect place(level(100.0), letters(1), Options { smoothing: -1.0 }) fails :bad_smoothing
   expect place(level(100.0), letters(1), Options { max_bend: 25.0 }) fails :bad_max_bend
 }
 
@@ -413,6 +415,7 @@ test "a refusal names what's wrong" {
   expect "{Problem.bad_max_tilt}".starts_with("max_tilt ")
   expect "{Problem.bad_repeat_gap}".starts_with("repeat_gap ")
   expect "{Problem.bad_padding}".starts_with("padding ")
+  expect "{Problem.bad_smoothing}".starts_with("smoothing ")
 }
 
 // The claims are about whatever limits are given, so they say nothing of these.
@@ -424,5 +427,6 @@ test "the defaults are those that README.md gives" {
     repeat_gap: none,
     padding: 0.0,
     y_axis: :down,
+    smoothing: 0.0,
   }
 }

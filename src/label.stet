@@ -37,7 +37,8 @@ pub spec fn Label.keeps_rules(self, widths: [F64], average: F64, options: Option
 }
 
 // Sets the characters end to end from a distance along the rail's line. Returns none unless all of
-// them fit within the limits, and the label is legible.
+// them fit within the limits, and the label is legible. Its `start` and `end` are along that line,
+// in the path's direction, so with smoothing they're not yet the path's own.
 pub fn set(rail: Rail, along: F64, widths: [F64], options: Options) -> Label? {
   claim if result is some(label) { label.keeps_rules(widths, rail.character_width, options) }
 

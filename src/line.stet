@@ -74,7 +74,7 @@ pub fn Line.extent(self) -> F64 {
 }
 
 // Returns the distance at which the lap that holds a distance began.
-fn Line.lap_start(self, distance: F64) -> F64 {
+pub fn Line.lap_start(self, distance: F64) -> F64 {
   if @is_ring { (distance / @length()).floor() * @length() } else { 0.0 }
 }
 

@@ -26,6 +26,9 @@ pub data Options {
   padding: F64 = 0.0,
 
   y_axis: YAxis = :down,
+
+  // Above 0, the text follows the path averaged over about this length, as it looks on the page.
+  smoothing: F64 = 0.0,
 }
 
 pub type Problem =
@@ -38,6 +41,7 @@ pub type Problem =
   | bad_padding
   | characters_too_small
   | too_many_repeats
+  | bad_smoothing
 
 pub Problem is Shown {
   fn text(self) -> Text {
@@ -49,6 +53,7 @@ pub Problem is Shown {
       :bad_max_tilt => "max_tilt must be from 0 to pi radians"
       :bad_repeat_gap => "repeat_gap must be from 0 to 1e100"
       :bad_padding => "padding must be from 0 to 1e100"
+      :bad_smoothing => "smoothing must be from 0 to 1e100"
       :characters_too_small => "the characters are too small to position on a path of this size"
       :too_many_repeats => "the line is over 1,000,000 times the label's width plus repeat_gap"
     }
@@ -74,6 +79,7 @@ pub spec fn is_valid(path: [Point], widths: [F64], options: Options) -> Bool {
     and 0.0 <= options.max_tilt <= pi
     and 0.0 <= (options.repeat_gap else 0.0) <= 1e100
     and 0.0 <= options.padding <= 1e100
+    and 0.0 <= options.smoothing <= 1e100
 }
 
 // Each test is written so that a NaN fails it.
@@ -87,6 +93,7 @@ pub fn check_input(path: [Point], widths: [F64], options: Options) fails Problem
   if not is_angle(options.max_tilt) { fail :bad_max_tilt }
   if options.repeat_gap is some(gap) and not is_length(gap) { fail :bad_repeat_gap }
   if not is_length(options.padding) { fail :bad_padding }
+  if not is_length(options.smoothing) { fail :bad_smoothing }
 }
 
 // Refuses characters that rounding would lose among numbers as large as `extent`.

@@ -27,5 +27,7 @@ fn convert(value: F64, from: [F64], to: [F64], is_ring: Bool) -> F64 {
 
   next = from.partition_point(mark => mark <= within)
   fraction = (within - from[next - 1]) / (from[next] - from[next - 1])
-  carried + to[next - 1] + (to[next] - to[next - 1]) * fraction
+
+  // Rounding could otherwise take it past the next value, or off the end of the line.
+  carried + min(to[next - 1] + (to[next] - to[next - 1]) * fraction, to[next])
 }

@@ -1,6 +1,7 @@
 // Finds the stretches of a line that can take a label, and scores them.
 
 import math { pi }
+import ./course { Course }
 import ./label { Label }
 import ./line { Line }
 import ./options { Options }
@@ -35,37 +36,45 @@ pub data Stretch {
   cost: F64,   // The lower, the better.
 } where start <= end
 
+// The rail is on the course's line, which is what a stretch is scored by.
 // With no repeats, it keeps only the best, since a long line's stretches can take gigabytes.
-pub fn find_stretches(rail: Rail, widths: [F64], options: Options) -> List<Stretch> {
+pub fn find_stretches(
+  course: Course,
+  rail: Rail,
+  widths: [F64],
+  options: Options,
+) -> List<Stretch> {
   var found = List<Stretch>()
   for along in starting_places(rail, widths.sum(), options.repeat_gap) {
     trial = label.set(rail, along, widths, options) else continue
     cost = cost_of(trial, rail.line, rail.character_width)
+    (start, end) = course.on_path(trial.start, trial.end) else continue
     if options.repeat_gap is none and found.last() is some(best) {
       if cost >= best.cost { continue }
       found.clear()
     }
 
-    found.push(Stretch {
-      start: trial.start,
-      end: trial.end,
-      is_reversed: trial.is_reversed,
-      along,
-      cost,
-    })
+    found.push(Stretch { start, end, is_reversed: trial.is_reversed, along, cost })
   }
 
   found
 }
 
 // Sets the label again, on the rail that the stretch was found on.
-pub fn label_on(stretch: Stretch, rail: Rail, widths: [F64], options: Options) -> Label {
+pub fn label_on(
+  stretch: Stretch,
+  course: Course,
+  rail: Rail,
+  widths: [F64],
+  options: Options,
+) -> Label {
   claim result.start == stretch.start and result.end == stretch.end
   claim result.keeps_rules(widths, rail.character_width, options)
 
   again = label.set(rail, stretch.along, widths, options) else panic("it fit when it was tried")
-  if again.start != stretch.start or again.end != stretch.end { panic("it's set as it was tried") }
-  again
+  (start, end) = course.on_path(again.start, again.end) else panic("it was on the path then")
+  if start != stretch.start or end != stretch.end { panic("it's set as it was tried") }
+  Label { ..again, start, end }
 }
 
 fn cost_of(trial: Label, line: Line, character_width: F64) -> F64 {

@@ -1,3 +1,4 @@
+import ./course { Course }
 import ./shapes { measured, point }
 
 fn wave(point_spacing: F64) -> Rail {
@@ -34,10 +35,11 @@ test "a long straight segment is tried eight times in each repeat's length" (
 
 test "with no repeats, only the best stretch is kept" {
   widths = List.filled(10, 8.0)
-  kept = find_stretches(wave(20.0), widths, Options {})
+  course = Course.unsmoothed(wave(20.0).line)
+  kept = find_stretches(course, wave(20.0), widths, Options {})
   expect kept.size == 1
 
   // A gap this long adds no places to try.
-  found = find_stretches(wave(20.0), widths, Options { repeat_gap: 1e9 })
+  found = find_stretches(course, wave(20.0), widths, Options { repeat_gap: 1e9 })
   expect found.size > 1000 and found.all(stretch => stretch.cost >= kept[0].cost)
 }

@@ -14,6 +14,16 @@ const most_points_per_character = 4.0
 pub data Smoothed {
   line: Line,
   scale: Scale,  // How far along `line` the average around each place on the path is.
+  reach: F64,    // How far each average extends on either side, as the path looks.
+}
+
+// Returns the distance along the smoothed line that's level with the path's point at a distance.
+// Where the jitter is uneven, that can be some way from the average around it.
+pub fn Smoothed.level_with(self, point: Point, distance: F64) -> F64 {
+  along = @scale.reading_at(distance)
+  radius = @line.reach_at(along, @reach / 2.0)
+  heading = (@line.point_at(along + radius) - @line.point_at(along - radius)).normalize_or_zero()
+  along + (point - @line.point_at(along)).dot(heading)
 }
 
 // Returns none if nothing is left of the path, as with a ring that's a speck beside a character.
@@ -49,10 +59,8 @@ pub fn smooth(path: Line, smoothing: F64, character_width: F64) -> Smoothed? {
 
   // The tolerance at a seam goes by the length, which smoothing changes.
   if line.is_ring != path.is_ring { return none }
-  Smoothed {
-    line,
-    scale: Scale { distances: places, readings: lengths_along(points), is_ring: line.is_ring },
-  }
+  scale = Scale { distances: places, readings: lengths_along(points), is_ring: line.is_ring }
+  Smoothed { line, scale, reach }
 }
 
 // Returns the part of a straight stretch that's over `margin` from its corners.
