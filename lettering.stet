@@ -81,10 +81,21 @@ pub fn place(path: [Point], widths: [F64], options: Options = Options {}) -> Lay
   // No option can put two labels on the same part of the path.
   claim if succeeds { cutting.are_ordered(result.labels) }
 
-  // The pieces are the line between the labels, and none of the room for them.
+  // The pieces are none of the room for the labels.
   claim if succeeds {
-    cutting.fill_gaps(result.pieces, result.labels, options.padding, result.length, result.is_ring)
-      and cutting.are_clear(result.pieces, result.labels, options.padding)
+    cutting.are_clear(result.pieces, result.labels, options.padding)
+  }
+
+  // They're the rest of the line. Smoothing can widen the room, and `cut` has the claim for that.
+  claim if succeeds and options.smoothing == 0.0 {
+    cutting.fill_gaps(
+      result.pieces,
+      result.labels,
+      start => start - options.padding,
+      end => end + options.padding,
+      result.length,
+      result.is_ring,
+    )
   }
 
   input.check_input(path, widths, options)
@@ -92,7 +103,7 @@ pub fn place(path: [Point], widths: [F64], options: Options = Options {}) -> Lay
     else return Layout { labels: [], pieces: [], length: 0.0, is_ring: false }
   course = plan_course(measured, widths, options)
   labels = place_labels(course, widths, options)
-  pieces = cutting.cut(course.path, labels, options.padding)
+  pieces = cutting.cut(course, labels, options.padding)
   Layout { labels, pieces, length: course.path.length(), is_ring: course.path.is_ring }
 }
 
@@ -155,7 +166,8 @@ fn place_labels(course: Course, widths: [F64], options: Options) -> List<Label> 
   stretches = search.find_stretches(course, forward, widths, options)
     + search.find_stretches(course, backward, widths, options)
   lap = if course.path.is_ring { course.path.length() } else { F64.infinity() }
-  chosen = spacing.choose(stretches, options.repeat_gap, lap)
+  chosen =
+    spacing.choose(stretches, options.repeat_gap, lap, (end, gap) => course.next_start(end, gap))
   var labels = List<Label>()
   for i, stretch in chosen {
     invariant labels.size == i and every k in 0..i {

@@ -28,23 +28,10 @@ pub fn Course.new(take path: Line, smoothing_length: F64, character_width: F64) 
 
 fn StandIn.new(path: Line, take smoothed: Smoothed) -> StandIn {
   distances = (path.distances + smoothed.scale.distances).sorted()
-  var reached = distances.map(distance => smoothed.level_with(path.point_at(distance), distance))
-  var left = copy reached
-
-  // A ring's seam is passed back and forth too, on the laps before and after.
-  last = distances.size - 1
-  if path.is_ring {
-    reached[0] = (reached.max() else panic("a line has points")) - smoothed.line.length()
-    left[last] = (left.min() else panic("a line has points")) + smoothed.line.length()
-  }
-
-  for i in 0..last { reached[i + 1] = max(reached[i + 1], reached[i]) }
-  for i in reverse 0..last { left[i] = min(left[i], left[i + 1]) }
-  StandIn {
-    line: take smoothed.line,
-    reached: Scale { distances, readings: reached, is_ring: path.is_ring },
-    left: Scale { distances, readings: left, is_ring: path.is_ring },
-  }
+  levels = distances.map(distance => smoothed.level_with(path.point_at(distance), distance))
+  reached = Scale.furthest_yet(distances, levels, path.is_ring)
+  left = Scale.least_to_come(distances, levels, path.is_ring)
+  StandIn { line: take smoothed.line, reached, left }
 }
 
 pub fn Course.line(self) -> read Line {
@@ -61,4 +48,23 @@ pub fn Course.on_path(self, start: F64, end: F64) -> (F64, F64)? {
   if last - first > @path.length() { return none }
   lap = @path.lap_start(first)
   (first - lap, last - lap)
+}
+
+// Returns where on the path the padding before a label's `start` begins. It goes by the line, but
+// is never less along the path.
+pub fn Course.padded_start(self, start: F64, padding: F64) -> F64 {
+  stand_in = @stand_in else return start - padding
+  min(start - padding, stand_in.reached.distance_at(stand_in.reached.reading_at(start) - padding))
+}
+
+// Returns where on the path the padding after a label's `end` stops, in the same way.
+pub fn Course.padded_end(self, end: F64, padding: F64) -> F64 {
+  stand_in = @stand_in else return end + padding
+  max(end + padding, stand_in.left.distance_at(stand_in.left.reading_at(end) + padding))
+}
+
+// Returns the least `start` on the path that leaves a gap along the line after a label's `end`.
+pub fn Course.next_start(self, end: F64, gap: F64) -> F64 {
+  stand_in = @stand_in else return end + gap
+  stand_in.reached.distance_at(stand_in.left.reading_at(end) + gap)
 }

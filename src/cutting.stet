@@ -1,5 +1,6 @@
 // Cuts room for the labels out of the line.
 
+import ./course { Course }
 import ./label { Label }
 import ./line { Line, Point }
 
@@ -22,15 +23,16 @@ pub spec fn are_clear(pieces: [Piece], labels: [Label], padding: F64) -> Bool {
 pub spec fn fill_gaps(
   pieces: [Piece],
   labels: [Label],
-  padding: F64,
+  padded_start: fn(F64) -> F64,
+  padded_end: fn(F64) -> F64,
   length: F64,
   is_ring: Bool,
 ) -> Bool {
   if labels.size == 0 { return has_piece(pieces, 0.0, length, length) }
-  has_ends = has_piece(pieces, 0.0, labels[0].start - padding, length)
-    and has_piece(pieces, labels[labels.size - 1].end + padding, length, length)
+  has_ends = has_piece(pieces, 0.0, padded_start(labels[0].start), length)
+    and has_piece(pieces, padded_end(labels[labels.size - 1].end), length, length)
   (is_ring or has_ends) and every i in 1..labels.size {
-    has_piece(pieces, labels[i - 1].end + padding, labels[i].start - padding, length)
+    has_piece(pieces, padded_end(labels[i - 1].end), padded_start(labels[i].start), length)
   }
 }
 
@@ -48,33 +50,53 @@ pub spec fn are_ordered(labels: [Label]) -> Bool {
 }
 
 // Where the labels' padding meets, or runs off an end, no piece is left.
-pub fn cut(line: Line, labels: [Label], padding: F64) -> List<Piece> {
+pub fn cut(course: Course, labels: [Label], padding: F64) -> List<Piece> {
   proved require are_ordered(labels), 0.0 <= padding <= 1e100
 
   claim are_clear(result, labels, padding)
-  claim fill_gaps(result, labels, padding, line.length(), line.is_ring)
+  claim fill_gaps(
+    result,
+    labels,
+    start => course.padded_start(start, padding),
+    end => course.padded_end(end, padding),
+    course.path.length(),
+    course.path.is_ring,
+  )
 
+  line = course.path
   first = labels.first() else return [Piece { points: line.points, start: 0.0, end: line.length() }]
 
   prove every label in labels { first.start <= label.start }
   prove every label in labels { first.start - padding <= label.start - padding }
   prove every label in labels { label.end <= labels[labels.size - 1].end }
   prove every label in labels { label.end + padding <= labels[labels.size - 1].end + padding }
+  first_cut = course.padded_start(first.start, padding)
   var pieces = List<Piece>()
-  if not line.is_ring { add_piece(edit pieces, line, 0.0, first.start - padding) }
+  if not line.is_ring { add_piece(edit pieces, line, 0.0, first_cut) }
   for i in 1..labels.size {
     invariant are_clear(pieces, labels, padding)
-    invariant line.is_ring or has_piece(pieces, 0.0, first.start - padding, line.length())
+    invariant line.is_ring or has_piece(pieces, 0.0, first_cut, line.length())
     invariant every k in 1..i {
-      has_piece(pieces, labels[k - 1].end + padding, labels[k].start - padding, line.length())
+      has_piece(
+        pieces,
+        course.padded_end(labels[k - 1].end, padding),
+        course.padded_start(labels[k].start, padding),
+        line.length(),
+      )
     }
 
-    add_piece(edit pieces, line, labels[i - 1].end + padding, labels[i].start - padding)
+    from = course.padded_end(labels[i - 1].end, padding)
+    add_piece(edit pieces, line, from, course.padded_start(labels[i].start, padding))
   }
 
   // A ring's last piece runs on through the seam, so that it's drawn without a break.
-  start = labels[labels.size - 1].end + padding
-  end = if line.is_ring { line.length() + first.start - padding } else { line.length() }
+  start = course.padded_end(labels[labels.size - 1].end, padding)
+  end = if line.is_ring {
+    course.padded_start(line.length() + first.start, padding)
+  } else {
+    line.length()
+  }
+
   if start < line.length() or not line.is_ring {
     add_piece(edit pieces, line, start, end)
     return pieces
@@ -82,7 +104,7 @@ pub fn cut(line: Line, labels: [Label], padding: F64) -> List<Piece> {
 
   // If it starts after the seam, it's the first piece.
   var leading = List<Piece>()
-  add_piece(edit leading, line, start - line.length(), first.start - padding)
+  add_piece(edit leading, line, start - line.length(), first_cut)
   leading + pieces
 }
 

@@ -10,20 +10,32 @@ pub spec fn are_spaced(stretches: [Stretch], gap: F64, lap: F64) -> Bool {
 }
 
 // `lap` is how far it is until the path comes around again, which is infinite unless it's a ring.
-pub fn choose(take stretches: List<Stretch>, repeat_gap: F64?, lap: F64) -> List<Stretch> {
+// `next_start` is given a stretch's end and the gap. It can put the next stretch off, but can't
+// bring it nearer than the gap.
+pub fn choose(
+  take stretches: List<Stretch>,
+  repeat_gap: F64?,
+  lap: F64,
+  next_start: pure fn(F64, F64) -> F64,
+) -> List<Stretch> {
   claim if repeat_gap is some(gap) { are_spaced(result, gap, lap) } else { result.size <= 1 }
 
-  if repeat_gap is some(gap) { return choose_spaced(stretches, gap, lap) }
+  if repeat_gap is some(gap) { return choose_spaced(stretches, gap, lap, next_start) }
   if stretches.min_by(stretch => stretch.cost) is some(best) { [best] } else { [] }
 }
 
 // Takes the best stretch, then the best that's at least `gap` from it, and so on until none is
 // left. Returns them in their order along the path.
-fn choose_spaced(take stretches: List<Stretch>, gap: F64, lap: F64) -> List<Stretch> {
+fn choose_spaced(
+  take stretches: List<Stretch>,
+  gap: F64,
+  lap: F64,
+  next_start: pure fn(F64, F64) -> F64,
+) -> List<Stretch> {
   claim are_spaced(result, gap, lap)
 
   stretches.sort_by(stretch => stretch.start)
-  is_chosen = mark_chosen(stretches, gap, lap)
+  is_chosen = mark_chosen(stretches, gap, lap, next_start)
   var chosen = List<Stretch>()
   for i, stretch in stretches {
     invariant every earlier in chosen {
@@ -52,7 +64,12 @@ spec fn marks_are_spaced(stretches: [Stretch], is_chosen: [Bool], gap: F64, lap:
 
 // A stretch's territory is itself and those that start too soon after it. Two stretches clash
 // exactly when their territories overlap, or they meet across a ring's seam.
-fn mark_chosen(stretches: [Stretch], gap: F64, lap: F64) -> List<Bool> {
+fn mark_chosen(
+  stretches: [Stretch],
+  gap: F64,
+  lap: F64,
+  next_start: pure fn(F64, F64) -> F64,
+) -> List<Bool> {
   proved require every j in 0..stretches.size {
     every i in 0..j { stretches[i].start <= stretches[j].start }
   }
@@ -84,7 +101,8 @@ fn mark_chosen(stretches: [Stretch], gap: F64, lap: F64) -> List<Bool> {
     }
 
     if is_occupied[first] { continue }
-    clear_from = stretches[first].end + gap
+    end = stretches[first].end
+    clear_from = max(end + gap, next_start(end, gap))
     returns_at = stretches[first].start + lap
     if not (clear_from <= first_return and last_clear <= returns_at) { continue }
     beyond = first + 1 + stretches[first + 1..].partition_point(other => other.start < clear_from)

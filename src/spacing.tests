@@ -28,15 +28,30 @@ test "the choice is the plain one" (
 ) {
   stretches = drawn.map(((start, size, cost)) => stretch_of(start, start + size + 1, cost))
   lap = if is_ring { 61.0 } else { F64.infinity() }
-  expect choose_spaced(stretches, F64(gap), lap) == plain_choice(stretches, F64(gap), lap)
+  expect choose_spaced(stretches, F64(gap), lap, (end, _) => end)
+    == plain_choice(stretches, F64(gap), lap)
+}
+
+test "putting off the next stretch is like having a longer gap" (
+  drawn: List<(Place, Extent, Extent)>,
+  gap: Extent,
+  delay: Extent,
+  is_ring: Bool,
+) {
+  stretches = drawn.map(((start, size, cost)) => stretch_of(start, start + size + 1, cost))
+  lap = if is_ring { 61.0 } else { F64.infinity() }
+  expect choose_spaced(stretches, F64(gap), lap, (end, asked) => end + asked + F64(delay))
+    == plain_choice(stretches, F64(gap + delay), lap)
 }
 
 test "a gap of exactly the size asked for is enough" {
   stretches = [stretch_of(0, 10, 1), stretch_of(14, 24, 2), stretch_of(15, 25, 3)]
-  expect choose_spaced(stretches, 5.0, F64.infinity()) == [stretches[0], stretches[2]]
+  expect choose_spaced(stretches, 5.0, F64.infinity(), (end, _) => end)
+    == [stretches[0], stretches[2]]
 }
 
 test "a stretch can't enclose a better one" {
   stretches = [stretch_of(0, 50, 2), stretch_of(10, 12, 1), stretch_of(30, 32, 3)]
-  expect choose_spaced(stretches, 1.0, F64.infinity()) == [stretches[1], stretches[2]]
+  expect choose_spaced(stretches, 1.0, F64.infinity(), (end, _) => end)
+    == [stretches[1], stretches[2]]
 }

@@ -1,8 +1,9 @@
 // Examples of smoothing, as a caller sees it.
 
+import math { tau }
 import random
-import ../lettering { Label, Options, Point, place }
-import ../src/shapes { arc, dense_series, is_near, path_of, point }
+import ../lettering { Label, Layout, Options, Point, place }
+import ../src/shapes { arc, dense_series, direction, is_near, path_of, point }
 
 const ten: List<F64> = List.filled(10, 8.0)
 
@@ -33,6 +34,74 @@ test "a dense series gets a level label, and its pieces are its own points" {
   expect after[0].x.is_near(right_of(layout.labels[0]), 0.1)
   expect place(series, ten).labels == []
 }
+
+// Returns how far in x each end of a piece is from the nearest text, but for the line's own ends.
+fn clearances(layout: Layout) -> List<F64> {
+  cuts = layout.pieces.flat_map(piece => [piece.points[0].x, piece.points[piece.points.size - 1].x])
+  cuts.filter(x => 0.0 < x < 800.0).map(x => {
+    layout.labels.map(label => max(left_of(label) - x, x - right_of(label))).min()
+      else panic("only a label cuts the line")
+  })
+}
+
+test "the gap and the padding look as large as was asked" {
+  series = each(dense_series(0.5), dense_series(0.5).reversed())
+  layout = place(series, ten, Options { smoothing: 30.0, repeat_gap: 100.0, padding: 3.0 })
+  labels = layout.labels.sorted_by(label => left_of(label))
+  expect 3 <= labels.size <= 5
+  for i in 1..labels.size { expect left_of(labels[i]) - right_of(labels[i - 1]) >= 99.0 }
+  expect clearances(layout).size >= 2 * labels.size - 2
+  expect clearances(layout).all(clearance => clearance.is_near(3.0, 0.1))
+}
+
+// The path goes back and forth here, as a track from a slow GPS receiver does.
+test "no piece comes into the padding, where the jitter is uneven and runs along the line too" {
+  var rng = random.new(each(0..10))
+  track = List.filled_by(4001, i => {
+    at = point(F64(i) / 5.0, 0)
+    is_noisy = (at.x / 45.0).floor() % 2.0 == 1.0 and at.x < 750.0
+    if is_noisy { at + point(rng.float() - 0.5, rng.float() - 0.5) * 6.0 } else { at }
+  })
+
+  layout = place(track, ten, Options { smoothing: 30.0, repeat_gap: 40.0, padding: 5.0 })
+  expect layout.labels.size >= 4
+  expect clearances(layout).all(clearance => clearance.is_near(5.0, 0.5))
+  for label in layout.labels {
+    (left, right) = (left_of(label) - 4.5, right_of(label) + 4.5)
+    expect layout.pieces.all(piece => not piece.points.any(at => left < at.x < right))
+  }
+}
+
+test "on a noisy ring, the gap and the padding look as large as was asked, across the seam too" {
+  from = F64(each(0..12) * 30).to_radians()
+  ring = List.filled_by(
+    5001,
+    i => direction(from + tau * F64(i) / 5000.0) * if i % 2 == 0 { 98.0 } else { 102.0 },
+  )
+
+  layout = place(ring, ten, Options { smoothing: 30.0, repeat_gap: 60.0, padding: 4.0 })
+  expect layout.is_ring and layout.labels.size >= 3 and layout.pieces.size == layout.labels.size
+  ends = layout.labels.map(label => [
+    label.glyphs[0].position - direction(label.glyphs[0].angle) * 4.0,
+    label.glyphs[9].position + direction(label.glyphs[9].angle) * 4.0,
+  ])
+
+  for i, own in ends {
+    for others in ends[..i] {
+      expect own.all(end => others.all(other => around(end, other) >= 59.9))
+    }
+  }
+
+  for piece in layout.pieces {
+    for cut in [piece.points[0], piece.points[piece.points.size - 1]] {
+      nearest = ends.flat_map(own => own.map(end => around(cut, end))).min()
+      expect nearest is some(clearance) and clearance.is_near(4.0, 0.2)
+    }
+  }
+}
+
+// The distance between two points' directions, around that ring once it's smoothed.
+fn around(a: Point, b: Point) -> F64 { 99.6 * a.cross(b).atan2(a.dot(b)).abs() }
 
 test "jitter as tall as the smoothing isn't a tangle" {
   labels =
