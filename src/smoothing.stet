@@ -23,7 +23,11 @@ pub fn Smoothed.level_with(self, point: Point, distance: F64) -> F64 {
   along = @scale.reading_at(distance)
   radius = @line.reach_at(along, @reach / 2.0)
   heading = (@line.point_at(along + radius) - @line.point_at(along - radius)).normalize_or_zero()
-  along + (point - @line.point_at(along)).dot(heading)
+  stray = point - @line.point_at(along)
+  level = along + stray.dot(heading)
+
+  // Beyond the tip of a hairpin, that would lead back down a leg, and away from the point.
+  if (point - @line.point_at(level)).length() < stray.length() { level } else { along }
 }
 
 // Returns none if nothing is left of the path, as with a ring that's a speck beside a character.

@@ -4,7 +4,7 @@ import math { pi }
 import random
 import ../lettering { Label, Layout, Options, Point, YAxis, place }
 import ../src/shapes { arc, direction, is_near, point }
-import ./requests { Request, Turn, winding_request }
+import ./requests { Length, Request, Turn, winding_request }
 
 fn length_of(path: [Point]) -> F64 {
   var length = 0.0
@@ -123,9 +123,10 @@ fn expect_whole_and_in_order(label: Label, path: [Point], widths: [F64], options
     slack = own_slack
   }
 
-  // Smoothing can move the text by a quarter of a character.
+  // The text is averaged over a character, which can move it by a quarter of one. Smoothing can
+  // move it as far as the path is averaged over.
   (from, to) = if label.is_reversed { (label.end, label.start) } else { (label.start, label.end) }
-  reach = options.offset.abs() + average / 2.0
+  reach = options.offset.abs() + average / 2.0 + 1.5 * options.smoothing
   expect is_near(joints[0], walk(path, from), reach)
   expect is_near(joints[widths.size], walk(path, to), reach)
   expect joints[widths.size].x >= joints[0].x - average / 5.0
@@ -157,7 +158,8 @@ fn expect_spaced(layout: Layout, options: Options) {
   }
 }
 
-fn expect_cut(layout: Layout, path: [Point], padding: F64) {
+fn expect_cut(layout: Layout, path: [Point], options: Options) {
+  padding = options.padding
   for i, piece in layout.pieces {
     expect is_near(piece.points[0], walk(path, piece.start), 1e-6)
     expect is_near(piece.points[piece.points.size - 1], walk(path, piece.end), 1e-6)
@@ -174,7 +176,14 @@ fn expect_cut(layout: Layout, path: [Point], padding: F64) {
     is_room =
       layout.labels.any(label => places.any(at => label.start - padding < at < label.end + padding))
     drawn = layout.pieces.count(piece => places.any(at => piece.start <= at <= piece.end))
-    expect drawn == if is_room { 0 } else { 1 }
+    if options.smoothing == 0.0 or is_room {
+      expect drawn == if is_room { 0 } else { 1 }
+    } else if drawn != 1 {
+      // Smoothing widens the room along the path, but only to what's beside the padding.
+      ends = layout.labels.flat_map(label => [walk(path, label.start), walk(path, label.end)])
+      reach = padding + 3.0 * options.smoothing
+      expect drawn == 0 and ends.any(end => is_near(walk(path, along), end, reach))
+    }
   }
 }
 
@@ -184,12 +193,12 @@ fn expect_rules(path: [Point], widths: [F64], options: Options) -> Layout {
   expect layout.is_ring == (layout.length > 0.0 and is_near(path[0], path[path.size - 1]))
   for label in layout.labels {
     expect_whole_and_in_order(label, path, widths, options)
-    expect_offset(label, layout, path, widths, options)
+    if options.smoothing == 0.0 { expect_offset(label, layout, path, widths, options) }
     expect_readable(label, options)
   }
 
   expect_spaced(layout, options)
-  expect_cut(layout, path, options.padding)
+  expect_cut(layout, path, options)
   layout
 }
 
@@ -201,6 +210,37 @@ test "long winding paths get labels, and keep the rules" {
   set_time_limit(120s)
   request = winding_request(each(0..60), 20)
   expect expect_rules(request.path(), request.widths(), request.options()).labels.size >= 5
+}
+
+test "every smoothed layout keeps the rules" (request: Request, smoothing: Length) {
+  options = Options { ..request.options(), smoothing: F64(smoothing) + 0.5 }
+  _ = expect_rules(request.path(), request.widths(), options)
+}
+
+// Returns the path with a point about every half unit, each of which is up to `size` out of place.
+fn with_jitter(path: [Point], size: F64, seed: Int) -> List<Point> {
+  var rng = random.new(seed), jittery: List<Point> = [path[0]]
+  for i in 1..path.size {
+    steps = (2.0 * (path[i] - path[i - 1]).length()).ceil().to_int() else panic("the path is short")
+    for step in 1..steps {
+      stray = direction(2.0 * pi * rng.float()) * (size * rng.float())
+      jittery.push(path[i - 1].mix(path[i], F64(step) / F64(steps)) + stray)
+    }
+
+    jittery.push(path[i])
+  }
+
+  jittery
+}
+
+test "jitter doesn't cost a smoothed winding path its labels, or break the rules" {
+  set_time_limit(120s)
+  seed = each(0..30)
+  request = winding_request(seed, 8)
+  options = Options { ..request.options(), smoothing: 20.0 }
+  clean = expect_rules(request.path(), request.widths(), options).labels
+  noisy = expect_rules(with_jitter(request.path(), 3.0, seed), request.widths(), options).labels
+  expect clean.size >= 3 and F64(noisy.size) >= 0.7 * F64(clean.size)
 }
 
 test "on a circle, every character is at the offset" {
@@ -278,26 +318,30 @@ test "outside a corner of any angle, the text keeps its distance, and a label pr
   }
 }
 
-test "a straight stretch with room always gets a label" (request: Request, turn: Turn) {
+test "a straight stretch with room always gets a label" (
+  request: Request,
+  turn: Turn,
+  length: Length,
+) {
   widths = request.widths() + [1.0]
-  room = math.sum(widths) + 2.0 * corner_margin(widths, F64(request.offset))
+  smoothing = each(0.0, F64(length))
+  room = math.sum(widths) + 2.0 * (corner_margin(widths, F64(request.offset)) + smoothing)
   before = Request { ..request, is_closed: false }.path()
   corner = before[before.size - 1] + direction(F64(turn).to_radians()) * room
   path = before + before.map(each => each + corner)
-  options = Options { ..request.options(), max_tilt: Options {}.max_tilt }
+  options = Options { ..request.options(), max_tilt: Options {}.max_tilt, smoothing }
   expect expect_rules(path, widths, options).labels.size >= 1
 }
 
 type Setting = between_corners | at_start | at_end | across_seam
 
 // The other legs are shorter, and the text may not bend, or lean any more than this leg does.
-test "the only straight stretch gets a label, with no room to spare" {
-  var rng = random.new(each(0..200))
-  setting = each(Setting.all)
+fn expect_label_with_no_room_to_spare(seed: Int, setting: Setting, smoothing: F64) {
+  var rng = random.new(seed)
   widths = List.filled_by(2 + rng.below(8), _ => F64(1 + rng.below(14)))
   offset = if rng.below(4) == 0 { 0.0 } else { F64(rng.below(61) - 30) }
   corners = if setting is :at_start | :at_end { 1.0 } else { 2.0 }
-  room = math.sum(widths) + corners * corner_margin(widths, offset)
+  room = math.sum(widths) + corners * (corner_margin(widths, offset) + smoothing)
   degrees = if rng.below(2) == 0 { 45 * rng.below(8) } else { rng.below(360) }
   slope = F64(degrees).to_radians()
 
@@ -316,7 +360,17 @@ test "the only straight stretch gets a label, with no room to spare" {
   }
 
   max_tilt = F64(min(degrees % 180, 180 - degrees % 180)).to_radians()
-  expect expect_rules(path, widths, Options { offset, max_bend: 0.0, max_tilt }).labels.size == 1
+  options = Options { offset, max_bend: 0.0, max_tilt, smoothing }
+  expect expect_rules(path, widths, options).labels.size == 1
+}
+
+test "the only straight stretch gets a label, with no room to spare" {
+  expect_label_with_no_room_to_spare(each(0..200), each(Setting.all), 0.0)
+}
+
+test "with smoothing, it needs only that much more room at each corner" {
+  set_time_limit(120s)
+  expect_label_with_no_room_to_spare(each(0..50), each(Setting.all), each(1e-9, 1.0, 30.0, 500.0))
 }
 
 // The line's steepest legs are just at the limit, and most labels run onto or off one.
@@ -341,7 +395,7 @@ test "rounding at the tilt limit doesn't decide where labels go" {
 test "the units don't matter" {
   request = winding_request(each(0..10), 6)
   scale = 2.0.powi(each(-320, -20, 20, 310))
-  options = request.options()
+  options = Options { ..request.options(), smoothing: each(0.0, 20.0) }
   plain = place(request.path(), request.widths(), options)
   scaled = place(
     request.path().map(each => each * scale),
@@ -351,6 +405,7 @@ test "the units don't matter" {
       offset: options.offset * scale,
       repeat_gap: options.repeat_gap.map(gap => gap * scale),
       padding: options.padding * scale,
+      smoothing: options.smoothing * scale,
     },
   )
 
@@ -378,11 +433,13 @@ test "any numbers give a layout or a refusal" (
   widths: List<F64>,
   offset: F64,
   padding: F64,
+  smoothing: F64,
 ) {
   path = pairs.map(((x, y)) => point(x, y))
   layout = place(path, widths.map(width => width.abs()), Options {
     offset,
     padding: padding.abs(),
+    smoothing: each(0.0, smoothing.abs()),
   }) catch _ {
     return
   }
