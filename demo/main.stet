@@ -1,8 +1,9 @@
-// Prints an SVG picture of a hill's contours, a river and a chart, each named along its lines.
+// Prints an SVG picture of a hill's contours, a river and two charts, each named along its lines.
 
 import lettering { Glyph, Options, Point }
 import markup
 import math { tau }
+import random
 
 const font_size = 13.0
 
@@ -77,6 +78,16 @@ fn series(base: F64, rise: F64, waves: F64) -> List<Point> {
   sampled(t => Point { x: 590.0 + 290.0 * t, y: base - rise * t * t + 16.0 * (waves * t).sin() })
 }
 
+// A price that drifts, and jumps about from one trade to the next.
+fn prices() -> List<Point> {
+  var rng = random.new(3), drift = 0.0
+  List.filled_by(1721, i => {
+    x = 20.0 + F64(i) / 2.0
+    drift += 0.5 * rng.normal()
+    Point { x, y: 650.0 + 25.0 * (x / 70.0).sin() + drift + 2.5 * rng.normal() }
+  })
+}
+
 fn picture() -> Html {
   var lines = List<Html>()
   for level in 1..=6 {
@@ -102,10 +113,14 @@ fn picture() -> Html {
   lines.push(
     named_line(series(335.0, -45.0, 12.0), "Coal and oil", Options { offset: -11.0 }, gray)
   )
+
+  purple = Style { color: "#6b3fa0", stroke_width: 0.7 }
+  noisy = Options { smoothing: 60.0, repeat_gap: 250.0, padding: 5.0 }
+  lines.push(named_line(prices(), "Price of copper", noisy, purple))
   """
-    <svg xmlns="http://www.w3.org/2000/svg" viewBox="0 0 900 580" text-anchor="middle"
+    <svg xmlns="http://www.w3.org/2000/svg" viewBox="0 0 900 720" text-anchor="middle"
       font-family="Verdana, DejaVu Sans, sans-serif" font-size="{font_size}">
-    <rect width="900" height="580" fill="#fdfbf5"/>
+    <rect width="900" height="720" fill="#fdfbf5"/>
     {lines}</svg>
     """
 }
@@ -115,6 +130,6 @@ fn main() { Console.print(picture().text()) }
 test "every line in the picture is named" {
   svg = picture().text()
   groups = svg.split_text("<g ").list()[1..]
-  expect groups.size == 10
+  expect groups.size == 11
   expect groups.all(group => group.contains("<polyline") and group.contains("<text"))
 }
