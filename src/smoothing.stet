@@ -47,7 +47,9 @@ pub fn smooth(path: Line, smoothing: F64, character_width: F64) -> Smoothed? {
   // With this much reach, an open line is already straight. A ring would shrink to a point.
   reach = min(smoothing / 2.0, if path.is_ring { looks.length() / 4.0 } else { looks.length() })
   step = max(2.0 * reach / points_per_smoothing, character_width / most_points_per_character)
-  samples = take_samples(path, looks, kept, step, min(step / 2.0, reach))
+
+  // Samples overlap, so that a rare spike among dense points doesn't get one to itself.
+  samples = take_samples(path, looks, kept, step, (step / 2.0).clamp(reach / 3.0, reach))
   var points = samples.map(sample => {
     if sample.is_kept {
       sample.position

@@ -31,6 +31,12 @@ test "jitter is smoothed right up to the ends, which stay where they are" {
   expect line.length().is_near(800.0, 0.1)
 }
 
+test "rare spikes in dense noise leave no bumps" {
+  var rng = random.new(each(0..5))
+  line = smoothed(dense_series(0.0).map(at => at + point(0, 5.0 * rng.normal())), 30.0)
+  expect line.points.filter(at => 30.0 < at.x < 770.0).all(at => at.y.abs() < 1.5)
+}
+
 test "jitter that comes and goes is smoothed too" {
   var rng = random.new(each(0..5))
   path = dense_series(0.0).map(at => {
@@ -66,13 +72,13 @@ test "a ring is smoothed across its seam like anywhere else" {
   expect line.is_ring and line.points.all(at => at.length().is_near(99.6, 0.05))
 
   square = smoothed(path_of([(0, 0), (100, 0), (100, 100), (0, 100), (0, 0)]), 40.0)
-  expect square.is_ring and is_near(square.points[0], point(5, 5), 0.05)
+  expect square.is_ring and is_near(square.points[0], point(5.2, 5.2), 0.05)
 }
 
 test "the most smoothing leaves an open line straight, and a ring smaller" {
   smoothing = each(1e4, 1e100)
   expect smoothed(arc(100.0, 180, 360), smoothing).length().is_near(200.0, 1e-6)
-  expect smoothed(arc(100.0, 0, 360), smoothing).points.all(at => at.length().is_near(63.4, 0.1))
+  expect smoothed(arc(100.0, 0, 360), smoothing).points.all(at => at.length().is_near(60.6, 0.1))
 }
 
 test "a long line needs only a few points, however small the smoothing" {
