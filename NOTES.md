@@ -4,6 +4,9 @@
   where a path crosses or retraces itself, a label can meet the line or another repeat. It can also
   happen inside a sharp corner: on (0, 0), (130, 480), (260, 0), with characters 8 wide and an offset
   of 10, the label starts on the other leg. To avoid it, we'd need to be told the text's height.
+- **How tall can jitter be, and still be smoothed away?** About as tall as `smoothing`, from its
+  lowest to its highest. Beyond 1.5 times that, or 3/4 of the path's own size, it counts as the line's
+  shape, and can be a tangle. A leg of over twice the smoothing has to count, to keep rule 7.
 
 ## Rules that must always hold
 These hold with any smoothing.
@@ -57,6 +60,9 @@ With a `smoothing` above 0 (at 0, it changes no answer):
 - The offset, the straightness, the choice of stretch, `repeat_gap` and `padding` go by the smoothed
   line. Along the path itself, the gap and the padding are never smaller than was asked.
 - `length`, `is_ring`, and each `start` and `end` belong to the path. A label's `start` and `end` mark
-  the part of the path that its text stands for.
+  the part of the path that its text stands for: from where the path first draws level with the
+  text, to where it last leaves it. The padding is cut in the same way.
 - A ring is smoothed across its seam. A straight line stays where it is, at its full length.
+- An open line's two ends stay where they are, even if they're noisy. A ring is averaged over no
+  more than about half of itself, and one that's a speck beside a character isn't smoothed.
 - A straight stretch may need up to `smoothing` more room at each end that has a corner.

@@ -23,8 +23,8 @@ fn main() {
 }
 ```
 
-demo/main.stet draws a map and a chart as SVG, and is a good start for a real program. Build it with
-`stet build demo/main.stet -o tmp/demo`, and run `tmp/demo > tmp/demo.svg`.
+demo/main.stet draws a map and two charts as SVG, one of them noisy, and is a good start for a real
+program. Build it with `stet build demo/main.stet -o tmp/demo`, and run `tmp/demo > tmp/demo.svg`.
 
 ## What goes in
 `place(path, widths, options)` takes a width for each character, from left to right. Lengths are in
@@ -39,12 +39,13 @@ pieces can run across its seam.
 | `repeat_gap` | none | The least distance along the path from the end of one label to the start of the next. With none, there's at most one label. |
 | `padding` | 0 | How much more of the line is cut away at each end of a label. |
 | `y_axis` | `:down` | Which way y grows. Use `:up` for map or PDF coordinates. |
+| `smoothing` | 0 | The length over which a noisy path is averaged for the text to follow. See below. |
 
 It fails with a `Problem` if a length is negative (an offset may be), a number isn't finite or is
 beyond 1e100, or an angle is outside 0 to pi. It also refuses characters that rounding would swallow,
 which are those that average under 1e-100, or under 1e-12 of the path's length, coordinates or offset.
 After those, with a `repeat_gap`, it refuses a line that's more than 1,000,000 times as long as the
-label's width plus the gap, with `too_many_repeats`.
+label's width plus the gap, with `too_many_repeats`. With smoothing, it's the smoothed line that counts.
 
 ## What comes out
 - `labels`, in their order along the path. If no stretch will do, there are none, which isn't a
@@ -58,8 +59,23 @@ label's width plus the gap, with `too_many_repeats`.
 Labels are only kept apart along the path. Nothing looks for collisions with other lines, or with a
 part of the same line that doubles back, such as the other side of a sharp corner.
 
-A line whose jitter makes it about eight times as long as it looks gets no label, so simplify a dense,
-noisy series first.
+## Noisy lines
+With no smoothing, a noisy series seldom gets a label: it bends too much, or its jitter makes it a
+tangle. Set `smoothing`, and the text follows the path averaged over about that length, as it looks on
+the page. The offset, the straightness, `repeat_gap` and `padding` then go by that smoothed line. The
+pieces are still your own points, and `length`, `start` and `end` are still along your path.
+
+**To choose it,** start with four or five characters' widths, or twice the height of the jitter from
+its lowest to its highest, if that's more. How many points there are doesn't matter. If there's still
+no label, or the text wobbles, double it. For a random walk with a step of about 3 every 2 pixels, 10
+labels a quarter of the series, and 20 nearly all of them.
+
+**Too much** takes the text away from the line. It cuts across peaks and corners, so it can land on
+the line despite an offset, or float beside the room that was cut for it. A ring shrinks, and a
+hairpin gets shorter, which leaves less room. At the extreme, an open line is straight from its first
+point to its last, and a circle has 0.6 of its radius.
+
+The offset is from the middle of the jitter, so add half the jitter's height to clear it.
 
 ## Time and memory
 The work grows with the number of points, and with how many characters long the line is, though one
@@ -74,13 +90,26 @@ counts. These are for characters 8 wide, on one core, including the path itself:
 | 1,000,000 | 20 | 3 | 15 s, 820 MB | 46 s, 2.9 GB |
 | 100,000 | 200 | 10 | 9 s, 140 MB | 16 s, 800 MB |
 
+Smoothing takes up to about 2.5 times as long as these, with more memory, and a very large one takes
+less. With a `smoothing` of 30:
+
+| Points | Apart | Characters | One label | With `offset` 10 and `repeat_gap` 200 |
+|-|-|-|-|-|
+| 1,000,000 | noise across 800 | 10 | 0.5 s, 160 MB | 0.5 s, 160 MB |
+| 1,000,000 | 1 | 10 | 2.5 s, 240 MB | 3 s, 260 MB |
+| 1,000,000 | 20 | 10 | 30 s, 2.2 GB | 70 s, 2.8 GB |
+| 100,000 | 200 | 10 | 18 s, 800 MB | 31 s, 1.5 GB |
+
+A long segment can cost more than that, as each corner becomes some 30 shorter segments.
+
 An offset needs more memory where the line is tangled. A million points in one spot take 280 MB with
 an offset of 10, and 740 MB with one of 100.
 
-A million repeats of ten characters take 15 s and 600 MB, so clip a long path to the view first.
+A million repeats of ten characters take 13 s and 640 MB, so clip a long path to the view first.
 
 ## What's proved, and what's tested
-All of this is about every layout that `place` returns, in floating-point arithmetic.
+All of this is about every layout that `place` returns, with any smoothing unless it says otherwise,
+in floating-point arithmetic.
 
 **Proved:**
 - Each label has exactly one glyph for each width.
@@ -89,9 +118,11 @@ All of this is about every layout that `place` returns, in floating-point arithm
 - A piece runs from each label's padding to the next one's, and to each end of an open line, unless
   that's under 1e-14 of the line. With no label, one piece runs the whole length. No piece runs into
   a label or its padding. This is about the pieces' `start` and `end`, and stops at a ring's seam.
+  With smoothing, the padding can be longer along the path. How much longer is only tested.
 - A number that's out of range is refused. If there's none, the only possible refusals are
   `characters_too_small` and, with a `repeat_gap`, `too_many_repeats`.
-- No layout comes from a line that's over the limit on repeats, unless the text has no width.
+- No layout comes from a line that's over the limit on repeats, unless the text has no width, and no
+  line within it is refused for that. Measuring and smoothing that line are only tested.
 
 **Checked on every call.** A stretch that breaks one of these is passed over, and it's proved that no
 label is returned without passing. They're about the glyphs as you draw them.
@@ -115,7 +146,9 @@ a glyph or a piece's points to your path. So these are left to tests:
   and that outside a corner it's no nearer than NOTES.md gives;
 - measuring the path and recognizing a ring, which give the `length` and `is_ring` that the proofs use;
 - the pieces' points and order, that no two overlap, and the pieces at a ring's seam;
+- the smoothed line, which part of the path a label stands for on it, and that the gap and the
+  padding are as large as was asked along it;
 - when characters are too small, and not panicking or hanging on other input.
 
-Time and memory were measured by hand. test/large.stet runs inputs of that size, and only checks how
-many labels they get.
+Time and memory were measured by hand. The scripts in test/ run inputs of a million points, and only
+check how many labels they get.

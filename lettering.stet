@@ -122,7 +122,8 @@ spec fn are_apart(labels: [Label], repeat_gap: F64?, is_ring: Bool, length: F64)
   }
 }
 
-// Text with no width gets no label, so it's never too small, and needs no smoothing.
+// Returns the line for the text to follow. Text with no width gets no label, so it's never too
+// small, and needs no smoothing.
 fn plan_course(take measured: Line, widths: [F64], options: Options) -> Course {
   width = widths.sum()
   if width <= 0.0 { return Course.unsmoothed(measured) }

@@ -19,7 +19,8 @@ pub spec fn are_clear(pieces: [Piece], labels: [Label], padding: F64) -> Bool {
   }
 }
 
-// A piece runs from each label's room to the next one's, and to each end of an open line.
+// A piece runs from each label's room to the next one's, and to each end of an open line. The two
+// functions give the edges of that room, from a label's `start` and `end`.
 pub spec fn fill_gaps(
   pieces: [Piece],
   labels: [Label],

@@ -36,8 +36,8 @@ pub data Stretch {
   cost: F64,   // The lower, the better.
 } where start <= end
 
-// The rail is on the course's line, which is what a stretch is scored by.
-// With no repeats, it keeps only the best, since a long line's stretches can take gigabytes.
+// The rail is on the course's line, so that's what a stretch is scored by. With no repeats, it
+// keeps only the best, since a long line's stretches can take gigabytes.
 pub fn find_stretches(
   course: Course,
   rail: Rail,
