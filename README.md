@@ -24,7 +24,8 @@ fn main() {
 ```
 
 demo/main.stet draws a map and two charts as SVG, one of them noisy, and is a good start for a real
-program. Build it with `stet build demo/main.stet -o tmp/demo`, and run `tmp/demo > tmp/demo.svg`.
+program. Build it with `stet build demo/main.stet -o tmp/demo`, and run
+`tmp/demo > tmp/demo.svg`.
 
 ## What goes in
 `place(path, widths, options)` takes a width for each character, from left to right. Lengths are in
@@ -45,7 +46,8 @@ It fails with a `Problem` if a length is negative (an offset may be), a number i
 beyond 1e100, or an angle is outside 0 to pi. It also refuses characters that rounding would swallow,
 which are those that average under 1e-100, or under 1e-12 of the path's length, coordinates or offset.
 After those, with a `repeat_gap`, it refuses a line that's more than 1,000,000 times as long as the
-label's width plus the gap, with `too_many_repeats`. With smoothing, it's the smoothed line that counts.
+label's width plus the gap, with `too_many_repeats`. With smoothing, it's the smoothed line that
+counts.
 
 ## What comes out
 - `labels`, in their order along the path. If no stretch will do, there are none, which isn't a
@@ -67,8 +69,8 @@ pieces are still your own points, and `length`, `start` and `end` are still alon
 
 **To choose it,** start with four or five characters' widths, or twice the height of the jitter from
 its lowest to its highest, if that's more. How many points there are doesn't matter. If there's still
-no label, or the text wobbles, double it. For a random walk with a step of about 3 every 2 pixels, 10
-labels a quarter of the series, and 20 nearly all of them.
+no label, or the text wobbles, double it. Of random walks that step by about 3 every 2 pixels, a
+quarter get a label of 20 characters with a smoothing of 10, and nearly all do with one of 20.
 
 **Too much** takes the text away from the line. It cuts across peaks and corners, so it can land on
 the line despite an offset, or float beside the room that was cut for it. A ring shrinks, and a
@@ -90,8 +92,8 @@ counts. These are for characters 8 wide, on one core, including the path itself:
 | 1,000,000 | 20 | 3 | 15 s, 820 MB | 46 s, 2.9 GB |
 | 100,000 | 200 | 10 | 9 s, 140 MB | 16 s, 800 MB |
 
-Smoothing takes up to about 2.5 times as long as these, with more memory, and a very large one takes
-less. With a `smoothing` of 30:
+Smoothing can take two or three times as long as these, and more memory, though a very large one
+takes less. With a `smoothing` of 30:
 
 | Points | Apart | Characters | One label | With `offset` 10 and `repeat_gap` 200 |
 |-|-|-|-|-|
