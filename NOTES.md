@@ -1,15 +1,9 @@
 # Notes
 ## Open questions about the spec
-- **Should a label avoid other parts of its own line?** The spec only measures along the path, so
-  where a path crosses or retraces itself, a label can meet the line or another repeat. It can also
-  happen inside a sharp corner: on (0, 0), (130, 480), (260, 0), with characters 8 wide and an offset
-  of 10, the label starts on the other leg. To avoid it, we'd need to be told the text's height.
-- **How tall can jitter be, and still be smoothed away?** About as tall as `smoothing`, from its
-  lowest to its highest. Beyond 1.5 times that, or 3/4 of the path's own size, it counts as the line's
-  shape, and can be a tangle. A leg of over twice the smoothing has to count, to keep rule 7.
+None.
 
 ## Rules that must always hold
-These hold with any smoothing.
+These hold with any smoothing, for `place` and for each line of `place_all`.
 1. My label is placed whole, with its characters in order, or it isn't placed at all.
 2. Neighboring characters never turn by more than my bend limit.
 3. Repeats are at least as far apart along my path as I asked, even across the seam of a ring.
@@ -18,7 +12,16 @@ These hold with any smoothing.
 6. The pieces are my own line, never the smoothed one. They're all of it except the room for the
    text, and none of that room.
 7. If there's a straight stretch with room for my label, I get a label, unless it's steeper than my
-   `max_tilt`. With the default limit, no stretch is too steep.
+   `max_tilt`. With the default limit, no stretch is too steep. In `place_all` the stretch must also
+   be clear, with an average character to spare, and then it's found wherever it lies.
+
+And for `place_all`:
+
+8. No label collides with anything, as README.md defines it: the frame's edge, a keep-out area,
+   another label, another line or its own path.
+9. A repeat never costs another line its name. Each line in turn gets its best clear stretch, and
+   only then does each in turn get repeats.
+10. If the labels that my lines get from `place` collide with nothing, they're the answer.
 
 ## Other rules that a user would notice
 - The gap between repeats is the clear path from the end of one to the start of the next.
@@ -57,6 +60,8 @@ These hold with any smoothing.
 With a `smoothing` above 0 (at 0, it changes no answer):
 - The text follows the path averaged over about that length, as it looks on the page. Jitter that
   makes the path longer than it looks doesn't weaken the smoothing, or count as a tangle.
+- Jitter is smoothed away if it's about as tall as `smoothing`, from its lowest to its highest. Beyond
+  1.5 times that, or 3/4 of the path's own size, it counts as the line's shape, and can be a tangle.
 - The offset, the straightness, the choice of stretch, `repeat_gap` and `padding` go by the smoothed
   line. Along the path itself, the gap and the padding are never smaller than was asked.
 - `length`, `is_ring`, and each `start` and `end` belong to the path. A label's `start` and `end` mark
@@ -66,3 +71,16 @@ With a `smoothing` above 0 (at 0, it changes no answer):
 - An open line's two ends stay where they are, even if they're noisy. A ring is averaged over no
   more than about half of itself, and one that's a speck beside a character isn't smoothed.
 - A straight stretch may need up to `smoothing` more room at each end that has a corner.
+
+With `place_all`:
+- A line has text if it has any widths, even if they're all 0. With none, its height may be 0 or
+  negative, but must still be from -1e100 to 1e100, and its options are still checked.
+- The clearance, the frame and the keep-out areas are checked first, even with no lines. Then the
+  first bad line is the one that's reported.
+- A path with no length is an obstacle at its one point. A keep-out area may be a line or a point too.
+- The clearance is a straight distance, so it's round at a corner.
+- A label that's placed is never moved to make room for a later line's.
+- A blocked label on a straight stretch stops within about 1/32 of its width, or half an average
+  character if that's less, of what blocks it. Curved stretches are tried as they are by `place`.
+- A repeat is found in a narrow opening as a first label is. But where it's only `repeat_gap` that
+  hems it in on both sides, it's tried no more closely than by `place`.
