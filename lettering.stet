@@ -2,6 +2,7 @@
 
 pub module
 
+import ./src/collision
 import ./src/course { Course }
 import ./src/cutting
 import ./src/label
@@ -19,6 +20,10 @@ pub type Problem = input.Problem
 pub type Glyph = reading.Glyph
 pub type Label = label.Label
 pub type Piece = cutting.Piece
+pub type NamedLine = input.NamedLine
+pub type Surroundings = input.Surroundings
+pub type Rectangle = collision.Rectangle
+pub type MapProblem = input.MapProblem
 
 // Both lists are in their order along the path.
 pub data Layout {
@@ -105,6 +110,21 @@ pub fn place(path: [Point], widths: [F64], options: Options = Options {}) -> Lay
   labels = place_labels(course, widths, options)
   pieces = cutting.cut(course, labels, options.padding)
   Layout { labels, pieces, length: course.path.length(), is_ring: course.path.is_ring }
+}
+
+// Labels several lines, and returns a layout for each, in order.
+pub fn place_all(lines: [NamedLine], surroundings: Surroundings = Surroundings {}) -> List<Layout>
+    fails MapProblem {
+  input.check_surroundings(surroundings)
+  var layouts = List<Layout>()
+  for i, line in lines {
+    input.check_height(line, i)
+    layouts.push(place(line.path, line.widths, line.options) catch problem {
+      fail :bad_line(i, problem)
+    })
+  }
+
+  layouts
 }
 
 spec fn has_too_many_repeats(length: F64, widths: [F64], repeat_gap: F64?) -> Bool {

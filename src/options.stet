@@ -1,6 +1,7 @@
 // What a caller can ask for, and what's refused.
 
 import math { pi }
+import ./collision { Rectangle }
 import ./line { Point }
 
 // Which way y grows: down on a screen or in SVG, and up on most maps and in PDF.
@@ -31,6 +32,21 @@ pub data Options {
   smoothing: F64 = 0.0,
 }
 
+// One of several lines that are labeled together. With no widths, it's just an obstacle.
+pub data NamedLine {
+  path: List<Point>,
+  widths: List<F64> = [],
+  height: F64 = 0.0,  // The text's, which must be above 0 if there are widths.
+  options: Options = Options {},
+}
+
+// What labels must keep away from, apart from the lines and each other.
+pub data Surroundings {
+  frame: Rectangle? = none,        // Labels stay inside this.
+  keep_out: List<Rectangle> = [],  // They stay outside these.
+  clearance: F64 = 0.0,            // How far a label stays from everything but its own line.
+}
+
 pub type Problem =
   | bad_point(Int)
   | bad_width(Int)
@@ -56,6 +72,27 @@ pub Problem is Shown {
       :bad_smoothing => "smoothing must be from 0 to 1e100"
       :characters_too_small => "the characters are too small to position on a path of this size"
       :too_many_repeats => "the line is over 1,000,000 times the label's width plus repeat_gap"
+    }
+  }
+}
+
+// Why a call with several lines is refused. Each Int is an index into the list that was given.
+pub type MapProblem =
+  | bad_line(Int, Problem)
+  | bad_height(Int)
+  | bad_clearance
+  | bad_frame
+  | bad_keep_out(Int)
+
+pub MapProblem is Shown {
+  fn text(self) -> Text {
+    corners = "must run from its least x and y to its greatest, within -1e100 to 1e100"
+    match self {
+      :bad_line(i, problem) => "line {i}: {problem}"
+      :bad_height(i) => "line {i}: height must be from -1e100 to 1e100, and above 0 if there's text"
+      :bad_clearance => "clearance must be from 0 to 1e100"
+      :bad_frame => "frame {corners}"
+      :bad_keep_out(i) => "keep-out area {i} {corners}"
     }
   }
 }
@@ -96,6 +133,20 @@ pub fn check_input(path: [Point], widths: [F64], options: Options) fails Problem
   if not is_length(options.smoothing) { fail :bad_smoothing }
 }
 
+pub fn check_height(line: NamedLine, index: Int) fails MapProblem {
+  if not is_length(line.height.abs()) or (line.height <= 0.0 and not line.widths.is_empty()) {
+    fail :bad_height(index)
+  }
+}
+
+pub fn check_surroundings(surroundings: Surroundings) fails MapProblem {
+  if not is_length(surroundings.clearance) { fail :bad_clearance }
+  if surroundings.frame is some(frame) and not is_rectangle(frame) { fail :bad_frame }
+  if surroundings.keep_out.find_where(area => not is_rectangle(area)) is some(i) {
+    fail :bad_keep_out(i)
+  }
+}
+
 // Refuses characters that rounding would lose among numbers as large as `extent`.
 pub fn check_precision(character_width: F64, extent: F64) fails Problem {
   if character_width < max(extent * finest_detail, smallest) { fail :characters_too_small }
@@ -106,6 +157,13 @@ pub fn check_repeats(line_length: F64, label_width: F64, repeat_gap: F64?) fails
   if repeat_gap is some(gap) and line_length > most_repeats * (label_width + gap) {
     fail :too_many_repeats
   }
+}
+
+fn is_rectangle(area: Rectangle) -> Bool {
+  is_in_range(area.least)
+    and is_in_range(area.greatest)
+    and area.least.x <= area.greatest.x
+    and area.least.y <= area.greatest.y
 }
 
 fn is_in_range(point: Point) -> Bool { is_length(point.x.abs()) and is_length(point.y.abs()) }
