@@ -1,0 +1,88 @@
+import ./options { Options }
+import ./reading { Glyph }
+import ./shapes { measured, path_of, point }
+
+fn named(pairs: [(F64, F64)], options: Options = Options {}) -> NamedLine {
+  NamedLine { path: path_of(pairs), widths: [20.0], height: 10.0, options }
+}
+
+// One level character of a line's, 20 by 10, which stands for 20 of its path from `start`.
+fn footprint_at(x: F64, y: F64, start: F64, line: NamedLine) -> Footprint {
+  glyphs: List<Glyph> = [Glyph { position: point(x, y), angle: 0.0 }]
+  label = Label { glyphs, start, end: start + 20.0, is_reversed: false, straightness: 1.0 }
+  Footprint.new(label, 0, line, Course.unsmoothed(measured(line.path)))
+}
+
+// The box runs from (40, -5) to (60, 5).
+fn is_clear_amid(others: [NamedLine], surroundings: Surroundings) -> Bool {
+  line = named([(0, 0), (100, 0)])
+  Obstacles.new([line] + others, surroundings).blocker_of(footprint_at(50, 0, 40, line)) is none
+}
+
+fn is_off_own_path(x: F64, y: F64, start: F64, line: NamedLine) -> Bool {
+  obstacles = Obstacles.new([line], Surroundings { clearance: 50.0 })
+  obstacles.blocker_of(footprint_at(x, y, start, line)) is none
+}
+
+test "a box stays the clearance inside each side of the frame" {
+  (least, greatest) = (point(38, -7), point(62, 7))
+  expect is_clear_amid([], Surroundings { frame: Rectangle { least, greatest }, clearance: 2.0 })
+
+  nudge = each(point(0.1, 0), point(-0.1, 0), point(0, 0.1), point(0, -0.1), point(900, 900))
+  frame = Rectangle { least: least + nudge, greatest: greatest + nudge }
+  expect not is_clear_amid([], Surroundings { frame, clearance: 2.0 })
+}
+
+test "it stays the clearance from a keep-out area" {
+  keep_out: List<Rectangle> = [Rectangle { least: point(63, -9), greatest: point(90, 9) }]
+  expect is_clear_amid([], Surroundings { keep_out, clearance: 3.0 })
+  expect not is_clear_amid([], Surroundings { keep_out, clearance: 3.1 })
+}
+
+test "it stays the clearance from another line, even one with no length, or too long to measure" {
+  other = NamedLine {
+    path: each(
+      path_of([(0, 8), (100, 8), (100, 8)]),
+      path_of([(50, 8)]),
+      path_of([(50, 8), (50, 8)]),
+      path_of([(0, 1e100), (0, 90), (50, 8), (90, 90)]),
+    ),
+  }
+
+  expect is_clear_amid([other], Surroundings { clearance: 2.9 })
+  expect not is_clear_amid([other], Surroundings { clearance: 3.1 })
+}
+
+test "it stays the clearance from a label that's been added, even its own line's" {
+  line = named([(0, 0), (100, 0)])
+  var obstacles = Obstacles.new([line], Surroundings { clearance: 3.0 })
+  obstacles.add_label(footprint_at(50, 0, 40, line))
+  expect obstacles.blocker_of(footprint_at(73, 0, 63, line)) is none
+  expect obstacles.blocker_of(footprint_at(72, 0, 62, line)) is some(:character(_))
+}
+
+// The path comes back through the box until it's 25 beyond the label's end.
+test "its own path is let off for the padding and one text height, at each end" {
+  hook: List<(F64, F64)> = [(0, 0), (70, 0), (70, 2), (57, 2)]
+  (pairs, start) = each((hook, 40.0), (hook.reversed(), 25.0))
+  offset = each(0.0, 5.0, -5.0)
+  expect is_off_own_path(50, 0, start, named(pairs, Options { offset, padding: 15.0 }))
+  expect not is_off_own_path(50, 0, start, named(pairs, Options { offset, padding: 14.9 }))
+}
+
+test "with an offset of over half the height, none of its own path is let off" {
+  side = each(1.0, -1.0)
+  options = Options { offset: 5.1 * side, padding: 99.0 }
+  expect is_off_own_path(50, 5.1 * side, 40, named([(0, 0), (100, 0)], options))
+  spiked = named([(0, 0), (49, 0), (50, side), (51, 0), (100, 0)], options)
+  expect not is_off_own_path(50, 5.1 * side, 40, spiked)
+}
+
+test "what's let off runs across a ring's seam, and the rest of the ring still counts" {
+  (x, start) = each((50.0, 230.0), (58.0, 238.0), (61.0, 1.0))
+  ring = named([(50, 0), (100, 0), (100, 20), (0, 20), (0, 0), (50, 0)])
+  expect is_off_own_path(x, 0, start, ring)
+  expect not is_off_own_path(x, 20, start, ring)
+  expect not is_off_own_path(each(25.0, 90.0), 0, start, ring)
+  expect is_off_own_path(x, 20, start, NamedLine { ..ring, options: Options { padding: 1e100 } })
+}
