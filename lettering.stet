@@ -8,9 +8,8 @@ import ./src/cutting
 import ./src/label
 import ./src/line { Line }
 import ./src/options as input
-import ./src/rail { Rail }
 import ./src/reading
-import ./src/search { Stretch }
+import ./src/search { Rails, Stretch }
 import ./src/spacing
 
 pub type Point = line.Point
@@ -175,34 +174,56 @@ fn place_labels(course: Course, widths: [F64], options: Options) -> List<Label> 
   if width <= 0.0 { return [] }
 
   input.check_repeats(course.line().length(), width, options.repeat_gap)
-  character_width = width / F64(widths.size)
-  shift = match options.y_axis {
-    :down => -options.offset
-    :up => options.offset
+  rails = Rails.new(course, widths, options)
+  repeats = options.repeat_gap is not none
+  stretches = search.find_stretches(course, rails.forward, widths, options, keeps_all: repeats)
+    + search.find_stretches(course, rails.backward, widths, options, keeps_all: repeats)
+  chosen = spacing.choose(
+    stretches,
+    options.repeat_gap,
+    course.lap(),
+    (end, gap) => course.next_start(end, gap),
+  )
+  labels_on(chosen, course, rails, widths, options)
+}
+
+fn labels_on(
+  chosen: [Stretch],
+  course: Course,
+  rails: Rails,
+  widths: [F64],
+  options: Options,
+) -> List<Label> {
+  proved require rails.are_for(widths)
+  proved require if options.repeat_gap is some(gap) {
+    spacing.are_spaced(chosen, gap, course.lap())
+  } else {
+    chosen.size <= 1
   }
 
-  // Both directions are searched, and each keeps the stretches where it's upright.
-  forward = Rail.new(course.line(), character_width, shift)
-  backward = Rail.new(course.line().reversed(), character_width, shift)
-  stretches = search.find_stretches(course, forward, widths, options)
-    + search.find_stretches(course, backward, widths, options)
-  lap = if course.path.is_ring { course.path.length() } else { F64.infinity() }
-  chosen =
-    spacing.choose(stretches, options.repeat_gap, lap, (end, gap) => course.next_start(end, gap))
+  claim every placed in result { placed.start <= placed.end }
+  claim are_apart(result, options.repeat_gap, course.path.is_ring, course.path.length())
+  claim every placed in result {
+    placed.keeps_rules(widths, widths.sum() / F64(widths.size), options)
+  }
+
   var labels = List<Label>()
   for i, stretch in chosen {
     invariant labels.size == i and every k in 0..i {
       labels[k].start == chosen[k].start and labels[k].end == chosen[k].end
     }
 
-    invariant every placed in labels { placed.keeps_rules(widths, character_width, options) }
+    invariant every placed in labels {
+      placed.keeps_rules(widths, widths.sum() / F64(widths.size), options)
+    }
 
-    guide = if stretch.is_reversed { backward } else { forward }
-    labels.push(search.label_on(stretch, course, guide, widths, options))
+    labels.push(search.label_on(stretch, course, rails.under(stretch), widths, options))
   }
 
   // The labels are as far apart as their stretches, which is slow to prove amid all the rest.
-  proof if options.repeat_gap is some(gap) { spacing_carries_over(chosen, labels, gap, lap) }
+  proof if options.repeat_gap is some(gap) {
+    spacing_carries_over(chosen, labels, gap, course.lap())
+  }
 
   labels
 }

@@ -38,6 +38,11 @@ pub fn Course.line(self) -> read Line {
   if @stand_in is some(stand_in) { stand_in.line } else { @path }
 }
 
+// How far it is until the path comes around again.
+pub fn Course.lap(self) -> F64 {
+  if @path.is_ring { @path.length() } else { F64.infinity() }
+}
+
 // Returns the part of the path that a stretch of the line stands for: from where the path first
 // draws level with its start, to where it last leaves its end. On a ring, it starts in the first
 // lap, and there's none if it would take more than a lap.

@@ -36,28 +36,61 @@ pub data Stretch {
   cost: F64,   // The lower, the better.
 } where start <= end
 
-// The rail is on the course's line, so that's what a stretch is scored by. With no repeats, it
-// keeps only the best, since a long line's stretches can take gigabytes.
+// Both directions are searched, and each keeps the stretches where it's upright.
+pub data Rails { forward: Rail, backward: Rail }
+
+pub fn Rails.new(course: Course, widths: [F64], options: Options) -> Rails {
+  claim result.are_for(widths)
+
+  character_width = widths.sum() / F64(widths.size)
+  shift = match options.y_axis {
+    :down => -options.offset
+    :up => options.offset
+  }
+
+  Rails {
+    forward: Rail.new(course.line(), character_width, shift),
+    backward: Rail.new(course.line().reversed(), character_width, shift),
+  }
+}
+
+pub spec fn Rails.are_for(self, widths: [F64]) -> Bool {
+  identical(@forward.character_width, widths.sum() / F64(widths.size))
+    and identical(@backward.character_width, widths.sum() / F64(widths.size))
+}
+
+pub fn Rails.under(self, stretch: Stretch) -> read Rail {
+  if stretch.is_reversed { @backward } else { @forward }
+}
+
+// Unless it `keeps_all`, it keeps only the best, since a long line's stretches can take gigabytes.
 pub fn find_stretches(
   course: Course,
   rail: Rail,
   widths: [F64],
   options: Options,
+  keeps_all: Bool,
 ) -> List<Stretch> {
   var found = List<Stretch>()
   for along in starting_places(rail, widths.sum(), options.repeat_gap) {
-    trial = label.set(rail, along, widths, options) else continue
-    cost = cost_of(trial, rail.line, rail.character_width)
-    (start, end) = course.on_path(trial.start, trial.end) else continue
-    if options.repeat_gap is none and found.last() is some(best) {
-      if cost >= best.cost { continue }
+    stretch = stretch_at(along, course, rail, widths, options) else continue
+    if not keeps_all and found.last() is some(best) {
+      if stretch.cost >= best.cost { continue }
       found.clear()
     }
 
-    found.push(Stretch { start, end, is_reversed: trial.is_reversed, along, cost })
+    found.push(stretch)
   }
 
   found
+}
+
+// The rail is on the course's line, so that's what a stretch is scored by.
+fn stretch_at(along: F64, course: Course, rail: Rail, widths: [F64], options: Options) -> Stretch? {
+  trial = try label.set(rail, along, widths, options)
+  cost = cost_of(trial, rail.line, rail.character_width)
+  (start, end) = try course.on_path(trial.start, trial.end)
+  Stretch { start, end, is_reversed: trial.is_reversed, along, cost }
 }
 
 // Sets the label again, on the rail that the stretch was found on.

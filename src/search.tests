@@ -33,13 +33,12 @@ test "a long straight segment is tried eight times in each repeat's length" (
   for i in 1..places.size { expect places[i] - places[i - 1] <= step + 1e-9 }
 }
 
-test "with no repeats, only the best stretch is kept" {
+test "only the best stretch is kept, unless all are asked for" {
   widths = List.filled(10, 8.0)
   course = Course.unsmoothed(wave(20.0).line)
-  kept = find_stretches(course, wave(20.0), widths, Options {})
+  kept = find_stretches(course, wave(20.0), widths, Options {}, keeps_all: false)
   expect kept.size == 1
 
-  // A gap this long adds no places to try.
-  found = find_stretches(course, wave(20.0), widths, Options { repeat_gap: 1e9 })
+  found = find_stretches(course, wave(20.0), widths, Options {}, keeps_all: true)
   expect found.size > 1000 and found.all(stretch => stretch.cost >= kept[0].cost)
 }
