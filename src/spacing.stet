@@ -24,8 +24,6 @@ pub fn choose(
   if stretches.min_by(stretch => stretch.cost) is some(best) { [best] } else { [] }
 }
 
-// Takes the best stretch, then the best that's at least `gap` from it, and so on until none is
-// left. Returns them in their order along the path.
 fn choose_spaced(
   take stretches: List<Stretch>,
   gap: F64,
@@ -34,8 +32,28 @@ fn choose_spaced(
 ) -> List<Stretch> {
   claim are_spaced(result, gap, lap)
 
+  var page = EmptyPage {}
+  choose_on_page(stretches, gap, lap, next_start, edit page, (_, _) => true, (_, _) => {})
+}
+
+data EmptyPage {}
+
+// Takes the best stretch that `fits` on the page, then the best that's at least `gap` from it, and
+// so on until none is left. Each is given to `occupy` as it's taken. Returns them in their order
+// along the path.
+pub fn choose_on_page<Page: Any>(
+  take stretches: List<Stretch>,
+  gap: F64,
+  lap: F64,
+  next_start: pure fn(F64, F64) -> F64,
+  edit page: Page,
+  fits: fn(Page, Stretch) -> Bool,
+  occupy: fn(edit Page, Stretch),
+) -> List<Stretch> {
+  claim are_spaced(result, gap, lap)
+
   stretches.sort_by(stretch => stretch.start)
-  is_chosen = mark_chosen(stretches, gap, lap, next_start)
+  is_chosen = mark_chosen(stretches, gap, lap, next_start, edit page, fits, occupy)
   var chosen = List<Stretch>()
   for i, stretch in stretches {
     invariant every earlier in chosen {
@@ -64,11 +82,14 @@ spec fn marks_are_spaced(stretches: [Stretch], is_chosen: [Bool], gap: F64, lap:
 
 // A stretch's territory is itself and those that start too soon after it. Two stretches clash
 // exactly when their territories overlap, or they meet across a ring's seam.
-fn mark_chosen(
+fn mark_chosen<Page: Any>(
   stretches: [Stretch],
   gap: F64,
   lap: F64,
   next_start: pure fn(F64, F64) -> F64,
+  edit page: Page,
+  fits: fn(Page, Stretch) -> Bool,
+  occupy: fn(edit Page, Stretch),
 ) -> List<Bool> {
   proved require every j in 0..stretches.size {
     every i in 0..j { stretches[i].start <= stretches[j].start }
@@ -107,8 +128,11 @@ fn mark_chosen(
     if not (clear_from <= first_return and last_clear <= returns_at) { continue }
     beyond = first + 1 + stretches[first + 1..].partition_point(other => other.start < clear_from)
 
-    // Most clashes show at the far end, which saves a scan.
-    if is_occupied[beyond - 1] or is_occupied[first..beyond].has(true) { continue }
+    // Most clashes show at the far end, which saves a scan. The scan comes last, since one for each
+    // stretch that doesn't fit would take quadratic time.
+    if is_occupied[beyond - 1] or not fits(page, stretches[first]) { continue }
+    if is_occupied[first..beyond].has(true) { continue }
+    occupy(edit page, stretches[first])
     is_occupied[first..beyond].fill(true)
     is_chosen[first] = true
     last_clear = max(last_clear, clear_from)

@@ -55,3 +55,23 @@ test "a stretch can't enclose a better one" {
   expect choose_spaced(stretches, 1.0, F64.infinity(), (end, _) => end)
     == [stretches[1], stretches[2]]
 }
+
+test "a stretch that doesn't fit is as good as absent, and just the chosen ones occupy the page" (
+  drawn: List<(Place, Extent, Extent)>,
+  gap: Extent,
+) {
+  stretches = drawn.map(((start, size, cost)) => stretch_of(start, start + size + 1, cost))
+  var page = List<Stretch>()
+  chosen = choose_on_page(
+    stretches,
+    F64(gap),
+    61.0,
+    (end, _) => end,
+    edit page,
+    (_, stretch) => stretch.end > 20.0,
+    (taken, stretch) => taken.push(stretch),
+  )
+
+  expect chosen == plain_choice(stretches.filter(stretch => stretch.end > 20.0), F64(gap), 61.0)
+  expect page == chosen.sorted_by(stretch => stretch.cost)
+}
