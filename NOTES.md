@@ -78,6 +78,8 @@ With `place_all`:
 - The clearance, the frame and the keep-out areas are checked first, even with no lines. Then the
   first bad line is the one that's reported.
 - A path with no length is an obstacle at its one point. A keep-out area may be a line or a point too.
+- A line that runs through a label exactly between two characters collides with it, though it merely
+  touches each.
 - The clearance is a straight distance, so it's round at a corner.
 - A label that's placed is never moved to make room for a later line's.
 - A blocked label on a straight stretch stops within about 1/32 of its width, or half an average

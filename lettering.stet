@@ -3,10 +3,12 @@
 pub module
 
 import ./src/collision
+import ./src/contender { Contender }
 import ./src/course { Course }
 import ./src/cutting
 import ./src/label
 import ./src/line { Line }
+import ./src/obstacles { Obstacles }
 import ./src/options as input
 import ./src/reading
 import ./src/search { Rails, Stretch }
@@ -103,27 +105,73 @@ pub fn place(path: [Point], widths: [F64], options: Options = Options {}) -> Lay
   }
 
   input.check_input(path, widths, options)
-  measured = Line.measure(path)
-    else return Layout { labels: [], pieces: [], length: 0.0, is_ring: false }
+  measured = Line.measure(path) else return empty_layout()
   course = plan_course(measured, widths, options)
-  labels = place_labels(course, widths, options)
-  pieces = cutting.cut(course, labels, options.padding)
-  Layout { labels, pieces, length: course.path.length(), is_ring: course.path.is_ring }
+  layout_of(course, place_labels(course, widths, options), options.padding)
 }
 
-// Labels several lines, and returns a layout for each, in order.
+// Labels several lines together, so that no label collides with anything. Each line in turn gets
+// its best clear stretch. Returns a layout for each line, in order.
 pub fn place_all(lines: [NamedLine], surroundings: Surroundings = Surroundings {}) -> List<Layout>
     fails MapProblem {
   input.check_surroundings(surroundings)
-  var layouts = List<Layout>()
+  courses = plan_courses(lines)
+  var obstacles = Obstacles.new(lines, surroundings), layouts = List<Layout>()
   for i, line in lines {
-    input.check_height(line, i)
-    layouts.push(place(line.path, line.widths, line.options) catch problem {
-      fail :bad_line(i, problem)
-    })
+    course = courses[i] else {
+      layouts.push(empty_layout())
+      continue
+    }
+
+    if line.widths.sum() <= 0.0 {
+      layouts.push(layout_of(course, [], line.options.padding))
+      continue
+    }
+
+    contender = Contender.new(i, line, course)
+    first = contender.take_first(contender.find_stretches(), edit obstacles)
+    layouts.push(lay_out(contender, if first is some(stretch) { [stretch] } else { [] }))
   }
 
   layouts
+}
+
+// Checks every line before any is labeled. A path with no length has no course.
+fn plan_courses(lines: [NamedLine]) -> List<Course?> fails MapProblem {
+  var courses = List<Course?>()
+  for i, line in lines {
+    input.check_height(line, i)
+    courses.push(checked_course(line) catch problem { fail :bad_line(i, problem) })
+  }
+
+  courses
+}
+
+// Refuses what `place` does.
+fn checked_course(line: NamedLine) -> Course? fails Problem {
+  input.check_input(line.path, line.widths, line.options)
+  course = plan_course(try Line.measure(line.path), line.widths, line.options)
+  width = line.widths.sum()
+  if width > 0.0 {
+    input.check_repeats(course.line().length(), width, line.options.repeat_gap)
+  }
+
+  course
+}
+
+fn lay_out(contender: Contender, chosen: [Stretch]) -> Layout {
+  line = contender.line
+  labels = labels_on(chosen, contender.course, contender.rails, line.widths, line.options)
+  layout_of(contender.course, labels, line.options.padding)
+}
+
+fn layout_of(course: Course, take labels: List<Label>, padding: F64) -> Layout {
+  pieces = cutting.cut(course, labels, padding)
+  Layout { labels, pieces, length: course.path.length(), is_ring: course.path.is_ring }
+}
+
+fn empty_layout() -> Layout {
+  Layout { labels: [], pieces: [], length: 0.0, is_ring: false }
 }
 
 spec fn has_too_many_repeats(length: F64, widths: [F64], repeat_gap: F64?) -> Bool {

@@ -3,6 +3,11 @@
 import ./line { Point }
 import ./reading { Glyph }
 
+// Each box after a label's first reaches back by this much of its width. Otherwise a line could run
+// through the text exactly between two characters, and merely touch both. As a power of 2, it adds
+// no rounding of its own.
+const joint_overlap = 1.0 / 1_048_576.0
+
 // An upright rectangle.
 pub data Rectangle { least: Point, greatest: Point }
 
@@ -20,8 +25,9 @@ pub fn boxes_of(glyphs: [Glyph], widths: [F64], height: F64) -> List<CharacterBo
   for i, glyph in glyphs {
     if widths[i] == 0.0 { continue }
     axis = Point { x: glyph.angle.cos(), y: glyph.angle.sin() }
-    half = Point { x: widths[i], y: height } / 2.0
-    boxes.push(CharacterBox { center: glyph.position, axis, half })
+    overlap = if boxes.is_empty() { 0.0 } else { joint_overlap * widths[i] }
+    half = Point { x: widths[i] + overlap, y: height } / 2.0
+    boxes.push(CharacterBox { center: glyph.position - axis * (overlap / 2.0), axis, half })
   }
 
   boxes

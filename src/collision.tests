@@ -15,7 +15,15 @@ fn level_box() -> CharacterBox { box_at(point(0, 0), 0.0, 8.0, 10.0) }
 
 test "a character with no width has no box" {
   glyphs = [0.0, 4.0, 7.0].map(x => Glyph { position: point(x, 0), angle: 0.0 })
-  expect boxes_of(glyphs, [8.0, 0.0, 6.0], 10.0).map(box => box.half) == [point(4, 5), point(3, 5)]
+  ends = boxes_of(glyphs, [8.0, 0.0, 6.0], 10.0).map(box => box.bounds(0.0).greatest)
+  expect ends == [point(4, 5), point(10, 5)]
+}
+
+test "a line can't slip between two characters, though it may touch a label's ends" {
+  glyphs = [4.0, 12.0].map(x => Glyph { position: point(x, 0), angle: 0.0 })
+  x = each(0.0, 8.0, 16.0)
+  line = Block.of_segment(point(x, -50), point(x, 50))
+  expect boxes_of(glyphs, [8.0, 8.0], 10.0).any(box => box.collides_with(line, 0.0)) == (x == 8.0)
 }
 
 test "touching isn't a collision" {
