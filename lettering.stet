@@ -111,12 +111,14 @@ pub fn place(path: [Point], widths: [F64], options: Options = Options {}) -> Lay
 }
 
 // Labels several lines together, so that no label collides with anything. Each line in turn gets
-// its best clear stretch. Returns a layout for each line, in order.
+// its best clear stretch, and only then does each get its repeats. Returns a layout for each line,
+// in order.
 pub fn place_all(lines: [NamedLine], surroundings: Surroundings = Surroundings {}) -> List<Layout>
     fails MapProblem {
   input.check_surroundings(surroundings)
   courses = plan_courses(lines)
   var obstacles = Obstacles.new(lines, surroundings), layouts = List<Layout>()
+  var waiting = List<Unrepeated>()
   for i, line in lines {
     course = courses[i] else {
       layouts.push(empty_layout())
@@ -129,12 +131,29 @@ pub fn place_all(lines: [NamedLine], surroundings: Surroundings = Surroundings {
     }
 
     contender = Contender.new(i, line, course)
-    first = contender.take_first(contender.find_stretches(), edit obstacles)
+    stretches = contender.find_stretches()
+    first = contender.take_first(stretches, edit obstacles)
     layouts.push(lay_out(contender, if first is some(stretch) { [stretch] } else { [] }))
+    if first is some(stretch) and line.options.repeat_gap is not none {
+      waiting.push(Unrepeated { index: i, first: stretch, stretches })
+    }
+  }
+
+  for each in take waiting {
+    line = lines[each.index]
+    course = courses[each.index] else panic("it has a label")
+    gap = line.options.repeat_gap else panic("it asked for repeats")
+    contender = Contender.new(each.index, line, course)
+    chosen = contender.take_repeats(each.first, each.stretches, gap, edit obstacles)
+    layouts[each.index] = lay_out(contender, chosen)
   }
 
   layouts
 }
+
+// A line that has its first label, and is waiting for its repeats. Its rails aren't kept, as
+// they're large, and quicker to make again than its stretches are.
+data Unrepeated { index: Int, first: Stretch, stretches: List<Stretch> }
 
 // Checks every line before any is labeled. A path with no length has no course.
 fn plan_courses(lines: [NamedLine]) -> List<Course?> fails MapProblem {

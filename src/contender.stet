@@ -4,6 +4,7 @@ import ./course { Course }
 import ./obstacles { Footprint, Obstacles }
 import ./options { NamedLine }
 import ./search { Rails, Stretch }
+import ./spacing
 
 // `index` is the line's place in the caller's list.
 pub data Contender { index: Int, line: read NamedLine, course: read Course, rails: Rails }
@@ -37,6 +38,32 @@ pub fn Contender.take_first(self, stretches: [Stretch], edit obstacles: Obstacle
 fn Contender.rank_of(self, stretch: Stretch) -> (F64, F64) {
   (stretch.cost, if @line.options.repeat_gap is none { 0.0 } else { stretch.start })
 }
+
+// Takes the room for as many repeats as are clear. Returns their stretches and the `first`, in
+// their order along the path.
+pub fn Contender.take_repeats(
+  self,
+  first: Stretch,
+  stretches: [Stretch],
+  gap: F64,
+  edit obstacles: Obstacles,
+) -> List<Stretch> {
+  spacing.choose_on_page(
+    [as_taken(first)] + stretches,
+    gap,
+    @course.lap(),
+    (end, asked) => @course.next_start(end, asked),
+    edit obstacles,
+    (page, stretch) => is_taken(stretch) or @is_clear(stretch, page),
+    (page, stretch) => if not is_taken(stretch) { page.add_label(@footprint_on(stretch)) },
+  )
+}
+
+// A stretch that already has its room is chosen ahead of all others, so that they keep their gap
+// from it.
+fn as_taken(stretch: Stretch) -> Stretch { Stretch { ..stretch, cost: -F64.infinity() } }
+
+fn is_taken(stretch: Stretch) -> Bool { stretch.cost == -F64.infinity() }
 
 fn Contender.is_clear(self, stretch: Stretch, obstacles: Obstacles) -> Bool {
   obstacles.blocker_of(@footprint_on(stretch)) is none

@@ -49,6 +49,29 @@ test "of two lines that want the same room, the first in the list gets it" {
   expect is_whole(layouts[1], lines[1])
 }
 
+test "a repeat never costs another line its name" {
+  a = named([(0, 0), (400, 0)], Options { offset: -10.0, repeat_gap: 10.0 })
+  b = named([(20, 20), (110, 20)], Options { offset: 10.0 })
+  expect place(a.path, a.widths, a.options).labels.size == 3
+
+  layouts = placed([a, b])
+  expect layouts[1].labels.size == 1 and runs_from(layouts[1].labels[0], 25, 105)
+  expect layouts[0].labels.size == 2 and runs_from(layouts[0].labels[0], 160, 240)
+  expect extent_of(layouts[0].labels[1]).0 >= 250.0
+}
+
+test "of two lines' repeats that want the same room, the first line's get it" {
+  options = Options { offset: -10.0, repeat_gap: 0.0 }
+  a = named([(0, 0), (260, 0)], options)
+  b = named([(170, 20), (430, 20)], Options { ..options, offset: 10.0 })
+  expect placed(each([a, b], [b, a])).map(layout => layout.labels.size) == [3, 2]
+}
+
+test "a line's repeats keep the clearance from each other, even if that's more than their gap" {
+  line = named([(0, 0), (1000, 0)], Options { repeat_gap: 0.0 })
+  expect placed([line], Surroundings { clearance: 29.0 })[0].labels.size == 9
+}
+
 test "a label stays off the other leg of a sharp corner" {
   line = named([(0, 0), (130, 480), (260, 0)], Options { offset: 10.0 })
   alone = place(line.path, line.widths, line.options)
@@ -59,6 +82,10 @@ test "a label stays off the other leg of a sharp corner" {
 fn there_and_back(offset: F64) -> NamedLine {
   route = named([(0, 0), (200, 0), (0, 0)], Options { offset, repeat_gap: 20.0 })
   NamedLine { ..route, widths: List.filled(4, 10.0) }
+}
+
+test "repeats on a route that comes back along itself don't overlap" {
+  expect placed([there_and_back(10.0)])[0].labels.size >= 2
 }
 
 test "a route gets no label if its other leg would be drawn through the text" {
