@@ -2,7 +2,9 @@
 
 import ./course { Course }
 import ./obstacles { Footprint, Obstacles }
+import ./openings { Attempt }
 import ./options { NamedLine }
+import ./rail { Rail }
 import ./search { Rails, Stretch }
 import ./spacing
 
@@ -22,10 +24,12 @@ pub fn Contender.find_stretches(self) -> List<Stretch> {
 
 // Takes the room for a label on the best stretch that's clear, if there is one.
 pub fn Contender.take_first(self, stretches: [Stretch], edit obstacles: Obstacles) -> Stretch? {
-  // The best is often clear, which saves a sort.
+  // If it's clear, the stretch that the line gets alone is the answer, even if an opening is
+  // better.
   var first = try stretches.min_by(stretch => @rank_of(stretch))
   if not @is_clear(first, obstacles) {
-    ranked = stretches.sorted_by(stretch => @rank_of(stretch))
+    var ranked = stretches + @find_openings(obstacles, keeps_all: false)
+    ranked.sort_by(stretch => @rank_of(stretch))
     first = try ranked.first_where(stretch => @is_clear(stretch, obstacles))
   }
 
@@ -48,8 +52,44 @@ pub fn Contender.take_repeats(
   gap: F64,
   edit obstacles: Obstacles,
 ) -> List<Stretch> {
+  // For as long as they're clear, the repeats are those that the line gets alone.
+  alone =
+    spacing.choose(stretches, gap, @course.lap(), (end, asked) => @course.next_start(end, asked))
+  ranked = alone.sorted_by(stretch => @rank_of(stretch))
+  var taken: List<Stretch> = [first]
+  if ranked[0] == first {
+    for stretch in ranked[1..] {
+      footprint = @footprint_on(stretch)
+      if obstacles.blocker_of(footprint) is not none { break }
+      obstacles.add_label(footprint)
+      taken.push(stretch)
+    }
+
+    if taken.size == alone.size { return alone }
+  }
+
+  // Each repeat is an obstacle too, which can narrow an opening to where nothing was tried.
+  var untried = stretches
+  loop {
+    chosen =
+      @take_more(taken, untried + @find_openings(obstacles, keeps_all: true), gap, edit obstacles)
+    if chosen.size == taken.size { return chosen }
+    taken = chosen
+    untried = []
+  }
+}
+
+// Takes the best of the stretches that are clear, and returns them along with those already
+// `taken`.
+fn Contender.take_more(
+  self,
+  taken: [Stretch],
+  stretches: [Stretch],
+  gap: F64,
+  edit obstacles: Obstacles,
+) -> List<Stretch> {
   spacing.choose_on_page(
-    [as_taken(first)] + stretches,
+    taken.map(as_taken) + stretches,
     gap,
     @course.lap(),
     (end, asked) => @course.next_start(end, asked),
@@ -64,6 +104,20 @@ pub fn Contender.take_repeats(
 fn as_taken(stretch: Stretch) -> Stretch { Stretch { ..stretch, cost: -F64.infinity() } }
 
 fn is_taken(stretch: Stretch) -> Bool { stretch.cost == -F64.infinity() }
+
+fn Contender.find_openings(self, obstacles: Obstacles, keeps_all: Bool) -> List<Stretch> {
+  @openings_on(@rails.forward, obstacles, keeps_all)
+    + @openings_on(@rails.backward, obstacles, keeps_all)
+}
+
+fn Contender.openings_on(self, rail: Rail, obstacles: Obstacles, keeps_all: Bool) -> List<Stretch> {
+  openings.find(rail, @line.widths.sum(), @line.options.repeat_gap, keeps_all, obstacles, along => {
+    stretch = try search.stretch_at(along, @course, rail, @line.widths, @line.options)
+    footprint = @footprint_on(stretch)
+    blocker = obstacles.blocker_of(footprint)
+    Attempt { stretch, footprint, blocker }
+  })
+}
 
 fn Contender.is_clear(self, stretch: Stretch, obstacles: Obstacles) -> Bool {
   obstacles.blocker_of(@footprint_on(stretch)) is none

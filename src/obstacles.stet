@@ -102,6 +102,11 @@ pub fn Obstacles.blocker_of(self, footprint: Footprint) -> Obstacle? {
   none
 }
 
+// Whether the label collides with this one obstacle.
+pub fn Obstacles.blocks(self, obstacle: Obstacle, footprint: Footprint) -> Bool {
+  footprint.boxes.any(box => @hits(obstacle, box, footprint))
+}
+
 fn Obstacles.hits(self, obstacle: Obstacle, box: CharacterBox, footprint: Footprint) -> Bool {
   match obstacle {
     :area(area) => box.collides_with(Block.of_rectangle(area), @clearance)

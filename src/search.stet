@@ -8,7 +8,7 @@ import ./options { Options }
 import ./rail { Rail }
 
 // How many starting places are tried in each label's width of line.
-const tries_per_label = 32.0
+pub const tries_per_label = 32.0
 
 // A huge offset spreads a corner over many labels' widths, so this limits the tries in its reach.
 const most_tries_per_reach = 256.0
@@ -86,7 +86,13 @@ pub fn find_stretches(
 }
 
 // The rail is on the course's line, so that's what a stretch is scored by.
-fn stretch_at(along: F64, course: Course, rail: Rail, widths: [F64], options: Options) -> Stretch? {
+pub fn stretch_at(
+  along: F64,
+  course: Course,
+  rail: Rail,
+  widths: [F64],
+  options: Options,
+) -> Stretch? {
   trial = try label.set(rail, along, widths, options)
   cost = cost_of(trial, rail.line, rail.character_width)
   (start, end) = try course.on_path(trial.start, trial.end)
@@ -125,7 +131,7 @@ fn cost_of(trial: Label, line: Line, character_width: F64) -> F64 {
 
 // Places are tried closely around each corner. Away from them a segment is the same all along, so
 // only its middle is tried, and the places that repeats could need.
-fn starting_places(rail: Rail, label_width: F64, repeat_gap: F64?) -> List<F64> {
+pub fn starting_places(rail: Rail, label_width: F64, repeat_gap: F64?) -> List<F64> {
   line = rail.line
   centered = (line.length() - label_width) / 2.0
   spacing = max(label_width / tries_per_label, rail.reach / most_tries_per_reach)

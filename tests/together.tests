@@ -1,7 +1,9 @@
 // Examples of lines that are labeled together.
 
 import random
-import ../lettering { Label, Layout, NamedLine, Options, Point, Surroundings, place }
+import ../lettering {
+  Label, Layout, NamedLine, Options, Point, Rectangle, Surroundings, place, place_all,
+}
 import ../src/shapes { point }
 import ./collisions { find_collision, placed, touch }
 import ./maps { area, named, unnamed }
@@ -36,8 +38,51 @@ test "a label moves aside for a line that crosses it" {
   clearance = each(0.0, 6.0)
   layouts = placed([named([(0, 0), (400, 0)]), crossing], Surroundings { clearance })
   (left, right) = only_extent(layouts[0])
-  expect right <= 200.0 - clearance + touch or left >= 200.0 + clearance - touch
+  expect clearance - touch <= max(200.0 - right, left - 200.0) <= clearance + 2.51
   expect is_whole(layouts[1], crossing)
+}
+
+test "a label is found between two keep-out areas, far from the middle, if it fits" {
+  line = named([(0, 0), (1000, 0)])
+  keep_out: List<Rectangle> = [area(-10, -20, 700, 20), area(790, -20, 1010, 20)]
+  (left, right) = only_extent(placed([line], Surroundings { keep_out })[0])
+  expect 700.0 - touch <= left and right <= 790.0 + touch
+
+  narrower: List<Rectangle> = [keep_out[0], area(779, -20, 1010, 20)]
+  layout = placed([line], Surroundings { keep_out: narrower })[0]
+  expect is_whole(layout, line) and layout.pieces[0].end - layout.pieces[0].start == 1000.0
+}
+
+test "a label is found in a small frame on a very long line, if its height fits" {
+  end = each(1e6, 1e12)
+  line = named([(-end, 50), (end, 50)])
+  (left, right) = only_extent(place_all([line], Surroundings { frame: area(300, 0, 400, 100) })[0])
+  expect 300.0 - touch <= left and right <= 400.0 + touch
+  expect is_whole(place_all([line], Surroundings { frame: area(300, 46, 400, 100) })[0], line)
+}
+
+test "repeats are found in narrow openings too" {
+  line = named([(0, 0), (10_000, 0)], Options { repeat_gap: 1500.0 })
+  edges: List<F64> = [-10, 1003, 3217, 5555, 7771, 9900]
+  keep_out =
+    List.filled_by(5, i => area(edges[i] + if i > 0 { 88.0 } else { 0.0 }, -9, edges[i + 1], 9))
+  expect placed([line], Surroundings { keep_out })[0].labels.size == 5
+}
+
+// One leg's repeats leave openings as short as 49 for a label of 40, and `place` tries every 11.
+// The route isn't a ring, where either leg could come first, and `repeat_gap` could rule both out.
+test "a repeat is found in an opening that the line's other repeats leave" {
+  route =
+    named([(0, 0), (2000, 0), (F64(each(0..11)), 1)], Options { offset: 10.0, repeat_gap: 49.0 })
+
+  keep_out = each(List<Rectangle>(), [area(1975, -30, 2010, 30)])
+  labels = placed([NamedLine { ..route, widths: List.filled(5, 8.0) }], Surroundings {
+    keep_out,
+  })[0].labels
+
+  lefts = labels.map(label => label.glyphs[0].position.x).sorted()
+  expect lefts[0] < 110.0 and lefts[lefts.size - 1] > 1850.0
+  for i in 1..lefts.size { expect lefts[i] - lefts[i - 1] < 88.0 }
 }
 
 test "of two lines that want the same room, the first in the list gets it" {
