@@ -4,6 +4,8 @@ import math { pi }
 import random
 import ../lettering { Label, Layout, Options, Point, YAxis, place }
 import ../src/shapes { arc, direction, is_near, point }
+import ./collisions { placed }
+import ./maps { crowded_map }
 import ./requests { Length, Request, Turn, winding_request }
 
 fn length_of(path: [Point]) -> F64 {
@@ -189,6 +191,11 @@ fn expect_cut(layout: Layout, path: [Point], options: Options) {
 
 fn expect_rules(path: [Point], widths: [F64], options: Options) -> Layout {
   layout = place(path, widths, options)
+  expect_rules_of(layout, path, widths, options)
+  layout
+}
+
+fn expect_rules_of(layout: Layout, path: [Point], widths: [F64], options: Options) {
   expect layout.length.is_near(length_of(path), 1e-9)
   expect layout.is_ring == (layout.length > 0.0 and is_near(path[0], path[path.size - 1]))
   for label in layout.labels {
@@ -199,7 +206,6 @@ fn expect_rules(path: [Point], widths: [F64], options: Options) -> Layout {
 
   expect_spaced(layout, options)
   expect_cut(layout, path, options)
-  layout
 }
 
 test "every layout keeps the rules" (request: Request) {
@@ -215,6 +221,14 @@ test "long winding paths get labels, and keep the rules" {
 test "every smoothed layout keeps the rules" (request: Request, smoothing: Length) {
   options = Options { ..request.options(), smoothing: F64(smoothing) + 0.5 }
   _ = expect_rules(request.path(), request.widths(), options)
+}
+
+test "on a crowded map, no label collides, and every layout keeps the rules" (seed: Int) {
+  set_time_limit(120s)
+  (lines, surroundings) = crowded_map(seed)
+  for i, layout in placed(lines, surroundings) {
+    expect_rules_of(layout, lines[i].path, lines[i].widths, lines[i].options)
+  }
 }
 
 // Returns the path with a point about every half unit, each of which is up to `size` out of place.
