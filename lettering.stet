@@ -105,9 +105,12 @@ pub fn place(path: [Point], widths: [F64], options: Options = Options {}) -> Lay
   }
 
   input.check_input(path, widths, options)
-  measured = Line.measure(path) else return empty_layout()
+  measured = Line.measure(path)
+    else return Layout { labels: [], pieces: [], length: 0.0, is_ring: false }
   course = plan_course(measured, widths, options)
-  layout_of(course, place_labels(course, widths, options), options.padding)
+  labels = place_labels(course, widths, options)
+  pieces = cutting.cut(course, labels, options.padding)
+  Layout { labels, pieces, length: course.path.length(), is_ring: course.path.is_ring }
 }
 
 // Labels several lines together, so that no label collides with anything. Each line in turn gets
@@ -115,18 +118,34 @@ pub fn place(path: [Point], widths: [F64], options: Options = Options {}) -> Lay
 // in order.
 pub fn place_all(lines: [NamedLine], surroundings: Surroundings = Surroundings {}) -> List<Layout>
     fails MapProblem {
+  // A number that's out of range is refused. Nothing else is, but a line whose characters are too
+  // small, or whose repeats are too many.
+  claim if input.are_valid_surroundings(surroundings) and input.are_valid_lines(lines) {
+    succeeds or fails :bad_line(_, :characters_too_small) or fails :bad_line(_, :too_many_repeats)
+  } else {
+    fails
+  }
+
+  // Each line has a layout, with whole and readable labels, repeats that keep their distance, and
+  // the right pieces.
+  claim if succeeds {
+    result.size == lines.size and every i in 0..lines.size { result[i].keeps_rules(lines[i]) }
+  }
+
   input.check_surroundings(surroundings)
   courses = plan_courses(lines)
   var obstacles = Obstacles.new(lines, surroundings), layouts = List<Layout>()
   var waiting = List<Unrepeated>()
   for i, line in lines {
+    invariant layouts.size == i and every k in 0..i { layouts[k].keeps_rules(lines[k]) }
+
     course = courses[i] else {
-      layouts.push(empty_layout())
+      layouts.push(layout_with_no_length(line))
       continue
     }
 
     if line.widths.sum() <= 0.0 {
-      layouts.push(layout_of(course, [], line.options.padding))
+      layouts.push(layout_of(line, course, []))
       continue
     }
 
@@ -140,6 +159,9 @@ pub fn place_all(lines: [NamedLine], surroundings: Surroundings = Surroundings {
   }
 
   for each in take waiting {
+    invariant layouts.size == lines.size
+      and every k in 0..lines.size { layouts[k].keeps_rules(lines[k]) }
+
     line = lines[each.index]
     course = courses[each.index] else panic("it has a label")
     gap = line.options.repeat_gap else panic("it asked for repeats")
@@ -155,10 +177,60 @@ pub fn place_all(lines: [NamedLine], surroundings: Surroundings = Surroundings {
 // they're large, and quicker to make again than its stretches are.
 data Unrepeated { index: Int, first: Stretch, stretches: List<Stretch> }
 
+// What `place` claims of its labels and pieces.
+spec fn Layout.keeps_rules(self, line: NamedLine) -> Bool {
+  opaque
+
+  options = line.options
+  is_rest_of_line = cutting.fill_gaps(
+    @pieces,
+    @labels,
+    start => start - options.padding,
+    end => end + options.padding,
+    @length,
+    @is_ring,
+  )
+
+  are_readable(@labels, line.widths, options)
+    and are_apart(@labels, options.repeat_gap, @is_ring, @length)
+    and cutting.are_ordered(@labels)
+    and cutting.are_clear(@pieces, @labels, options.padding)
+    and (options.smoothing != 0.0 or is_rest_of_line)
+}
+
+spec fn are_readable(labels: [Label], widths: [F64], options: Options) -> Bool {
+  every placed in labels {
+    placed.keeps_rules(widths, widths.sum() / F64(widths.size), options)
+  }
+}
+
+spec fn is_planned_for(course: Course, line: NamedLine) -> Bool {
+  0.0 <= line.options.padding <= 1e100
+    and 0.0 <= (line.options.repeat_gap else 0.0) <= 1e100
+    and (line.options.smoothing != 0.0 or course.is_unsmoothed())
+}
+
 // Checks every line before any is labeled. A path with no length has no course.
 fn plan_courses(lines: [NamedLine]) -> List<Course?> fails MapProblem {
+  claim if input.are_valid_lines(lines) {
+    succeeds or fails :bad_line(_, :characters_too_small) or fails :bad_line(_, :too_many_repeats)
+  } else {
+    fails
+  }
+
+  claim if succeeds {
+    result.size == lines.size and every i in 0..lines.size {
+      if result[i] is some(course) { is_planned_for(course, lines[i]) }
+    }
+  }
+
   var courses = List<Course?>()
   for i, line in lines {
+    invariant input.are_valid_lines(lines[..i])
+    invariant courses.size == i and every k in 0..i {
+      if courses[k] is some(course) { is_planned_for(course, lines[k]) }
+    }
+
     input.check_height(line, i)
     courses.push(checked_course(line) catch problem { fail :bad_line(i, problem) })
   }
@@ -168,6 +240,14 @@ fn plan_courses(lines: [NamedLine]) -> List<Course?> fails MapProblem {
 
 // Refuses what `place` does.
 fn checked_course(line: NamedLine) -> Course? fails Problem {
+  claim if input.is_valid(line.path, line.widths, line.options) {
+    succeeds or fails :characters_too_small or fails :too_many_repeats
+  } else {
+    fails
+  }
+
+  claim if succeeds and result is some(course) { is_planned_for(course, line) }
+
   input.check_input(line.path, line.widths, line.options)
   course = plan_course(try Line.measure(line.path), line.widths, line.options)
   width = line.widths.sum()
@@ -179,18 +259,42 @@ fn checked_course(line: NamedLine) -> Course? fails Problem {
 }
 
 fn lay_out(contender: Contender, chosen: [Stretch]) -> Layout {
+  proved require is_planned_for(contender.course, contender.line)
+  proved require contender.rails.are_for(contender.line.widths)
+  proved require are_chosen(chosen, contender.line.options.repeat_gap, contender.course.lap())
+
+  claim result.keeps_rules(contender.line)
+
   line = contender.line
   labels = labels_on(chosen, contender.course, contender.rails, line.widths, line.options)
-  layout_of(contender.course, labels, line.options.padding)
+  layout_of(line, contender.course, labels)
 }
 
-fn layout_of(course: Course, take labels: List<Label>, padding: F64) -> Layout {
-  pieces = cutting.cut(course, labels, padding)
+fn layout_of(line: NamedLine, course: Course, take labels: List<Label>) -> Layout {
+  proved require is_planned_for(course, line), are_readable(labels, line.widths, line.options)
+  proved require every placed in labels { placed.start <= placed.end }
+  proved require are_apart(
+    labels,
+    line.options.repeat_gap,
+    course.path.is_ring,
+    course.path.length(),
+  )
+
+  claim result.keeps_rules(line)
+
+  pieces = cutting.cut(course, labels, line.options.padding)
   Layout { labels, pieces, length: course.path.length(), is_ring: course.path.is_ring }
 }
 
-fn empty_layout() -> Layout {
+fn layout_with_no_length(line: NamedLine) -> Layout {
+  claim result.keeps_rules(line)
+
   Layout { labels: [], pieces: [], length: 0.0, is_ring: false }
+}
+
+spec fn are_chosen(stretches: [Stretch], repeat_gap: F64?, lap: F64) -> Bool {
+  gap = repeat_gap else return stretches.size <= 1
+  spacing.are_spaced(stretches, gap, lap)
 }
 
 spec fn has_too_many_repeats(length: F64, widths: [F64], repeat_gap: F64?) -> Bool {
@@ -262,11 +366,7 @@ fn labels_on(
   options: Options,
 ) -> List<Label> {
   proved require rails.are_for(widths)
-  proved require if options.repeat_gap is some(gap) {
-    spacing.are_spaced(chosen, gap, course.lap())
-  } else {
-    chosen.size <= 1
-  }
+  proved require are_chosen(chosen, options.repeat_gap, course.lap())
 
   claim every placed in result { placed.start <= placed.end }
   claim are_apart(result, options.repeat_gap, course.path.is_ring, course.path.length())

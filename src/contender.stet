@@ -52,6 +52,8 @@ pub fn Contender.take_repeats(
   gap: F64,
   edit obstacles: Obstacles,
 ) -> List<Stretch> {
+  claim spacing.are_spaced(result, gap, @course.lap())
+
   // For as long as they're clear, the repeats are those that the line gets alone.
   alone =
     spacing.choose(stretches, gap, @course.lap(), (end, asked) => @course.next_start(end, asked))
@@ -88,6 +90,8 @@ fn Contender.take_more(
   gap: F64,
   edit obstacles: Obstacles,
 ) -> List<Stretch> {
+  claim spacing.are_spaced(result, gap, @course.lap())
+
   spacing.choose_on_page(
     taken.map(as_taken) + stretches,
     gap,

@@ -34,6 +34,8 @@ fn StandIn.new(path: Line, take smoothed: Smoothed) -> StandIn {
   StandIn { line: take smoothed.line, reached, left }
 }
 
+pub spec fn Course.is_unsmoothed(self) -> Bool { @stand_in is none }
+
 pub fn Course.line(self) -> read Line {
   if @stand_in is some(stand_in) { stand_in.line } else { @path }
 }

@@ -119,6 +119,25 @@ pub spec fn is_valid(path: [Point], widths: [F64], options: Options) -> Bool {
     and 0.0 <= options.smoothing <= 1e100
 }
 
+pub spec fn are_valid_lines(lines: [NamedLine]) -> Bool {
+  every line in lines {
+    is_valid(line.path, line.widths, line.options)
+      and line.height.abs() <= 1e100
+      and (line.widths.size == 0 or line.height > 0.0)
+  }
+}
+
+pub spec fn are_valid_surroundings(surroundings: Surroundings) -> Bool {
+  0.0 <= surroundings.clearance <= 1e100
+    and (if surroundings.frame is some(frame) { is_valid_rectangle(frame) } else { true })
+    and every area in surroundings.keep_out { is_valid_rectangle(area) }
+}
+
+spec fn is_valid_rectangle(area: Rectangle) -> Bool {
+  -1e100 <= area.least.x <= area.greatest.x <= 1e100
+    and -1e100 <= area.least.y <= area.greatest.y <= 1e100
+}
+
 // Each test is written so that a NaN fails it.
 pub fn check_input(path: [Point], widths: [F64], options: Options) fails Problem {
   claim succeeds == is_valid(path, widths, options)
@@ -140,6 +159,8 @@ pub fn check_height(line: NamedLine, index: Int) fails MapProblem {
 }
 
 pub fn check_surroundings(surroundings: Surroundings) fails MapProblem {
+  claim succeeds == are_valid_surroundings(surroundings)
+
   if not is_length(surroundings.clearance) { fail :bad_clearance }
   if surroundings.frame is some(frame) and not is_rectangle(frame) { fail :bad_frame }
   if surroundings.keep_out.find_where(area => not is_rectangle(area)) is some(i) {
