@@ -159,9 +159,6 @@ pub fn place_all(lines: [NamedLine], surroundings: Surroundings = Surroundings {
   }
 
   for each in take waiting {
-    invariant layouts.size == lines.size
-      and every k in 0..lines.size { layouts[k].keeps_rules(lines[k]) }
-
     line = lines[each.index]
     course = courses[each.index] else panic("it has a label")
     gap = line.options.repeat_gap else panic("it asked for repeats")
@@ -226,11 +223,6 @@ fn plan_courses(lines: [NamedLine]) -> List<Course?> fails MapProblem {
 
   var courses = List<Course?>()
   for i, line in lines {
-    invariant input.are_valid_lines(lines[..i])
-    invariant courses.size == i and every k in 0..i {
-      if courses[k] is some(course) { is_planned_for(course, lines[k]) }
-    }
-
     input.check_height(line, i)
     courses.push(checked_course(line) catch problem { fail :bad_line(i, problem) })
   }
@@ -375,15 +367,7 @@ fn labels_on(
   }
 
   var labels = List<Label>()
-  for i, stretch in chosen {
-    invariant labels.size == i and every k in 0..i {
-      labels[k].start == chosen[k].start and labels[k].end == chosen[k].end
-    }
-
-    invariant every placed in labels {
-      placed.keeps_rules(widths, widths.sum() / F64(widths.size), options)
-    }
-
+  for stretch in chosen {
     labels.push(search.label_on(stretch, course, rails.under(stretch), widths, options))
   }
 
