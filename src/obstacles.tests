@@ -1,6 +1,6 @@
 import ./options { Options }
 import ./reading { Glyph }
-import ./shapes { measured, path_of, point }
+import ./shapes { dense_series, measured, path_of, point }
 
 fn named(pairs: [(F64, F64)], options: Options = Options {}) -> NamedLine {
   NamedLine { path: path_of(pairs), widths: [20.0], height: 10.0, options }
@@ -85,4 +85,18 @@ test "what's let off runs across a ring's seam, and the rest of the ring still c
   expect not is_off_own_path(x, 20, start, ring)
   expect not is_off_own_path(each(25.0, 90.0), 0, start, ring)
   expect is_off_own_path(x, 20, start, NamedLine { ..ring, options: Options { padding: 1e100 } })
+}
+
+// The path is 50 times as long as it looks.
+test "with smoothing, what's let off is measured along the smoothed line" {
+  options = Options { smoothing: 30.0, padding: 5.0 }
+  line = NamedLine { path: dense_series(1.0), widths: [20.0], height: 10.0, options }
+  course = Course.new(measured(line.path), 30.0, 20.0)
+  (start, end) = course.on_path(400.0, 420.0) else panic("it's an open line")
+  obstacles = Obstacles.new([line], Surroundings {})
+  for (x, is_clear) in [(394.0, false), (396.0, true), (424.0, true), (426.0, false)] {
+    glyphs: List<Glyph> = [Glyph { position: point(x, 0), angle: 0.0 }]
+    label = Label { glyphs, start, end, is_reversed: false, straightness: 1.0 }
+    expect (obstacles.blocker_of(Footprint.new(label, 0, line, course)) is none) == is_clear
+  }
 }

@@ -1,6 +1,6 @@
 // Checks who gets the room, on generated maps.
 
-import ../lettering { Label, NamedLine, Options, Point, Surroundings, place, place_all }
+import ../lettering { Label, NamedLine, Options, Point, Rectangle, Surroundings, place, place_all }
 import ../src/course { Course }
 import ../src/search { Rails }
 import ../src/shapes { measured, point }
@@ -106,6 +106,37 @@ test "each line in turn gets its best clear stretch, before any gets a repeat" {
       if costs.all(other => cost <= other + 1e-4) { taken += boxes_of(layout.labels[k], line, 0.0) }
     }
   }
+}
+
+// Scaling by a power of 2 is exact, so any difference is a length or a tolerance that's built in.
+test "the units don't matter" {
+  (lines, surroundings) = crowded_map(each(0..20))
+  scale = 2.0.powi(each(-320, 310))
+  scaled_lines = lines.map(line => NamedLine {
+    path: line.path.map(each => each * scale),
+    widths: line.widths.map(width => width * scale),
+    height: line.height * scale,
+    options: Options {
+      ..line.options,
+      offset: line.options.offset * scale,
+      repeat_gap: line.options.repeat_gap.map(gap => gap * scale),
+      padding: line.options.padding * scale,
+      smoothing: line.options.smoothing * scale,
+    },
+  })
+
+  scaled = place_all(scaled_lines, Surroundings {
+    frame: surroundings.frame.map(frame => scaled_by(scale, frame)),
+    keep_out: surroundings.keep_out.map(each => scaled_by(scale, each)),
+    clearance: surroundings.clearance * scale,
+  })
+
+  expect scaled.map(layout => layout.labels.map(label => label.start / scale))
+    == place_all(lines, surroundings).map(layout => layout.labels.map(label => label.start))
+}
+
+fn scaled_by(scale: F64, rectangle: Rectangle) -> Rectangle {
+  Rectangle { least: rectangle.least * scale, greatest: rectangle.greatest * scale }
 }
 
 // A generated F64 can be anything, so this is about panics and endless loops.

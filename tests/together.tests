@@ -42,6 +42,12 @@ test "a label moves aside for a line that crosses it" {
   expect is_whole(layouts[1], crossing)
 }
 
+test "a blocked label goes as near to the middle as it can, on whichever side that is" {
+  line = each(named([(0, 0), (10_000, 0)]), named([(10_000, 0), (0, 0)]))
+  (left, _) = only_extent(placed([line], Surroundings { keep_out: [area(2000, -9, 7000, 9)] })[0])
+  expect 7000.0 - touch <= left <= 7002.51
+}
+
 test "a label is found between two keep-out areas, far from the middle, if it fits" {
   line = named([(0, 0), (1000, 0)])
   keep_out: List<Rectangle> = [area(-10, -20, 700, 20), area(790, -20, 1010, 20)]
@@ -83,6 +89,33 @@ test "a repeat is found in an opening that the line's other repeats leave" {
   lefts = labels.map(label => label.glyphs[0].position.x).sorted()
   expect lefts[0] < 110.0 and lefts[lefts.size - 1] > 1850.0
   for i in 1..lefts.size { expect lefts[i] - lefts[i - 1] < 88.0 }
+}
+
+// The first label has to move, so the first leg's repeats aren't there when openings are first
+// sought.
+test "it's found even if those repeats were placed in the same search" {
+  route = named([(-2000, 0), (2000, 0), (F64(each(0..11)), 1)], Options {
+    offset: 10.0,
+    repeat_gap: 49.0,
+  })
+
+  line = NamedLine { ..route, widths: List.filled(5, 8.0) }
+  labels = placed([line], Surroundings { keep_out: [area(990, -30, 1010, 30)] })[0].labels
+  lefts = labels.map(label => label.glyphs[0].position.x).filter(x => 100.0 < x < 900.0).sorted()
+  expect lefts.size >= 17
+  for i in 1..lefts.size { expect lefts[i] - lefts[i - 1] < 88.0 }
+}
+
+test "repeats that collide with nothing are those of `place`, on a ring where many stretches tie" {
+  side = 300.0 + 37.0 * F64(each(0..20))
+  ring = named([(0, 0), (side, 100), (side, 900), (-90, 700), (0, 0)], Options {
+    repeat_gap: 1.0,
+    max_bend: 0.0,
+  })
+
+  alone = place(ring.path, ring.widths, ring.options)
+  expect find_collision([ring], [alone], Surroundings {}, touch) == none
+  expect placed([ring]) == [alone]
 }
 
 test "of two lines that want the same room, the first in the list gets it" {
