@@ -82,7 +82,8 @@ With `place_all`:
   touches each.
 - The clearance is a straight distance, so it's round at a corner.
 - A label that's placed is never moved to make room for a later line's.
-- A blocked label on a straight stretch stops within about 1/32 of its width, or half an average
-  character if that's less, of what blocks it. Curved stretches are tried as they are by `place`.
+- A blocked first label that moves along a straight stretch stops within about 1/32 of its width of
+  the nearest clear place, or half an average character if that's less. Curved stretches are tried as
+  they are by `place`.
 - A repeat is found in a narrow opening as a first label is. But where it's only `repeat_gap` that
   hems it in on both sides, it's tried no more closely than by `place`.

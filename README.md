@@ -2,6 +2,7 @@
 Sets measured characters along a path, to name a contour line, a route or a chart's series. It picks
 the straightest stretch, keeps the text upright and evenly spaced, repeats it on long lines, and cuts
 room for it out of the line. You measure the characters and draw them, so any font and renderer will do.
+`place` labels one line, and `place_all` labels a whole map or chart without collisions.
 
 Add it with `stet add DIR local/lettering`, where DIR is this folder.
 
@@ -23,7 +24,7 @@ fn main() {
 }
 ```
 
-demo/main.stet draws a map and two charts as SVG, one of them noisy, and is a good start for a real
+demo/main.stet draws a map and two charts as SVG with `place_all`, and is a good start for a real
 program. Build it with `stet build demo/main.stet -o tmp/demo`, and run
 `tmp/demo > tmp/demo.svg`.
 
@@ -58,8 +59,66 @@ counts.
   of the line, you can draw the whole path instead.
 - The path's `length`, and whether it `is_ring`.
 
-Labels are only kept apart along the path. Nothing looks for collisions with other lines, or with a
-part of the same line that doubles back, such as the other side of a sharp corner.
+`place` only keeps labels apart along the path. It doesn't look for collisions with other lines, or
+with a part of the same line that doubles back, such as the other side of a sharp corner. `place_all`
+does, even if you give it one line.
+
+## A whole map or chart
+```stet
+import local/lettering { NamedLine, Options, Point, Rectangle, Surroundings }
+
+fn main() {
+  road = NamedLine {
+    path: [Point { x: 0, y: 100 }, Point { x: 400, y: 100 }],
+    widths: [9.0, 8.0, 8.0, 8.0],
+    height: 12.0,
+    options: Options { offset: 9.0 },
+  }
+
+  // It has no text, so it's just an obstacle.
+  border = NamedLine { path: [Point { x: 200, y: 0 }, Point { x: 200, y: 300 }] }
+  layouts = lettering.place_all([road, border], Surroundings {
+    frame: Rectangle { least: Point { x: 0, y: 0 }, greatest: Point { x: 400, y: 300 } },
+    keep_out: [Rectangle { least: Point { x: 10, y: 10 }, greatest: Point { x: 190, y: 95 } }],
+    clearance: 2.0,
+  })
+
+  for label in layouts[0].labels { Console.print("the road's name starts at {label.start.round()}") }
+}
+```
+
+`place_all(lines, surroundings)` returns a layout like `place`'s for each line, in order. The
+surroundings are optional, and so is each of the `frame`, the `keep_out` areas and the `clearance`,
+which is 0 by default.
+
+**What's a collision.** A character's box is its width by the text's `height`, centered on its
+position and turned by its angle. A character with no width has none. Every box stays inside the
+frame, and at least the clearance from:
+- the frame's edge, and every keep-out area;
+- every box of any other label, including its own line's repeats;
+- all of every other line's path, as you gave it, even where room is cut from it.
+
+A box also stays off its own path, with no clearance. If the offset, of either sign, is over half the
+height, that's all of the path, spikes included. Otherwise it's all but the room cut for that label,
+and one text height more at each end, measured as padding is. Merely touching isn't a collision, and
+rounding may decide an exact touch.
+
+**Who gets the room.** First each line, in the list's order, gets its best clear stretch, so put the
+most important first. Only then do lines get repeats, in the same order. A line with no clear stretch
+gets no label and stays in one piece, which isn't a failure. If the labels that `place` would give
+collide with nothing, they're the answer. Pieces are cut only for their own line's labels, and aren't
+clipped to the frame.
+
+One bad value refuses the whole call, with a `MapProblem`. Indexes count from 0.
+
+| Problem | What's wrong |
+|-|-|
+| `bad_line(i, problem)` | `place` would refuse line `i` with this `Problem`. |
+| `bad_height(i)` | Line `i` has text, and its height isn't above 0. |
+| `bad_clearance` | It's negative. |
+| `bad_frame`, `bad_keep_out(i)` | The rectangle's least x or y exceeds its greatest. |
+
+A height, a clearance or a rectangle is also refused for a number that isn't finite or is beyond 1e100.
 
 ## Noisy lines
 With no smoothing, a noisy series seldom gets a label: it bends too much, or its jitter makes it a
@@ -109,9 +168,23 @@ an offset of 10, and 740 MB with one of 100.
 
 A million repeats of ten characters take 13 s and 640 MB, so clip a long path to the view first.
 
+`place_all` searches all of each line, even outside the frame. For 2,000 winding lines of 500 points
+each, with ten characters and a clearance of 2:
+
+| Points apart | Map's size | One label each | With `offset` 10 and `repeat_gap` 200 |
+|-|-|-|-|
+| 2 | 20,000 | 2 s | 2 s |
+| 5 | 30,000 | 3 s | 4 s |
+| 20 | 100,000 | 8 s | 13 s |
+| 20 | 10,000, so crowded | 12 s | 27 s |
+
+None took over 650 MB. It's slower where very many lines lie on top of each other: 2,000 copies of one
+curve take 26 s.
+
 ## What's proved, and what's tested
-All of this is about every layout that `place` returns, with any smoothing unless it says otherwise,
-in floating-point arithmetic.
+All of this is about every layout that `place` or `place_all` returns, with any smoothing unless it
+says otherwise, in floating-point arithmetic. **That `place_all`'s labels collide with nothing is
+tested, and not proved.**
 
 **Proved:**
 - Each label has exactly one glyph for each width.
@@ -122,9 +195,10 @@ in floating-point arithmetic.
   a label or its padding. This is about the pieces' `start` and `end`, and stops at a ring's seam.
   With smoothing, the padding can be longer along the path. How much longer is only tested.
 - A number that's out of range is refused. If there's none, the only possible refusals are
-  `characters_too_small` and, with a `repeat_gap`, `too_many_repeats`.
-- No layout comes from a line that's over the limit on repeats, unless the text has no width, and no
-  line within it is refused for that. Measuring and smoothing that line are only tested.
+  `characters_too_small` and `too_many_repeats`. `place` only gives the second with a `repeat_gap`.
+- `place` gives no layout for a line that's over the limit on repeats, unless the text has no width,
+  and refuses no line within it for that. Measuring and smoothing that line are only tested.
+- `place_all` returns one layout for each line. It refuses a bad height, clearance or rectangle too.
 
 **Checked on every call.** A stretch that breaks one of these is passed over, and it's proved that no
 label is returned without passing. They're about the glyphs as you draw them.
@@ -152,5 +226,12 @@ a glyph or a piece's points to your path. So these are left to tests:
   padding are as large as was asked along it;
 - when characters are too small, and not panicking or hanging on other input.
 
-Time and memory were measured by hand. The scripts in test/ run inputs of a million points, and only
-check how many labels they get.
+And for `place_all`:
+- that no label collides, against a plain check of every box with everything else;
+- that each line in turn gets its best clear stretch before any gets a repeat, against a closer search
+  with no smoothing, and that a narrow opening on a straight stretch is found;
+- that the labels are `place`'s when those collide with nothing;
+- which line and which value a refusal names, and its limit on repeats.
+
+Time and memory were measured by hand. The scripts in test/ run inputs of a million points and maps
+of 2,000 lines, and only check how many labels they get.
