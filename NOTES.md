@@ -1,6 +1,11 @@
 # Notes
 ## Open questions about the spec
-None.
+- What should a line get if no label on it can face uphill? On (400, 0) to (0, 0) with uphill left,
+  one that did would be upside down, against rule 4, and no label would be against rule 7. So it gets
+  one upright label that faces downhill. That goes no further than rule 7 demands: there are no
+  repeats, and a line with no straight stretch gets no label. So an open, curved contour whose higher
+  ground is toward the bottom of the page can go unnamed. Would you rather it had a label that faces
+  downhill, or that rule 4 or rule 7 gave way?
 
 ## Rules that must always hold
 These hold with any smoothing, for `place` and for each line of `place_all`.
@@ -22,6 +27,11 @@ And for `place_all`:
 9. A repeat never costs another line its name. Each line in turn gets its best clear stretch, and
    only then does each in turn get repeats.
 10. If the labels that my lines get from `place` collide with nothing, they're the answer.
+
+And with `uphill`, in either call:
+
+11. If my line can take a label that faces uphill, all of its labels do. In `place_all`, that's a
+    label that's clear when the line's turn comes.
 
 ## Other rules that a user would notice
 - The gap between repeats is the clear path from the end of one to the start of the next.
@@ -71,6 +81,12 @@ With a `smoothing` above 0 (at 0, it changes no answer):
 - An open line's two ends stay where they are, even if they're noisy. A ring is averaged over no
   more than about half of itself, and one that's a speck beside a character isn't smoothed.
 - A straight stretch may need up to `smoothing` more room at each end that has a corner.
+
+With an `uphill` of left or right:
+- A stretch where the upright label would face downhill isn't used, except to keep rule 7. Then the
+  line gets one label, on the best of its straight stretches, and no repeats.
+- For that, a stretch is straight if its straightness is within a millionth of 1, apart from rounding.
+- A vertical label still reads upward, so it only faces uphill if that's toward the page's left.
 
 With `place_all`:
 - A line has text if it has any widths, even if they're all 0. With none, its height may be 0 or
