@@ -17,6 +17,7 @@ import ./src/spacing
 pub type Point = line.Point
 pub type Options = input.Options
 pub type YAxis = input.YAxis
+pub type Side = input.Side
 pub type Problem = input.Problem
 pub type Glyph = reading.Glyph
 pub type Label = label.Label
@@ -339,8 +340,7 @@ fn place_labels(course: Course, widths: [F64], options: Options) -> List<Label> 
   input.check_repeats(course.line().length(), width, options.repeat_gap)
   rails = Rails.new(course, widths, options)
   repeats = options.repeat_gap is not none
-  stretches = search.find_stretches(course, rails.forward, widths, options, keeps_all: repeats)
-    + search.find_stretches(course, rails.backward, widths, options, keeps_all: repeats)
+  stretches = rails.find_stretches(course, widths, options, keeps_all: repeats)
   chosen = spacing.choose(
     stretches,
     options.repeat_gap,

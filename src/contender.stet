@@ -18,8 +18,7 @@ pub fn Contender.new(index: Int, line: NamedLine, course: Course) -> Contender {
 
 // Returns every stretch that `place` would choose from.
 pub fn Contender.find_stretches(self) -> List<Stretch> {
-  search.find_stretches(@course, @rails.forward, @line.widths, @line.options, keeps_all: true)
-    + search.find_stretches(@course, @rails.backward, @line.widths, @line.options, keeps_all: true)
+  @rails.find_stretches(@course, @line.widths, @line.options, keeps_all: true)
 }
 
 // Takes the room for a label on the best stretch that's clear, if there is one.
@@ -110,6 +109,10 @@ fn as_taken(stretch: Stretch) -> Stretch { Stretch { ..stretch, cost: -F64.infin
 fn is_taken(stretch: Stretch) -> Bool { stretch.cost == -F64.infinity() }
 
 fn Contender.find_openings(self, obstacles: Obstacles, keeps_all: Bool) -> List<Stretch> {
+  if @line.options.uphill is some(side) {
+    return @openings_on(@rails.facing(side), obstacles, keeps_all)
+  }
+
   @openings_on(@rails.forward, obstacles, keeps_all)
     + @openings_on(@rails.backward, obstacles, keeps_all)
 }

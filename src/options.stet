@@ -7,6 +7,9 @@ import ./line { Point }
 // Which way y grows: down on a screen or in SVG, and up on most maps and in PDF.
 pub type YAxis = down | up
 
+// A side of a line, as it's seen on the page by someone who walks the path from its first point.
+pub type Side = left | right
+
 // Lengths are in the path's units, and angles in radians.
 pub data Options {
   // How far the characters' centers are above the line, as the text is read. Negative is below.
@@ -30,6 +33,9 @@ pub data Options {
 
   // Above 0, the text follows the path averaged over about this length, as it looks on the page.
   smoothing: F64 = 0.0,
+
+  // The side that the higher ground is on, for the tops of the characters to point to.
+  uphill: Side? = none,
 }
 
 // One of several lines that are labeled together. With no widths, it's just an obstacle.

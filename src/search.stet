@@ -4,7 +4,7 @@ import math { pi }
 import ./course { Course }
 import ./label { Label }
 import ./line { Line }
-import ./options { Options }
+import ./options { Options, Side }
 import ./rail { Rail }
 
 // How many starting places are tried in each label's width of line.
@@ -36,7 +36,7 @@ pub data Stretch {
   cost: F64,   // The lower, the better.
 } where start <= end
 
-// Both directions are searched, and each keeps the stretches where it's upright.
+// There's a rail for each direction, and each has the stretches where its text is upright.
 pub data Rails { forward: Rail, backward: Rail }
 
 pub fn Rails.new(course: Course, widths: [F64], options: Options) -> Rails {
@@ -61,6 +61,27 @@ pub spec fn Rails.are_for(self, widths: [F64]) -> Bool {
 
 pub fn Rails.under(self, stretch: Stretch) -> read Rail {
   if stretch.is_reversed { @backward } else { @forward }
+}
+
+// The tops of characters are to the left of the way that they're read, whichever way y grows.
+pub fn Rails.facing(self, side: Side) -> read Rail {
+  if side == :left { @forward } else { @backward }
+}
+
+// Searches the rail that faces uphill, or both if neither side is uphill.
+pub fn Rails.find_stretches(
+  self,
+  course: Course,
+  widths: [F64],
+  options: Options,
+  keeps_all: Bool,
+) -> List<Stretch> {
+  if options.uphill is some(side) {
+    return find_stretches(course, @facing(side), widths, options, keeps_all)
+  }
+
+  find_stretches(course, @forward, widths, options, keeps_all)
+    + find_stretches(course, @backward, widths, options, keeps_all)
 }
 
 // Unless it `keeps_all`, it keeps only the best, since a long line's stretches can take gigabytes.

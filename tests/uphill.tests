@@ -1,0 +1,107 @@
+// Examples of labels that face uphill.
+
+import ../lettering { Label, Layout, NamedLine, Options, Point, Side, Surroundings, YAxis, place }
+import ../src/shapes { arc, is_near, path_of, point }
+import ./collisions { placed }
+import ./maps { area, named }
+
+const square: List<(F64, F64)> = [(0, 0), (200, 0), (200, 200), (0, 200), (0, 0)]
+
+// Places a label that's 80 wide, and expects both calls to agree.
+fn laid_out(path: [Point], options: Options) -> Layout {
+  widths = List.filled(10, 8.0)
+  layout = place(path, widths, options)
+  expect placed([NamedLine { path, widths, height: 10.0, options }]) == [layout]
+  layout
+}
+
+fn only_label(layout: Layout) -> Label {
+  expect layout.labels.size == 1
+  layout.labels[0]
+}
+
+fn is_level_at(label: Label, y: F64) -> Bool {
+  label.glyphs.all(glyph => glyph.angle == 0.0 and glyph.position.y.is_near(y, 1e-9))
+}
+
+test "left is toward the top of the page on a line that runs to the right, whichever way y grows" {
+  y_axis = each(YAxis.all)
+  forward = only_label(laid_out(path_of([(0, 0), (400, 0)]), Options { uphill: :left, y_axis }))
+  backward = only_label(laid_out(path_of([(400, 0), (0, 0)]), Options { uphill: :right, y_axis }))
+  expect not forward.is_reversed and backward.is_reversed
+  for label in [forward, backward] {
+    for i, glyph in label.glyphs {
+      expect glyph.angle == 0.0 and is_near(glyph.position, point(164.0 + 8.0 * F64(i), 0))
+    }
+  }
+}
+
+test "a hill is labeled at the bottom of the page, and a hollow at the top" {
+  hill = laid_out(path_of(square), Options { uphill: :right, padding: 3.0 })
+  expect is_level_at(only_label(hill), 200) and only_label(hill).is_reversed
+
+  hollow = laid_out(path_of(square), Options { uphill: :left, padding: 3.0 })
+  expect is_level_at(only_label(hollow), 0) and not only_label(hollow).is_reversed
+  for pieces in [hill.pieces, hollow.pieces] {
+    expect pieces.size == 1 and (pieces[0].end - pieces[0].start).is_near(714.0, 1e-9)
+  }
+}
+
+test "when y grows upward, the same points go around the other way" {
+  hill = laid_out(path_of(square), Options { uphill: :left, y_axis: :up })
+  hollow = laid_out(path_of(square), Options { uphill: :right, y_axis: :up })
+  expect is_level_at(only_label(hill), 0) and is_level_at(only_label(hollow), 200)
+}
+
+test "a positive offset moves the label uphill" {
+  (offset, y) = each((10.0, 190.0), (-10.0, 210.0))
+  expect is_level_at(only_label(laid_out(path_of(square), Options { uphill: :right, offset })), y)
+}
+
+test "repeats face uphill" {
+  options = Options { uphill: :left, repeat_gap: 100.0 }
+  labels = laid_out(path_of([(0, 0), (1000, 0)]), options).labels
+  expect labels.size == 5
+  for i, x in [100.0, 280.0, 460.0, 640.0, 820.0] {
+    expect (labels[i].glyphs[0].position.x - 4.0 - x).abs() <= 0.01 and not labels[i].is_reversed
+  }
+}
+
+test "the side of a hill where a repeat would face downhill gets none" {
+  labels = laid_out(arc(300.0, 0, 360), Options { uphill: :right, repeat_gap: 50.0 }).labels
+  expect labels.size >= 4 and labels.all(label => label.is_reversed)
+}
+
+test "a circle is labeled where the text faces uphill, with or without smoothing" {
+  smoothing = each(0.0, 30.0)
+  hill = only_label(laid_out(arc(100.0, 0, 360), Options { uphill: :right, smoothing }))
+  expect hill.glyphs.all(glyph => glyph.position.y > 85.0)
+
+  hollow = only_label(laid_out(arc(100.0, 0, 360), Options { uphill: :left, smoothing }))
+  expect hollow.glyphs.all(glyph => glyph.position.y < -85.0)
+}
+
+test "a curve that faces uphill wins over a straight stretch that doesn't" {
+  bowl = arc(100.0, 0, 180) + [point(100, 0)]
+  expect is_level_at(only_label(laid_out(bowl, Options {})), 0)
+
+  label = only_label(laid_out(bowl, Options { uphill: :right }))
+  expect label.glyphs.all(glyph => glyph.position.y > 85.0)
+}
+
+test "a blocked label moves to where it still faces uphill" {
+  hill = named(square, Options { uphill: :right })
+  label = only_label(placed([hill], Surroundings { keep_out: [area(110, 190, 210, 210)] })[0])
+  expect is_level_at(label, 200) and label.glyphs.all(glyph => 4.0 <= glyph.position.x <= 106.0)
+}
+
+test "each line has its own setting" {
+  sides: List<Side?> = [:right, :left, none]
+  lines = List.filled_by(3, i => {
+    named(square.map(((x, y)) => (x + 300.0 * F64(i), y)), Options { uphill: sides[i] })
+  })
+
+  layouts = placed(lines)
+  expect is_level_at(only_label(layouts[0]), 200) and is_level_at(only_label(layouts[1]), 0)
+  expect layouts[2] == place(lines[2].path, lines[2].widths)
+}
