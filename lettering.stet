@@ -154,7 +154,7 @@ pub fn place_all(lines: [NamedLine], surroundings: Surroundings = Surroundings {
     stretches = contender.find_stretches()
     first = contender.take_first(stretches, edit obstacles)
     layouts.push(lay_out(contender, if first is some(stretch) { [stretch] } else { [] }))
-    if first is some(stretch) and line.options.repeat_gap is not none {
+    if first is some(stretch) and contender.repeats(stretch) {
       waiting.push(Unrepeated { index: i, first: stretch, stretches })
     }
   }
@@ -341,12 +341,18 @@ fn place_labels(course: Course, widths: [F64], options: Options) -> List<Label> 
   rails = Rails.new(course, widths, options)
   repeats = options.repeat_gap is not none
   stretches = rails.find_stretches(course, widths, options, keeps_all: repeats)
-  chosen = spacing.choose(
-    stretches,
-    options.repeat_gap,
-    course.lap(),
-    (end, gap) => course.next_start(end, gap),
-  )
+  chosen = if stretches.is_empty() and options.uphill is some(side) {
+    // No label can face uphill, but a straight stretch still gets one.
+    search.find_stretches(course, rails.facing_away_from(side), widths, options, keeps_all: false)
+  } else {
+    spacing.choose(
+      stretches,
+      options.repeat_gap,
+      course.lap(),
+      (end, gap) => course.next_start(end, gap),
+    )
+  }
+
   labels_on(chosen, course, rails, widths, options)
 }
 

@@ -16,30 +16,51 @@ pub fn Contender.new(index: Int, line: NamedLine, course: Course) -> Contender {
   Contender { index, line, course, rails: Rails.new(course, line.widths, line.options) }
 }
 
-// Returns every stretch that `place` would choose from.
+// Returns every stretch that `place` would choose from, leaving out those that face downhill.
 pub fn Contender.find_stretches(self) -> List<Stretch> {
   @rails.find_stretches(@course, @line.widths, @line.options, keeps_all: true)
 }
 
 // Takes the room for a label on the best stretch that's clear, if there is one.
 pub fn Contender.take_first(self, stretches: [Stretch], edit obstacles: Obstacles) -> Stretch? {
-  // If it's clear, the stretch that the line gets alone is the answer, even if an opening is
-  // better.
-  var first = try stretches.min_by(stretch => @rank_of(stretch))
-  if not @is_clear(first, obstacles) {
-    var ranked = stretches + @find_openings(obstacles, keeps_all: false)
-    ranked.sort_by(stretch => @rank_of(stretch))
-    first = try ranked.first_where(stretch => @is_clear(stretch, obstacles))
-  }
-
+  best = @best_clear(stretches, obstacles, () => @find_openings(obstacles, keeps_all: false))
+  first = best else try @best_clear_downhill(obstacles)
   obstacles.add_label(@footprint_on(first))
   first
+}
+
+// A clear straight stretch gets a label, even if none can face uphill.
+fn Contender.best_clear_downhill(self, obstacles: Obstacles) -> Stretch? {
+  rail = @rails.facing_away_from(try @line.options.uphill)
+  stretches = search.find_stretches(@course, rail, @line.widths, @line.options, keeps_all: true)
+  @best_clear(stretches, obstacles, () => @openings_on(rail, obstacles, keeps_all: false))
+}
+
+fn Contender.best_clear(
+  self,
+  stretches: [Stretch],
+  obstacles: Obstacles,
+  find_openings: fn() -> List<Stretch>,
+) -> Stretch? {
+  // If it's clear, the stretch that the line gets alone is the answer, even if an opening is
+  // better.
+  alone = try stretches.min_by(stretch => @rank_of(stretch))
+  if @is_clear(alone, obstacles) { return alone }
+
+  var ranked = stretches + find_openings()
+  ranked.sort_by(stretch => @rank_of(stretch))
+  ranked.first_where(stretch => @is_clear(stretch, obstacles))
+}
+
+// Whether a first label on this stretch is to have repeats.
+pub fn Contender.repeats(self, stretch: Stretch) -> Bool {
+  @line.options.repeat_gap is not none and not stretch.faces_downhill(@line.options)
 }
 
 // Ties are broken as they are in `spacing.choose`, so that a label that's clear is the one that
 // the line gets alone.
 fn Contender.rank_of(self, stretch: Stretch) -> (F64, F64) {
-  (stretch.cost, if @line.options.repeat_gap is none { 0.0 } else { stretch.start })
+  (stretch.cost, if @repeats(stretch) { stretch.start } else { 0.0 })
 }
 
 // Takes the room for as many repeats as are clear. Returns their stretches and the `first`, in

@@ -27,6 +27,10 @@ const pull_to_level = 0.001
 // even curve would otherwise seem straightest at its tips.
 const push_from_ends = 0.004
 
+// A stretch counts as straight if its straightness is this near to 1. It's what a curve of about a
+// quarter of a degree costs.
+const straight_tolerance = 1e-6
+
 // Where a label could go. Its glyphs aren't kept, as a long line has many stretches.
 pub data Stretch {
   start: F64,  // As in Label.
@@ -66,6 +70,14 @@ pub fn Rails.under(self, stretch: Stretch) -> read Rail {
 // The tops of characters are to the left of the way that they're read, whichever way y grows.
 pub fn Rails.facing(self, side: Side) -> read Rail {
   if side == :left { @forward } else { @backward }
+}
+
+pub fn Rails.facing_away_from(self, side: Side) -> read Rail {
+  if side == :left { @backward } else { @forward }
+}
+
+pub fn Stretch.faces_downhill(self, options: Options) -> Bool {
+  options.uphill is some(side) and @is_reversed == (side == :left)
 }
 
 // Searches the rail that faces uphill, or both if neither side is uphill.
@@ -117,7 +129,18 @@ pub fn stretch_at(
   trial = try label.set(rail, along, widths, options)
   cost = cost_of(trial, rail.line, rail.character_width)
   (start, end) = try course.on_path(trial.start, trial.end)
-  Stretch { start, end, is_reversed: trial.is_reversed, along, cost }
+  stretch = Stretch { start, end, is_reversed: trial.is_reversed, along, cost }
+
+  // A label that faces downhill misleads, so only a straight stretch, which is owed one, gets it.
+  if stretch.faces_downhill(options) and not is_straight(trial, rail) { return none }
+  stretch
+}
+
+// Rounding costs a label more straightness on a long line, or far from the origin.
+fn is_straight(trial: Label, rail: Rail) -> Bool {
+  extent = max(rail.line.length(), trial.glyphs[0].position.max_abs_component())
+  rounding = 4.0 * F64.epsilon() * extent / rail.character_width
+  1.0 - trial.straightness <= straight_tolerance + rounding
 }
 
 // Sets the label again, on the rail that the stretch was found on.

@@ -4,9 +4,10 @@ import math { pi }
 import random
 import ../lettering { Label, Options, Point, place }
 import ../src/label
+import ../src/line { Line }
 import ../src/rail { Rail }
 import ../src/shapes { direction, measured, path_of, point }
-import ./requests { Request, winding_request }
+import ./requests { Request, uphill_settings, winding_request }
 
 // The most straightness that NOTES.md lets a label give up for a better position.
 fn allowance(rival: Label, length: F64, is_ring: Bool, average: F64) -> F64 {
@@ -30,7 +31,13 @@ fn expect_straightest(path: [Point], widths: [F64], options: Options) {
   // fall between two of them, on a spot that alone is over a limit.
   centered = (layout.length - widths.sum()) / 2.0
   first = centered - (centered / step).floor() * step
-  for line in [measured(path), measured(path).reversed()] {
+  lines: List<Line> = match options.uphill {
+    none => [measured(path), measured(path).reversed()]
+    some(:left) => [measured(path)]
+    some(:right) => [measured(path).reversed()]
+  }
+
+  for line in lines {
     guide = Rail.new(line, average, shift)
     scores = List.filled_by(tries, i => {
       rival = label.set(guide, first + F64(i) * step, widths, options) else return 0.0
@@ -51,7 +58,12 @@ test "no straighter stretch is passed over" (request: SmallRequest) {
 test "no straighter stretch is passed over on a winding path" {
   set_time_limit(120s)
   request = winding_request(each(0..40), 5)
-  options = Options { ..request.options(), repeat_gap: each(none, 30.0) }
+  options = Options {
+    ..request.options(),
+    repeat_gap: each(none, 30.0),
+    uphill: each(uphill_settings),
+  }
+
   expect_straightest(request.path(), request.widths(), options)
 }
 

@@ -2,9 +2,10 @@
 // lies.
 
 import random
-import ../lettering { NamedLine, Options, Point, Surroundings }
+import ../lettering { NamedLine, Options, Point, Side, Surroundings }
 import ../src/shapes { direction, point }
 import ./collisions { placed }
+import ./requests { uphill_settings }
 
 type Leg = alone | with_points | between_corners | across_seam
 
@@ -17,7 +18,7 @@ fn lining(from: Point, to: Point, offset: F64) -> List<NamedLine> {
 }
 
 // A leg is lined with obstacles but for one opening, which is often hard against an end of it.
-fn expect_opening_is_found(seed: Int, leg: Leg) {
+fn expect_opening_is_found(seed: Int, leg: Leg, uphill: Side?) {
   var rng = random.new(seed)
 
   // A label that's under 60 wide could fit on the unlined part of another leg.
@@ -31,6 +32,7 @@ fn expect_opening_is_found(seed: Int, leg: Leg) {
     smoothing: if rng.below(3) == 0 { 20.0 * rng.float() } else { 0.0 },
     repeat_gap: if rng.below(3) == 0 { 2000.0 } else { none },
     max_bend: 0.0,
+    uphill,
   }
 
   clearance = if rng.below(2) == 0 { 0.0 } else { 5.0 * rng.float() }
@@ -74,5 +76,5 @@ fn expect_opening_is_found(seed: Int, leg: Leg) {
 
 test "the only opening on a straight leg is found" (seed: Int) {
   set_time_limit(120s)
-  expect_opening_is_found(seed, each(Leg.all))
+  expect_opening_is_found(seed, each(Leg.all), each(uphill_settings))
 }

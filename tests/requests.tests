@@ -1,7 +1,7 @@
 // Generates the paths, widths and options that the rules are checked on.
 
 import random
-import ../lettering { Options, Point, YAxis }
+import ../lettering { Options, Point, Side, YAxis }
 import ../src/shapes { direction, point }
 
 pub type Degrees = Int where 0 <= it <= 180
@@ -9,6 +9,8 @@ pub type Turn = Int where -180 <= it <= 180
 pub type Length = Int where 0 <= it <= 150
 pub type Width = Int where 0 <= it <= 14
 pub type Offset = Int where -30 <= it <= 30
+
+pub const uphill_settings: List<Side?> = [none, :left, :right]
 
 // A corner is sharp, and a curve spreads its turn over its length.
 pub type Move = corner(Turn, Length) | curve(Turn, Length)
@@ -24,6 +26,7 @@ pub data Request {
   repeat_gap: Length?,
   padding: Width,
   y_axis: YAxis,
+  uphill: Side? = none,
 }
 
 pub fn Request.path(self) -> List<Point> {
@@ -56,6 +59,7 @@ pub fn Request.options(self) -> Options {
     repeat_gap: @repeat_gap.map(gap => F64(gap)),
     padding: F64(@padding),
     y_axis: @y_axis,
+    uphill: @uphill,
   }
 }
 

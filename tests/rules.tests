@@ -6,7 +6,7 @@ import ../lettering { Label, Layout, Options, Point, YAxis, place }
 import ../src/shapes { arc, direction, is_near, point }
 import ./collisions { placed }
 import ./maps { crowded_map }
-import ./requests { Length, Request, Turn, winding_request }
+import ./requests { Length, Request, Turn, uphill_settings, winding_request }
 
 fn length_of(path: [Point]) -> F64 {
   var length = 0.0
@@ -374,8 +374,10 @@ fn expect_label_with_no_room_to_spare(seed: Int, setting: Setting, smoothing: F6
   }
 
   max_tilt = F64(min(degrees % 180, 180 - degrees % 180)).to_radians()
-  options = Options { offset, max_bend: 0.0, max_tilt, smoothing }
-  expect expect_rules(path, widths, options).labels.size == 1
+  for uphill in uphill_settings {
+    options = Options { offset, max_bend: 0.0, max_tilt, smoothing, uphill }
+    expect expect_rules(path, widths, options).labels.size == 1
+  }
 }
 
 test "the only straight stretch gets a label, with no room to spare" {

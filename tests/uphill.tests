@@ -1,7 +1,7 @@
 // Examples of labels that face uphill.
 
 import ../lettering { Label, Layout, NamedLine, Options, Point, Side, Surroundings, YAxis, place }
-import ../src/shapes { arc, is_near, path_of, point }
+import ../src/shapes { arc, direction, is_near, path_of, point }
 import ./collisions { placed }
 import ./maps { area, named }
 
@@ -104,4 +104,40 @@ test "each line has its own setting" {
   layouts = placed(lines)
   expect is_level_at(only_label(layouts[0]), 200) and is_level_at(only_label(layouts[1]), 0)
   expect layouts[2] == place(lines[2].path, lines[2].widths)
+}
+
+test "a straight line that can't face uphill gets one upright label, and no repeats" {
+  (path, uphill) =
+    each((path_of([(1000, 0), (0, 0)]), Side.left), (path_of([(0, 0), (1000, 0)]), Side.right))
+  plain = Options { y_axis: each(YAxis.all), offset: each(0.0, 10.0) }
+  layout = laid_out(path, Options { ..plain, uphill, repeat_gap: each(none, 100.0) })
+  expect layout.labels.size == 1 and layout == laid_out(path, plain)
+}
+
+test "a vertical label reads upward, whichever side is uphill" {
+  path = path_of([(0, 0), (0, 400)])
+  label = only_label(laid_out(path, Options { uphill: each(Side.all) }))
+  expect label.glyphs[0].position.y > label.glyphs[9].position.y
+}
+
+test "a curve that can't face uphill gets no label" {
+  curve = arc(each(100.0, 1000.0), 225, 315)
+  expect laid_out(curve, Options { uphill: :left }).labels.size == 1
+
+  layout = laid_out(curve, Options { uphill: :right })
+  expect layout.labels.is_empty() and layout.pieces.size == 1
+}
+
+test "a label faces downhill if all that faces uphill is blocked, and isn't repeated" {
+  hill = named(square, Options { uphill: :right, repeat_gap: each(none, 0.0) })
+  label = only_label(placed([hill], Surroundings { keep_out: [area(-10, 20, 210, 210)] })[0])
+  expect is_level_at(label, 0) and not label.is_reversed
+}
+
+// Rounding is at its worst here, and could make the line seem curved.
+test "a straight line that can't face uphill gets its label as far from the origin as is allowed" {
+  (far, ahead) = (point(7.9e12, -7.9e12), direction(F64(each(-89..90)).to_radians()))
+  widths = List.filled(each(1, 10), 8.0)
+  path = List.filled_by(21, i => far + ahead * ((widths.sum() + 0.1) * F64(i) / 20.0))
+  expect place(path, widths, Options { uphill: :right }).labels.size == 1
 }
