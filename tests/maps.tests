@@ -3,7 +3,7 @@
 import random { Rng }
 import ../lettering { NamedLine, Options, Rectangle, Surroundings }
 import ../src/shapes { path_of, point }
-import ./requests { winding_request }
+import ./requests { uphill_settings, winding_request }
 
 // Its label is 80 wide and 10 high.
 pub fn named(pairs: [(F64, F64)], options: Options = Options {}) -> NamedLine {
@@ -28,6 +28,15 @@ pub fn crowded_map(seed: Int) -> (List<NamedLine>, Surroundings) {
   frame = if rng.below(2) == 0 { area(-100, -150, 250, 150) } else { none }
   clearance = if rng.below(2) == 0 { 0.0 } else { 8.0 * rng.float() }
   (lines, Surroundings { frame, keep_out, clearance })
+}
+
+// The same, but most of its lines have a side that's uphill.
+pub fn hilly_map(seed: Int) -> (List<NamedLine>, Surroundings) {
+  var rng = random.new(~seed)
+  (level, surroundings) = crowded_map(seed)
+  var lines = level
+  for edit line in lines { line.options.uphill = uphill_settings[rng.below(3)] }
+  (lines, surroundings)
 }
 
 fn some_line(edit rng: Rng) -> NamedLine {

@@ -1,7 +1,7 @@
 // Generates the paths, widths and options that the rules are checked on.
 
 import random
-import ../lettering { Options, Point, Side, YAxis }
+import ../lettering { Label, Options, Point, Side, YAxis }
 import ../src/shapes { direction, point }
 
 pub type Degrees = Int where 0 <= it <= 180
@@ -11,6 +11,11 @@ pub type Width = Int where 0 <= it <= 14
 pub type Offset = Int where -30 <= it <= 30
 
 pub const uphill_settings: List<Side?> = [none, :left, :right]
+
+// This is how README.md says to tell.
+pub fn faces_downhill(label: Label, uphill: Side?) -> Bool {
+  uphill == some(if label.is_reversed { Side.left } else { Side.right })
+}
 
 // A corner is sharp, and a curve spreads its turn over its length.
 pub type Move = corner(Turn, Length) | curve(Turn, Length)

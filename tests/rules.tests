@@ -2,11 +2,11 @@
 
 import math { pi }
 import random
-import ../lettering { Label, Layout, Options, Point, YAxis, place }
+import ../lettering { Label, Layout, Options, Point, Side, YAxis, place }
 import ../src/shapes { arc, direction, is_near, point }
 import ./collisions { placed }
-import ./maps { crowded_map }
-import ./requests { Length, Request, Turn, uphill_settings, winding_request }
+import ./maps { crowded_map, hilly_map }
+import ./requests { Length, Request, Turn, faces_downhill, uphill_settings, winding_request }
 
 fn length_of(path: [Point]) -> F64 {
   var length = 0.0
@@ -160,6 +160,13 @@ fn expect_spaced(layout: Layout, options: Options) {
   }
 }
 
+// `expect_whole_and_in_order` checks `is_reversed` against the glyphs.
+fn expect_uphill(layout: Layout, options: Options) {
+  for label in layout.labels.filter(label => faces_downhill(label, options.uphill)) {
+    expect layout.labels.size == 1 and label.straightness >= 1.0 - 1.001e-6
+  }
+}
+
 fn expect_cut(layout: Layout, path: [Point], options: Options) {
   padding = options.padding
   for i, piece in layout.pieces {
@@ -205,6 +212,7 @@ fn expect_rules_of(layout: Layout, path: [Point], widths: [F64], options: Option
   }
 
   expect_spaced(layout, options)
+  expect_uphill(layout, options)
   expect_cut(layout, path, options)
 }
 
@@ -225,9 +233,66 @@ test "every smoothed layout keeps the rules" (request: Request, smoothing: Lengt
 
 test "on a crowded map, no label collides, and every layout keeps the rules" (seed: Int) {
   set_time_limit(120s)
-  (lines, surroundings) = crowded_map(seed)
+  (lines, surroundings) = each(crowded_map(seed), hilly_map(seed))
   for i, layout in placed(lines, surroundings) {
     expect_rules_of(layout, lines[i].path, lines[i].widths, lines[i].options)
+  }
+}
+
+// With no side and no gap, the repeats show many of the places that can take a label.
+test "if a line can take a label that faces uphill, all of its labels do" (
+  request: Request,
+  side: Side,
+  smoothing: Length?,
+) {
+  set_time_limit(120s)
+  (path, widths) = (request.path(), request.widths())
+  options = Options { ..request.options(), smoothing: F64(smoothing else 0), uphill: side }
+  possible = place(path, widths, Options { ..options, uphill: none, repeat_gap: 0.0 }).labels
+  if possible.any(label => not faces_downhill(label, side)) {
+    labels = place(path, widths, options).labels
+    expect not labels.is_empty() and labels.all(label => not faces_downhill(label, side))
+  }
+}
+
+// Counts the ring's crossings of a ray from the point.
+fn is_inside(ring: [Point], target: Point) -> Bool {
+  var crossings = 0
+  for i in 1..ring.size {
+    (a, b) = (ring[i - 1], ring[i])
+    if (a.y > target.y) != (b.y > target.y)
+        and a.mix(b, (target.y - a.y) / (b.y - a.y)).x > target.x {
+      crossings += 1
+    }
+  }
+
+  crossings % 2 == 1
+}
+
+test "every character's top is inside a hill's contour, and outside a hollow's" {
+  set_time_limit(120s)
+  seed = each(0..200)
+  var rng = random.new(seed)
+  (lobes, phase, depth) = (F64(2 + rng.below(4)), 2.0 * pi * rng.float(), 0.4 * rng.float())
+  outline = arc(200.0, 0, 360)
+    .map(each => each * (1.0 + depth * (lobes * each.y.atan2(each.x) + phase).sin()))
+  (is_hill, is_clockwise, is_noisy) = (rng.below(2) == 0, rng.below(2) == 0, rng.below(2) == 0)
+  y_axis = YAxis.all[rng.below(2)]
+  ring = if is_clockwise == (y_axis == :down) { outline } else { outline.reversed() }
+  options = Options {
+    uphill: if is_clockwise == is_hill { :right } else { :left },
+    y_axis,
+    repeat_gap: 20.0,
+    smoothing: if is_noisy { 20.0 } else { 0.0 },
+  }
+
+  path = if is_noisy { with_jitter(ring, 3.0, seed) } else { ring }
+  labels = place(path, [8.0, 8.0, 8.0], options).labels
+  expect labels.size >= 5
+  for glyph in labels.flat_map(label => label.glyphs) {
+    up = above(direction(glyph.angle), y_axis) * 5.0
+    expect is_inside(ring, glyph.position + up) == is_hill
+    expect is_inside(ring, glyph.position - up) != is_hill
   }
 }
 

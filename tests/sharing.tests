@@ -5,17 +5,18 @@ import ../src/course { Course }
 import ../src/search { Rails }
 import ../src/shapes { measured, point }
 import ./collisions { boxes_of, collision_of, find_collision, placed }
-import ./maps { area, crowded_map, unnamed }
-import ./requests { Request }
+import ./maps { area, crowded_map, hilly_map, unnamed }
+import ./requests { Request, faces_downhill }
 
 // A box that's grown by this much and still collides with nothing isn't left to rounding.
 const near_miss = 1e-4
 
 test "if the labels that the lines get alone collide with nothing, they're the answer" {
   set_time_limit(120s)
+  is_hilly = each(false, true)
   var compared = 0
   for seed in 0..300 {
-    (all_lines, surroundings) = crowded_map(seed)
+    (all_lines, surroundings) = if is_hilly { hilly_map(seed) } else { crowded_map(seed) }
     lines = all_lines.first_items(2)
     alone = lines.map(line => place(line.path, line.widths, line.options))
     if find_collision(lines, alone, surroundings, near_miss) is none {
@@ -41,6 +42,11 @@ test "one line gets what `place` gives it, unless that collides with itself" (re
   if find_collision([line], [alone], Surroundings {}, near_miss) is none { expect layout == alone }
 }
 
+// A label that faces downhill loses to any that doesn't, as no cost is as much as this.
+fn handicap(label: Label, options: Options) -> F64 {
+  if faces_downhill(label, options.uphill) { 2.0 } else { 0.0 }
+}
+
 // Sets the text all along a line, and returns the best cost that it keeps for a run of clear places
 // that's longer than the search's own steps.
 fn best_clear_cost(
@@ -61,7 +67,7 @@ fn best_clear_cost(
         search.stretch_at(F64(i) * step, course, rail, widths, options) else return F64.infinity()
       label = search.label_on(stretch, course, rail, widths, options)
       is_clear = collision_of(label, index, lines, taken, surroundings, near_miss) is none
-      if is_clear { stretch.cost } else { F64.infinity() }
+      if is_clear { stretch.cost + handicap(label, options) } else { F64.infinity() }
     })
 
     for i in 4..=tries {
@@ -88,7 +94,8 @@ fn cost_of(label: Label, length: F64, is_ring: Bool, average: F64) -> F64 {
 // line its name. With smoothing, a label doesn't tell its cost, so there's none here.
 test "each line in turn gets its best clear stretch, before any gets a repeat" {
   set_time_limit(120s)
-  (drawn, surroundings) = crowded_map(each(0..40))
+  seed = each(0..40)
+  (drawn, surroundings) = each(crowded_map(seed), hilly_map(seed))
   lines =
     drawn.map(line => NamedLine { ..line, options: Options { ..line.options, smoothing: 0.0 } })
   var taken = List<List<Point>>()
@@ -97,7 +104,10 @@ test "each line in turn gets its best clear stretch, before any gets a repeat" {
     if line.widths.is_empty() { continue }
 
     average = line.widths.sum() / F64(line.widths.size)
-    costs = layout.labels.map(label => cost_of(label, layout.length, layout.is_ring, average))
+    costs = layout.labels.map(label => {
+      cost_of(label, layout.length, layout.is_ring, average) + handicap(label, line.options)
+    })
+
     expect (costs.min() else F64.infinity())
       <= best_clear_cost(i, lines, taken, surroundings) + 1e-9
 
