@@ -82,6 +82,7 @@ fn sampled(curve: fn(F64) -> Point) -> List<Point> {
   List.filled_by(301, i => curve(F64(i) / 300.0))
 }
 
+// It runs clockwise on the page, so the hill's top is on its right.
 fn contour(level: F64) -> List<Point> {
   sampled(t => {
     angle = t * tau
@@ -134,7 +135,7 @@ fn hill_map() -> Html {
     features.push(Feature {
       path: contour(F64(level)),
       name: "{800 - 100 * level} m",
-      options: Options { repeat_gap: 220.0, padding: 4.0 },
+      options: Options { repeat_gap: 220.0, padding: 4.0, uphill: :right },
       style: Style { color: "#9a5b23", stroke_width: 1.0 },
     })
   }
@@ -200,5 +201,17 @@ test "every line in the picture is drawn, and all but the trail are named" {
   expect groups.size == 12
   for i, group in groups {
     expect group.contains("<polyline") and group.contains("<text transform") == (i != 1)
+  }
+}
+
+test "the contours' numbers face the top of the hill" {
+  summit = Point { x: 290, y: 220 }
+  for group in hill_map().text().split_text("<g ").list()[3..] {
+    for text in group.split_text("translate(").list()[1..] {
+      [x, y, degrees, ..] = text.split_in(ascii_set(" ()")).filter_map(word => word.to_float())
+        else panic("a letter is moved and turned")
+      up = Point { x: degrees.to_radians().sin(), y: -degrees.to_radians().cos() }
+      expect up.dot(summit - Point { x, y }) > 0.0
+    }
   }
 }
