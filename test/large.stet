@@ -24,6 +24,14 @@ fn main() {
   river = List.filled_by(1_000_000, i => Point { x: F64(i), y: 40.0 * (F64(i) / 80.0).sin() })
   check("a million points", river, 10, Options { offset: 10.0, repeat_gap: 200.0 }, 1800, 3800)
   check("a label of 10,000 characters", river[..200_000], 10_000, Options {}, 1, 1)
+  check(
+    "repeats that face uphill",
+    river,
+    10,
+    Options { repeat_gap: 200.0, uphill: :left },
+    1800,
+    3800,
+  )
 
   // These have points that are further apart, so it's their length that takes the time.
   road = List.filled_by(1_000_000, i => Point { x: 20.0 * F64(i), y: 30.0 * (F64(i) / 9.0).sin() })
@@ -34,6 +42,14 @@ fn main() {
   straight = [Point { x: 0.0, y: 0.0 }, Point { x: 1e7, y: 0.0 }]
   check("100,000 repeats", straight, 5, Options { repeat_gap: 60.0 }, 99_999, 100_000)
   check("a repeat every 280", straight, 10, Options { repeat_gap: 200.0 }, 35_713, 35_713)
+  check(
+    "none that can face uphill",
+    straight,
+    5,
+    Options { repeat_gap: 60.0, uphill: :right },
+    1,
+    1,
+  )
   longest = [Point { x: 0.0, y: 0.0 }, Point { x: 8e6, y: 0.0 }]
   check("the most repeats allowed", longest, 1, Options { repeat_gap: 0.0 }, 999_000, 1_000_000)
 

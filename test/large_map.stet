@@ -37,13 +37,13 @@ fn roads(side: F64, step: F64, options: Options) -> List<NamedLine> {
 }
 
 // 1,000 long straight streets each way.
-fn streets(spacing: F64) -> List<NamedLine> {
+fn streets(spacing: F64, options: Options = Options {}) -> List<NamedLine> {
   List.filled_by(2000, i => {
     (at, end) = (spacing * F64(i / 2), spacing * 1000.0)
     across: List<Point> = [Point { x: 0, y: at }, Point { x: end, y: at }]
     named(
       if i % 2 == 0 { across } else { across.map(each => Point { x: each.y, y: each.x }) },
-      Options {},
+      options,
     )
   })
 }
@@ -56,6 +56,17 @@ fn main() {
   check("a tangle of roads", roads(3000.0, 2.0, repeats), apart, 100, 1000)
   check("streets with room between them", streets(100.0), apart, 2000, 2000)
   check("streets with none", streets(30.0), apart, 0, 0)
+
+  // About half of the roads' length can face uphill, and half of the streets.
+  uphill = Options { repeat_gap: 200.0, uphill: :right }
+  check("roads that face uphill", roads(30_000.0, 5.0, uphill), apart, 5000, 10_000)
+  check(
+    "streets with a side that's uphill",
+    streets(100.0, Options { uphill: :right }),
+    apart,
+    2000,
+    2000,
+  )
 
   // All but the first label is blocked, and each has a quarter of the line to keep its gap from.
   river = List.filled_by(1_000_000, i => Point { x: F64(i), y: 40.0 * (F64(i) / 80.0).sin() })
