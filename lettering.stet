@@ -85,6 +85,9 @@ pub fn place(path: [Point], widths: [F64], options: Options = Options {}) -> Lay
     are_apart(result.labels, options.repeat_gap, result.is_ring, result.length)
   }
 
+  // A label that faces downhill is the line's only one.
+  claim if succeeds { face_uphill_or_alone(result.labels, options.uphill) }
+
   // No option can put two labels on the same part of the path.
   claim if succeeds { cutting.are_ordered(result.labels) }
 
@@ -139,6 +142,11 @@ pub fn place_all(lines: [NamedLine], surroundings: Surroundings = Surroundings {
   var waiting = List<Unrepeated>()
   for i, line in lines {
     invariant layouts.size == i and every k in 0..i { layouts[k].keeps_rules(lines[k]) }
+    invariant every each in waiting {
+      0 <= each.index < i
+        and not each.first.faces_downhill(lines[each.index].options)
+        and search.none_face_downhill(each.stretches, lines[each.index].options)
+    }
 
     course = courses[i] else {
       layouts.push(layout_with_no_length(line))
@@ -191,6 +199,7 @@ spec fn Layout.keeps_rules(self, line: NamedLine) -> Bool {
 
   are_readable(@labels, line.widths, options)
     and are_apart(@labels, options.repeat_gap, @is_ring, @length)
+    and face_uphill_or_alone(@labels, options.uphill)
     and cutting.are_ordered(@labels)
     and cutting.are_clear(@pieces, @labels, options.padding)
     and (options.smoothing != 0.0 or is_rest_of_line)
@@ -200,6 +209,12 @@ spec fn are_readable(labels: [Label], widths: [F64], options: Options) -> Bool {
   every placed in labels {
     placed.keeps_rules(widths, widths.sum() / F64(widths.size), options)
   }
+}
+
+// A label's tops point to the line's left, or to its right if it's reversed.
+spec fn face_uphill_or_alone(labels: [Label], uphill: Side?) -> Bool {
+  side = uphill else return true
+  labels.size <= 1 or every placed in labels { placed.is_reversed == (side == :right) }
 }
 
 spec fn is_planned_for(course: Course, line: NamedLine) -> Bool {
@@ -254,7 +269,7 @@ fn checked_course(line: NamedLine) -> Course? fails Problem {
 fn lay_out(contender: Contender, chosen: [Stretch]) -> Layout {
   proved require is_planned_for(contender.course, contender.line)
   proved require contender.rails.are_for(contender.line.widths)
-  proved require are_chosen(chosen, contender.line.options.repeat_gap, contender.course.lap())
+  proved require are_chosen(chosen, contender.line.options, contender.course.lap())
 
   claim result.keeps_rules(contender.line)
 
@@ -266,6 +281,7 @@ fn lay_out(contender: Contender, chosen: [Stretch]) -> Layout {
 fn layout_of(line: NamedLine, course: Course, take labels: List<Label>) -> Layout {
   proved require is_planned_for(course, line), are_readable(labels, line.widths, line.options)
   proved require every placed in labels { placed.start <= placed.end }
+  proved require face_uphill_or_alone(labels, line.options.uphill)
   proved require are_apart(
     labels,
     line.options.repeat_gap,
@@ -285,9 +301,10 @@ fn layout_with_no_length(line: NamedLine) -> Layout {
   Layout { labels: [], pieces: [], length: 0.0, is_ring: false }
 }
 
-spec fn are_chosen(stretches: [Stretch], repeat_gap: F64?, lap: F64) -> Bool {
-  gap = repeat_gap else return stretches.size <= 1
+spec fn are_chosen(stretches: [Stretch], options: Options, lap: F64) -> Bool {
+  gap = options.repeat_gap else return stretches.size <= 1
   spacing.are_spaced(stretches, gap, lap)
+    and (stretches.size <= 1 or search.none_face_downhill(stretches, options))
 }
 
 spec fn has_too_many_repeats(length: F64, widths: [F64], repeat_gap: F64?) -> Bool {
@@ -334,6 +351,8 @@ fn place_labels(course: Course, widths: [F64], options: Options) -> List<Label> 
     }
   }
 
+  claim if succeeds { face_uphill_or_alone(result, options.uphill) }
+
   width = widths.sum()
   if width <= 0.0 { return [] }
 
@@ -364,9 +383,10 @@ fn labels_on(
   options: Options,
 ) -> List<Label> {
   proved require rails.are_for(widths)
-  proved require are_chosen(chosen, options.repeat_gap, course.lap())
+  proved require are_chosen(chosen, options, course.lap())
 
   claim every placed in result { placed.start <= placed.end }
+  claim face_uphill_or_alone(result, options.uphill)
   claim are_apart(result, options.repeat_gap, course.path.is_ring, course.path.length())
   claim every placed in result {
     placed.keeps_rules(widths, widths.sum() / F64(widths.size), options)

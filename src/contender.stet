@@ -72,7 +72,11 @@ pub fn Contender.take_repeats(
   gap: F64,
   edit obstacles: Obstacles,
 ) -> List<Stretch> {
+  proved require not first.faces_downhill(@line.options)
+  proved require search.none_face_downhill(stretches, @line.options)
+
   claim spacing.are_spaced(result, gap, @course.lap())
+  claim search.none_face_downhill(result, @line.options)
 
   // For as long as they're clear, the repeats are those that the line gets alone.
   alone =
@@ -111,6 +115,9 @@ fn Contender.take_more(
   edit obstacles: Obstacles,
 ) -> List<Stretch> {
   claim spacing.are_spaced(result, gap, @course.lap())
+  claim if search.none_face_downhill(taken + stretches, @line.options) {
+    search.none_face_downhill(result, @line.options)
+  }
 
   spacing.choose_on_page(
     taken.map(as_taken) + stretches,
@@ -130,6 +137,8 @@ fn as_taken(stretch: Stretch) -> Stretch { Stretch { ..stretch, cost: -F64.infin
 fn is_taken(stretch: Stretch) -> Bool { stretch.cost == -F64.infinity() }
 
 fn Contender.find_openings(self, obstacles: Obstacles, keeps_all: Bool) -> List<Stretch> {
+  claim search.none_face_downhill(result, @line.options)
+
   if @line.options.uphill is some(side) {
     return @openings_on(@rails.facing(side), obstacles, keeps_all)
   }
@@ -139,6 +148,8 @@ fn Contender.find_openings(self, obstacles: Obstacles, keeps_all: Bool) -> List<
 }
 
 fn Contender.openings_on(self, rail: Rail, obstacles: Obstacles, keeps_all: Bool) -> List<Stretch> {
+  claim search.all_read(result, rail.line.is_reversed)
+
   openings.find(rail, @line.widths.sum(), @line.options.repeat_gap, keeps_all, obstacles, along => {
     stretch = try search.stretch_at(along, @course, rail, @line.widths, @line.options)
     footprint = @footprint_on(stretch)

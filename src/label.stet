@@ -41,6 +41,7 @@ pub spec fn Label.keeps_rules(self, widths: [F64], average: F64, options: Option
 // in the path's direction, so with smoothing they're not yet the path's own.
 pub fn set(rail: Rail, along: F64, widths: [F64], options: Options) -> Label? {
   claim if result is some(label) { label.keeps_rules(widths, rail.character_width, options) }
+  claim if result is some(label) { label.is_reversed == rail.line.is_reversed }
 
   first = try rail.spot_at(along)
   var glyphs = List<Glyph>(), spot = first

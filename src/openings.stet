@@ -23,6 +23,8 @@ pub fn find(
   obstacles: Obstacles,
   attempt_at: fn(F64) -> Attempt?,
 ) -> List<Stretch> {
+  claim search.all_read(result, rail.line.is_reversed)
+
   // It's a hair long, so that rounding doesn't send the search between tries that are this close.
   finest = 1.001 * min(label_width / search.tries_per_label, rail.character_width / 2.0)
   var found = List<Stretch>(), best_cost = F64.infinity()
@@ -48,6 +50,7 @@ pub fn find(
       }
 
       for stretch in [a.clear_stretch(), b.clear_stretch()].filter_map(each => each) {
+        if stretch.is_reversed != rail.line.is_reversed { panic("attempts are made on this rail") }
         found.push(stretch)
         best_cost = min(best_cost, stretch.cost)
       }

@@ -42,6 +42,7 @@ pub data Stretch {
 
 // There's a rail for each direction, and each has the stretches where its text is upright.
 pub data Rails { forward: Rail, backward: Rail }
+  where not forward.line.is_reversed and backward.line.is_reversed
 
 pub fn Rails.new(course: Course, widths: [F64], options: Options) -> Rails {
   claim result.are_for(widths)
@@ -80,6 +81,16 @@ pub fn Stretch.faces_downhill(self, options: Options) -> Bool {
   options.uphill is some(side) and @is_reversed == (side == :left)
 }
 
+pub spec fn none_face_downhill(stretches: [Stretch], options: Options) -> Bool {
+  side = options.uphill else return true
+  all_read(stretches, side == :right)
+}
+
+// Each is read against the path's direction, or else each is read along it.
+pub spec fn all_read(stretches: [Stretch], is_reversed: Bool) -> Bool {
+  every stretch in stretches { stretch.is_reversed == is_reversed }
+}
+
 // Searches the rail that faces uphill, or both if neither side is uphill.
 pub fn Rails.find_stretches(
   self,
@@ -88,6 +99,8 @@ pub fn Rails.find_stretches(
   options: Options,
   keeps_all: Bool,
 ) -> List<Stretch> {
+  claim none_face_downhill(result, options)
+
   if options.uphill is some(side) {
     return find_stretches(course, @facing(side), widths, options, keeps_all)
   }
@@ -104,6 +117,9 @@ pub fn find_stretches(
   options: Options,
   keeps_all: Bool,
 ) -> List<Stretch> {
+  claim all_read(result, rail.line.is_reversed)
+  claim keeps_all or result.size <= 1
+
   var found = List<Stretch>()
   for along in starting_places(rail, widths.sum(), options.repeat_gap) {
     stretch = stretch_at(along, course, rail, widths, options) else continue
@@ -126,6 +142,8 @@ pub fn stretch_at(
   widths: [F64],
   options: Options,
 ) -> Stretch? {
+  claim if result is some(found) { found.is_reversed == rail.line.is_reversed }
+
   trial = try label.set(rail, along, widths, options)
   cost = cost_of(trial, rail.line, rail.character_width)
   (start, end) = try course.on_path(trial.start, trial.end)
@@ -152,6 +170,7 @@ pub fn label_on(
   options: Options,
 ) -> Label {
   claim result.start == stretch.start and result.end == stretch.end
+  claim result.is_reversed == rail.line.is_reversed
   claim result.keeps_rules(widths, rail.character_width, options)
 
   again = label.set(rail, stretch.along, widths, options) else panic("it fit when it was tried")

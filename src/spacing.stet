@@ -9,6 +9,13 @@ pub spec fn are_spaced(stretches: [Stretch], gap: F64, lap: F64) -> Bool {
   }
 }
 
+// If the stretches are all read one way, so are those that are chosen.
+spec fn keeps_direction(chosen: [Stretch], stretches: [Stretch]) -> Bool {
+  every is_reversed: Bool {
+    if search.all_read(stretches, is_reversed) { search.all_read(chosen, is_reversed) }
+  }
+}
+
 // `lap` is how far it is until the path comes around again, which is infinite unless it's a ring.
 // `next_start` is given a stretch's end and the gap. It can put the next stretch off, but can't
 // bring it nearer than the gap.
@@ -19,6 +26,7 @@ pub fn choose(
   next_start: pure fn(F64, F64) -> F64,
 ) -> List<Stretch> {
   claim if repeat_gap is some(gap) { are_spaced(result, gap, lap) } else { result.size <= 1 }
+  claim keeps_direction(result, old stretches)
 
   if repeat_gap is some(gap) { return choose_spaced(stretches, gap, lap, next_start) }
   if stretches.min_by(stretch => stretch.cost) is some(best) { [best] } else { [] }
@@ -31,6 +39,7 @@ fn choose_spaced(
   next_start: pure fn(F64, F64) -> F64,
 ) -> List<Stretch> {
   claim are_spaced(result, gap, lap)
+  claim keeps_direction(result, old stretches)
 
   var page = EmptyPage {}
   choose_on_page(stretches, gap, lap, next_start, edit page, (_, _) => true, (_, _) => {})
@@ -51,6 +60,7 @@ pub fn choose_on_page<Page: Any>(
   occupy: fn(edit Page, Stretch),
 ) -> List<Stretch> {
   claim are_spaced(result, gap, lap)
+  claim keeps_direction(result, old stretches)
 
   stretches.sort_by(stretch => stretch.start)
   is_chosen = mark_chosen(stretches, gap, lap, next_start, edit page, fits, occupy)
