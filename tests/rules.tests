@@ -239,7 +239,7 @@ test "on a crowded map, no label collides, and every layout keeps the rules" (se
   }
 }
 
-// With no side and no gap, the repeats show many of the places that can take a label.
+// The labels that a line gets with no side show places that can take one, and with no gap, many.
 test "if a line can take a label that faces uphill, all of its labels do" (
   request: Request,
   side: Side,
@@ -247,12 +247,32 @@ test "if a line can take a label that faces uphill, all of its labels do" (
 ) {
   set_time_limit(120s)
   (path, widths) = (request.path(), request.widths())
-  options = Options { ..request.options(), smoothing: F64(smoothing else 0), uphill: side }
-  possible = place(path, widths, Options { ..options, uphill: none, repeat_gap: 0.0 }).labels
+  options = Options {
+    ..request.options(),
+    repeat_gap: each(request.options().repeat_gap, 0.0),
+    smoothing: F64(smoothing else 0),
+    uphill: side,
+  }
+
+  possible = place(path, widths, Options { ..options, uphill: none }).labels
   if possible.any(label => not faces_downhill(label, side)) {
     labels = place(path, widths, options).labels
     expect not labels.is_empty() and labels.all(label => not faces_downhill(label, side))
   }
+}
+
+// The text is level along only a sliver of this ring, which NOTES.md lets the search miss.
+test "a sliver that only the tries for repeats can find is found alike with a side and without" {
+  ring: List<Point> = Request {
+    ..winding_request(0, 0),
+    moves: [:curve(-154, 4), :curve(0, 3)],
+    is_closed: true,
+  }.path()
+
+  options = Options { offset: 23.0, max_tilt: 1.0.to_radians(), uphill: each(none, Side.right) }
+  expect not place(ring, [1.0], options).labels.any(label => label.is_reversed)
+  expect place(ring, [1.0], Options { ..options, repeat_gap: 0.0 }).labels
+    .any(label => label.is_reversed)
 }
 
 // Counts the ring's crossings of a ray from the point.
