@@ -31,7 +31,7 @@ And for `place_all`:
 And with `uphill`, in either call:
 
 11. If my line can take a label that faces uphill, all of its labels do. In `place_all`, that's a
-    label that's clear when the line's turn comes.
+    label that's clear when the line's turn comes. Stretches are tried as closely as with no `uphill`.
 
 ## Other rules that a user would notice
 - The gap between repeats is the clear path from the end of one to the start of the next.

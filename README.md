@@ -42,6 +42,7 @@ pieces can run across its seam.
 | `padding` | 0 | How much more of the line is cut away at each end of a label. |
 | `y_axis` | `:down` | Which way y grows. Use `:up` for map or PDF coordinates. |
 | `smoothing` | 0 | The length over which a noisy path is averaged for the text to follow. See below. |
+| `uphill` | none | The `Side` that the higher ground is on, `:left` or `:right`, for the characters' tops to point to. See below. |
 
 It fails with a `Problem` if a length is negative (an offset may be), a number isn't finite or is
 beyond 1e100, or an angle is outside 0 to pi. It also refuses characters that rounding would swallow,
@@ -120,6 +121,23 @@ One bad value refuses the whole call, with a `MapProblem`. Indexes count from 0.
 
 A height, a clearance or a rectangle is also refused for a number that isn't finite or is beyond 1e100.
 
+## Contours that face uphill
+On a topographic map, the tops of a contour's digits point to the higher ground. Say which side that's
+on, as in `Options { uphill: :right }`, for someone who walks the path from its first point to its
+last. Left and right are as seen on the finished page, whichever way y grows. So on a line that runs
+toward the right edge, left is toward the top, and a ring that runs clockwise has a hill on its right.
+
+The label and its repeats then go only where they face uphill, and the usual scoring chooses among
+those stretches. A positive offset moves them uphill. With smoothing, the sides are the smoothed
+line's. In `place_all`, each line has its own setting.
+
+**Text is still never upside down,** so a hill is labeled on its side that's toward the bottom of the
+page, and a hollow toward the top. Some lines have no stretch where a label can face uphill, or in
+`place_all` none that's clear:
+- If such a line has a straight stretch with room, it gets **one label that faces downhill,** with no
+  repeats. You can tell, as it `is_reversed` with uphill `:left`, or isn't with `:right`.
+- Otherwise it gets no label.
+
 ## Noisy lines
 With no smoothing, a noisy series seldom gets a label: it bends too much, or its jitter makes it a
 tangle. Set `smoothing`, and the text follows the path averaged over about that length, as it looks on
@@ -190,6 +208,8 @@ tested, and not proved.**
 - Each label has exactly one glyph for each width.
 - Labels are in order along the path, and each `end` is at least `repeat_gap` before every later
   `start`. On a ring, that also holds across the seam. With no `repeat_gap`, there's at most one label.
+- With `uphill`, a line that has several labels has none that faces downhill, going by `is_reversed`.
+  That a narrow opening's label runs the way that was searched is checked on every call.
 - A piece runs from each label's padding to the next one's, and to each end of an open line, unless
   that's under 1e-14 of the line. With no label, one piece runs the whole length. No piece runs into
   a label or its padding. This is about the pieces' `start` and `end`, and stops at a ring's seam.
@@ -220,7 +240,9 @@ a glyph or a piece's points to your path. So these are left to tests:
   score is right, on arcs;
 - that the text is at the offset, on the right side, and beside the path between `start` and `end`,
   and that outside a corner it's no nearer than NOTES.md gives;
-- measuring the path and recognizing a ring, which give the `length` and `is_ring` that the proofs use;
+- that a line that can take a label facing uphill gets one, that its characters' tops point to that
+  side, and that a label that faces downhill is straight;
+ognizing a ring, which give the `length` and `is_ring` that the proofs use;
 - the pieces' points and order, that no two overlap, and the pieces at a ring's seam;
 - the smoothed line, which part of the path a label stands for on it, and that the gap and the
   padding are as large as was asked along it;
