@@ -6,7 +6,7 @@ import ../lettering { Label, Layout, Options, Point, Side, YAxis, place }
 import ../src/shapes { arc, direction, is_near, point }
 import ./collisions { placed }
 import ./maps { crowded_map, hilly_map }
-import ./requests { Length, Request, Turn, faces_downhill, uphill_settings, winding_request }
+import ./requests { Length, Move, Request, Turn, faces_downhill, uphill_settings, winding_request }
 
 fn length_of(path: [Point]) -> F64 {
   var length = 0.0
@@ -204,7 +204,8 @@ fn expect_rules(path: [Point], widths: [F64], options: Options) -> Layout {
 
 fn expect_rules_of(layout: Layout, path: [Point], widths: [F64], options: Options) {
   expect layout.length.is_near(length_of(path), 1e-9)
-  expect layout.is_ring == (layout.length > 0.0 and is_near(path[0], path[path.size - 1]))
+  ends_meet = is_near(path[0], path[path.size - 1], 1e-9 * layout.length)
+  expect layout.is_ring == (layout.length > 0.0 and ends_meet)
   for label in layout.labels {
     expect_whole_and_in_order(label, path, widths, options)
     if options.smoothing == 0.0 { expect_offset(label, layout, path, widths, options) }
@@ -218,6 +219,13 @@ fn expect_rules_of(layout: Layout, path: [Point], widths: [F64], options: Option
 
 test "every layout keeps the rules" (request: Request) {
   _ = expect_rules(request.path(), request.widths(), request.options())
+}
+
+test "61 laps of a circle are a ring, though rounding parts its ends" {
+  moves = List.filled(183, Move.curve(-120, 150))
+  path = Request { ..winding_request(0, 0), moves, is_closed: false }.path()
+  expect not is_near(path[0], path[path.size - 1])
+  expect expect_rules(path, [0.0], Options { smoothing: 0.5 }).is_ring
 }
 
 test "long winding paths get labels, and keep the rules" {
