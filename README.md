@@ -201,24 +201,24 @@ curve take 26 s.
 
 ## What's proved, and what's tested
 All of this is about every layout that `place` or `place_all` returns, with any smoothing unless it
-says otherwise, in floating-point arithmetic. **That `place_all`'s labels collide with nothing is
-tested, and not proved.**
+says otherwise, in floating-point arithmetic. Three things are **only tested:** that a line with room
+gets a label at all, that the glyphs and the pieces' points lie where `start` and `end` say on your
+path, and that `place_all`'s labels collide with nothing.
 
 **Proved:**
 - Each label has exactly one glyph for each width.
 - Labels are in order along the path, and each `end` is at least `repeat_gap` before every later
   `start`. On a ring, that also holds across the seam. With no `repeat_gap`, there's at most one label.
-- With `uphill`, a line that has several labels has none that faces downhill, going by `is_reversed`.
-  That a narrow opening's label runs the way that was searched is checked on every call.
-- A piece runs from each label's padding to the next one's, and to each end of an open line, unless
-  that's under 1e-14 of the line. With no label, one piece runs the whole length. No piece runs into
-  a label or its padding. This is about the pieces' `start` and `end`, and stops at a ring's seam.
-  With smoothing, the padding can be longer along the path. How much longer is only tested.
-- A number that's out of range is refused. If there's none, the only possible refusals are
-  `characters_too_small` and `too_many_repeats`. `place` only gives the second with a `repeat_gap`.
-- `place` gives no layout for a line that's over the limit on repeats, unless the text has no width,
-  and refuses no line within it for that. Measuring and smoothing that line are only tested.
-- `place_all` returns one layout for each line. It refuses a bad height, clearance or rectangle too.
+- With `uphill`, if a line has two or more labels, they all face uphill, going by `is_reversed`. For a
+  line with one label, the way that it faces is only tested.
+- The pieces are all of the line except the labels and their padding, apart from slivers under 1e-14
+  of its length. With smoothing, it's proved that no piece runs into a label or its padding, but only
+  tested that the rest of the line is kept. Across a ring's seam, both are only tested.
+- A number that's out of range is refused, including a height, a clearance or a rectangle. Other input
+  can only be refused with `characters_too_small` or `too_many_repeats`.
+- `place` refuses a line that's over the limit on repeats, unless the text has no width. It doesn't
+  give `too_many_repeats` for a line within the limit, or with no `repeat_gap`.
+- `place_all` returns one layout for each line.
 
 **Checked on every call.** A stretch that breaks one of these is passed over, and it's proved that no
 label is returned without passing. They're about the glyphs as you draw them.
@@ -230,11 +230,10 @@ label is returned without passing. They're about the glyphs as you draw them.
 - The text ends to the right of where it begins, or straight above it (within 1e-7 radians), whatever
   `max_tilt` is. Only `max_tilt` limits single characters, so if you raise it, some can be upside down.
 
-A chosen label is set a second time to get its glyphs. That it lands on the same stretch is also
-checked on every call, and would be a panic.
+The proofs also rely on a check, made on every call, that a label is drawn on the stretch that was
+chosen for it, and in the direction that was searched. If that failed, it would be a panic.
 
-**Only tested,** on examples and generated paths. Nothing above says that any label is found, or ties
-a glyph or a piece's points to your path. So these are left to tests:
+**Only tested,** on examples and generated paths:
 - that a straight stretch with room gets a label, with no more room at its corners than NOTES.md gives;
 - that the straightest stretch is chosen, against a search that's four times as close, and that its
   score is right, on arcs;
@@ -242,8 +241,8 @@ a glyph or a piece's points to your path. So these are left to tests:
   and that outside a corner it's no nearer than NOTES.md gives;
 - that a line that can take a label facing uphill gets one, that its characters' tops point to that
   side, and that a label that faces downhill is straight;
-ognizing a ring, which give the `length` and `is_ring` that the proofs use;
-- the pieces' points and order, that no two overlap, and the pieces at a ring's seam;
+- measuring the path and recognizing a ring, which give the `length` and `is_ring` that the proofs use;
+- the pieces' points and order, and that no two overlap;
 - the smoothed line, which part of the path a label stands for on it, and that the gap and the
   padding are as large as was asked along it;
 - when characters are too small, and not panicking or hanging on other input.
