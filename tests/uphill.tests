@@ -141,3 +141,49 @@ test "a straight line that can't face uphill gets its label as far from the orig
   path = List.filled_by(21, i => far + ahead * ((widths.sum() + 0.1) * F64(i) / 20.0))
   expect place(path, widths, Options { uphill: :right }).labels.size == 1
 }
+
+// It rises toward the bottom of the page if uphill is `:right`.
+fn slope(options: Options) -> List<NamedLine> {
+  List.filled_by(19, k => {
+    c = 30.0 * F64(k + 1)
+    path = List.filled_by(181, i => {
+      x = 5.0 * F64(i)
+      point(x, c + 8.0 * (x / 70.0 + c / 90.0).sin() + 3.0 * (x / 23.0 + c / 50.0).sin())
+    })
+
+    NamedLine { path, widths: List.filled(5, 7.0), height: 9.0, options }
+  })
+}
+
+test "each contour of a slope that rises toward the bottom of the page gets one label" {
+  layouts = placed(slope(Options { uphill: :right, repeat_gap: 250.0 }))
+  expect layouts.all(layout => layout.labels.size == 1) and layouts == placed(slope(Options {}))
+  expect placed(slope(Options { uphill: :left, repeat_gap: 250.0 }))
+    .all(layout => layout.labels.size == 3)
+}
+
+test "rounding a straight line to whole pixels doesn't cost it its label" {
+  path = List.filled_by(41, i => point(F64(10 * i), F64((37 * i + 5) / 10)))
+  layout = laid_out(path, Options { uphill: :right })
+  expect layout.labels.size == 1 and layout == laid_out(path, Options {})
+}
+
+test "an arch that can't face uphill gets one label, and no repeats" {
+  arch = arc(200.0, 210, 330)
+  label = only_label(laid_out(arch, Options { uphill: :right, repeat_gap: 20.0 }))
+  expect not label.is_reversed and label.start.is_near(169.4, 0.1)
+  expect laid_out(arch, Options { uphill: :left, repeat_gap: 20.0 }).labels.size == 3
+}
+
+test "a round hill gets one label at the top of the page, if the rest of it is blocked" {
+  hill = NamedLine {
+    ..named([], Options { uphill: :right, repeat_gap: 20.0 }),
+    path: arc(100.0, 0, 360),
+  }
+
+  label = only_label(placed([hill], Surroundings { keep_out: [area(-120, -50, 120, 120)] })[0])
+  expect not label.is_reversed and label.glyphs.all(glyph => glyph.position.y < -85.0)
+
+  labels = placed([hill])[0].labels
+  expect not labels.is_empty() and labels.all(each => each.is_reversed)
+}
