@@ -2,7 +2,7 @@
 
 import math { pi }
 import random
-import ../lettering { Label, Layout, Options, Point, Side, YAxis, place }
+import ../lettering { Label, Layout, NamedLine, Options, Point, Side, YAxis, place }
 import ../src/shapes { arc, direction, is_near, point }
 import ./collisions { placed }
 import ./maps { crowded_map, hilly_map }
@@ -269,6 +269,31 @@ test "if a line can take a label that faces uphill, all of its labels do" (
   }
 }
 
+fn expect_named_whichever_side_is_uphill(path: [Point], widths: [F64], options: Options) {
+  once = place(path, widths, Options { ..options, uphill: none, repeat_gap: none })
+  is_named = not place(path, widths, Options { ..options, uphill: none }).labels.is_empty()
+  for uphill in Side.all {
+    layout = place(path, widths, Options { ..options, uphill })
+    expect layout.labels.is_empty() == not is_named
+    if not once.labels.is_empty() and layout.labels.any(label => faces_downhill(label, uphill)) {
+      expect layout == once
+    }
+  }
+}
+
+test "a side never costs a line its name, and a label that faces downhill is the plain one" (
+  request: Request,
+  smoothing: Length?,
+  seed: Int,
+) {
+  set_time_limit(120s)
+
+  // A line of one or two curves can often be read only one way.
+  drawn = each(request, Request { ..winding_request(seed, each(1, 2)), is_closed: false })
+  options = Options { ..drawn.options(), smoothing: F64(smoothing else 0) }
+  expect_named_whichever_side_is_uphill(drawn.path(), drawn.widths(), options)
+}
+
 // The text is level along only a sliver of this ring, which NOTES.md lets the search miss.
 test "a sliver that only the tries for repeats can find is found alike with a side and without" {
   ring: List<Point> = Request {
@@ -281,6 +306,25 @@ test "a sliver that only the tries for repeats can find is found alike with a si
   expect not place(ring, [1.0], options).labels.any(label => label.is_reversed)
   expect place(ring, [1.0], Options { ..options, repeat_gap: 0.0 }).labels
     .any(label => label.is_reversed)
+}
+
+// The text is level only at the top of these arches, and many tries step over that.
+test "a side doesn't cost a line a label that only the tries for repeats can find" {
+  set_time_limit(120s)
+  widths = [8.0]
+  options = Options { max_tilt: 0.1.to_radians(), repeat_gap: 1.0 }
+  var slivers = 0
+  for end in 300..360 {
+    path = arc(20.0, 200, end)
+    expect_named_whichever_side_is_uphill(path, widths, options)
+    line = NamedLine { path, widths, height: 2.0, options: Options { ..options, uphill: :right } }
+    layout = placed([line])[0]
+    expect layout == place(path, widths, line.options)
+    once = place(path, widths, Options { ..options, repeat_gap: none })
+    if once.labels.is_empty() and not layout.labels.is_empty() { slivers += 1 }
+  }
+
+  expect slivers >= 1
 }
 
 // Counts the ring's crossings of a ray from the point.

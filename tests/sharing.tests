@@ -118,6 +118,33 @@ test "each line in turn gets its best clear stretch, before any gets a repeat" {
   }
 }
 
+// A line's first label depends only on the first labels before it, so the rest can stay as they
+// are.
+test "a line that can't face uphill gets what it would with no side and no repeats" (seed: Int) {
+  set_time_limit(120s)
+  (lines, surroundings) = hilly_map(seed)
+  for i, layout in place_all(lines, surroundings) {
+    options = lines[i].options
+    if options.uphill is none
+        or layout.labels.any(label => not faces_downhill(label, options.uphill)) {
+      continue
+    }
+
+    var plain = copy lines
+    plain[i].options.uphill = none
+    is_named = not place_all(plain, surroundings)[i].labels.is_empty()
+    plain[i].options.repeat_gap = none
+    once = place_all(plain, surroundings)[i]
+
+    // The tries for repeats can find a place that the others miss.
+    expect if once.labels.is_empty() and is_named {
+      layout.labels.size == 1
+    } else {
+      layout == once
+    }
+  }
+}
+
 // Scaling by a power of 2 is exact, so any difference is a length or a tolerance that's built in.
 test "the units don't matter" {
   (lines, surroundings) = crowded_map(each(0..20))
