@@ -1,11 +1,6 @@
 # Notes
 ## Open questions about the spec
-- What should a line get if no label on it can face uphill? On (400, 0) to (0, 0) with uphill left,
-  one that did would be upside down, against rule 4, and no label would be against rule 7. So it gets
-  one upright label that faces downhill. That goes no further than rule 7 demands: there are no
-  repeats, and a line with no straight stretch gets no label. So an open, curved contour whose higher
-  ground is toward the bottom of the page can go unnamed. Would you rather it had a label that faces
-  downhill, or that rule 4 or rule 7 gave way?
+None.
 
 ## Rules that must always hold
 These hold with any smoothing, for `place` and for each line of `place_all`.
@@ -32,6 +27,7 @@ And with `uphill`, in either call:
 
 11. If my line can take a label that faces uphill, all of its labels do. In `place_all`, that's a
     label that's clear when the line's turn comes. Stretches are tried as closely as with no `uphill`.
+12. Saying which side is uphill never costs a line, labeled alone, its name.
 
 ## Other rules that a user would notice
 - The gap between repeats is the clear path from the end of one to the start of the next.
@@ -83,9 +79,10 @@ With a `smoothing` above 0 (at 0, it changes no answer):
 - A straight stretch may need up to `smoothing` more room at each end that has a corner.
 
 With an `uphill` of left or right:
-- A stretch where the upright label would face downhill isn't used, except to keep rule 7. Then the
-  line gets one label, on the best of its straight stretches, and no repeats.
-- For that, a stretch is straight if its straightness is within a millionth of 1, apart from rounding.
+- A line that can take no label facing uphill gets the one that it would get with no `uphill` and no
+  `repeat_gap`, and no repeats. In `place_all`, that's its best clear stretch when its turn comes.
+- If that would be no label, but the closer tries that come with a `repeat_gap` find a place, it gets
+  one label there, to keep rule 12.
 - A vertical label still reads upward, so it only faces uphill if that's toward the page's left.
 
 With `place_all`:

@@ -133,10 +133,9 @@ line's. In `place_all`, each line has its own setting.
 
 **Text is still never upside down,** so a hill is labeled on its side that's toward the bottom of the
 page, and a hollow toward the top. Some lines have no stretch where a label can face uphill, or in
-`place_all` none that's clear:
-- If such a line has a straight stretch with room, it gets **one label that faces downhill,** with no
-  repeats. You can tell, as it `is_reversed` with uphill `:left`, or isn't with `:right`.
-- Otherwise it gets no label.
+`place_all` none that's clear. Such a line gets **one label that faces downhill,** with no repeats,
+where it would with no `uphill` and no `repeat_gap`. You can tell, as it `is_reversed` with uphill
+`:left`, or isn't with `:right`.
 
 ## Noisy lines
 With no smoothing, a noisy series seldom gets a label: it bends too much, or its jitter makes it a
@@ -240,7 +239,7 @@ chosen for it, and in the direction that was searched. If that failed, it would 
 - that the text is at the offset, on the right side, and beside the path between `start` and `end`,
   and that outside a corner it's no nearer than NOTES.md gives;
 - that a line that can take a label facing uphill gets one, that its characters' tops point to that
-  side, and that a label that faces downhill is straight;
+  side, and that any other line gets the label that it would with no `uphill` and no `repeat_gap`;
 - measuring the path and recognizing a ring, which give the `length` and `is_ring` that the proofs use;
 - the pieces' points and order, and that no two overlap;
 - the smoothed line, which part of the path a label stands for on it, and that the gap and the

@@ -360,9 +360,8 @@ fn place_labels(course: Course, widths: [F64], options: Options) -> List<Label> 
   rails = Rails.new(course, widths, options)
   repeats = options.repeat_gap is not none
   stretches = rails.find_stretches(course, widths, options, keeps_all: repeats)
-  chosen = if stretches.is_empty() and options.uphill is some(side) {
-    // No label can face uphill, but a straight stretch still gets one.
-    search.find_stretches(course, rails.facing_away_from(side), widths, options, keeps_all: false)
+  chosen = if stretches.is_empty() {
+    fall_back(course, rails, widths, options)
   } else {
     spacing.choose(
       stretches,
@@ -373,6 +372,18 @@ fn place_labels(course: Course, widths: [F64], options: Options) -> List<Label> 
   }
 
   labels_on(chosen, course, rails, widths, options)
+}
+
+// A line that can't face uphill still gets one label.
+fn fall_back(course: Course, rails: Rails, widths: [F64], options: Options) -> List<Stretch> {
+  claim result.size <= 1
+
+  for fallback in search.fallbacks(options) {
+    stretches = rails.find_stretches(course, widths, fallback, keeps_all: false)
+    if stretches.min_by(stretch => stretch.cost) is some(best) { return [best] }
+  }
+
+  []
 }
 
 fn labels_on(

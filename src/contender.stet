@@ -3,7 +3,7 @@
 import ./course { Course }
 import ./obstacles { Footprint, Obstacles }
 import ./openings { Attempt }
-import ./options { NamedLine }
+import ./options { NamedLine, Options }
 import ./rail { Rail }
 import ./search { Rails, Stretch }
 import ./spacing
@@ -23,32 +23,35 @@ pub fn Contender.find_stretches(self) -> List<Stretch> {
 
 // Takes the room for a label on the best stretch that's clear, if there is one.
 pub fn Contender.take_first(self, stretches: [Stretch], edit obstacles: Obstacles) -> Stretch? {
-  best = @best_clear(stretches, obstacles, () => @find_openings(obstacles, keeps_all: false))
-  first = best else try @best_clear_downhill(obstacles)
+  first = @best_clear(stretches, @line.options, obstacles) else try @fall_back(obstacles)
   obstacles.add_label(@footprint_on(first))
   first
 }
 
-// A clear straight stretch gets a label, even if none can face uphill.
-fn Contender.best_clear_downhill(self, obstacles: Obstacles) -> Stretch? {
-  rail = @rails.facing_away_from(try @line.options.uphill)
-  stretches = search.find_stretches(@course, rail, @line.widths, @line.options, keeps_all: true)
-  @best_clear(stretches, obstacles, () => @openings_on(rail, obstacles, keeps_all: false))
+// A line that can't face uphill still gets one label.
+fn Contender.fall_back(self, obstacles: Obstacles) -> Stretch? {
+  for fallback in search.fallbacks(@line.options) {
+    stretches = @rails.find_stretches(@course, @line.widths, fallback, keeps_all: true)
+    if @best_clear(stretches, fallback, obstacles) is some(best) { return best }
+  }
+
+  none
 }
 
+// `options` are those that the stretches were found with.
 fn Contender.best_clear(
   self,
   stretches: [Stretch],
+  options: Options,
   obstacles: Obstacles,
-  find_openings: fn() -> List<Stretch>,
 ) -> Stretch? {
   // If it's clear, the stretch that the line gets alone is the answer, even if an opening is
   // better.
-  alone = try stretches.min_by(stretch => @rank_of(stretch))
+  alone = try stretches.min_by(stretch => @rank_of(stretch, options))
   if @is_clear(alone, obstacles) { return alone }
 
-  var ranked = stretches + find_openings()
-  ranked.sort_by(stretch => @rank_of(stretch))
+  var ranked = stretches + @find_openings(options, obstacles, keeps_all: false)
+  ranked.sort_by(stretch => @rank_of(stretch, options))
   ranked.first_where(stretch => @is_clear(stretch, obstacles))
 }
 
@@ -59,8 +62,9 @@ pub fn Contender.repeats(self, stretch: Stretch) -> Bool {
 
 // Ties are broken as they are in `spacing.choose`, so that a label that's clear is the one that
 // the line gets alone.
-fn Contender.rank_of(self, stretch: Stretch) -> (F64, F64) {
-  (stretch.cost, if @repeats(stretch) { stretch.start } else { 0.0 })
+fn Contender.rank_of(self, stretch: Stretch, options: Options) -> (F64, F64) {
+  is_spaced = options.repeat_gap is not none and @repeats(stretch)
+  (stretch.cost, if is_spaced { stretch.start } else { 0.0 })
 }
 
 // Takes the room for as many repeats as are clear. Returns their stretches and the `first`, in
@@ -81,9 +85,9 @@ pub fn Contender.take_repeats(
   // For as long as they're clear, the repeats are those that the line gets alone.
   alone =
     spacing.choose(stretches, gap, @course.lap(), (end, asked) => @course.next_start(end, asked))
-  ranked = alone.sorted_by(stretch => @rank_of(stretch))
+  ranked = alone.sorted_by(stretch => @rank_of(stretch, @line.options))
   var taken: List<Stretch> = [first]
-  if ranked[0] == first {
+  if ranked.first() == first {
     for stretch in ranked[1..] {
       footprint = @footprint_on(stretch)
       if obstacles.blocker_of(footprint) is not none { break }
@@ -97,8 +101,8 @@ pub fn Contender.take_repeats(
   // Each repeat is an obstacle too, which can narrow an opening to where nothing was tried.
   var untried = stretches
   loop {
-    chosen =
-      @take_more(taken, untried + @find_openings(obstacles, keeps_all: true), gap, edit obstacles)
+    found = @find_openings(@line.options, obstacles, keeps_all: true)
+    chosen = @take_more(taken, untried + found, gap, edit obstacles)
     if chosen.size == taken.size { return chosen }
     taken = chosen
     untried = []
@@ -136,22 +140,33 @@ fn as_taken(stretch: Stretch) -> Stretch { Stretch { ..stretch, cost: -F64.infin
 
 fn is_taken(stretch: Stretch) -> Bool { stretch.cost == -F64.infinity() }
 
-fn Contender.find_openings(self, obstacles: Obstacles, keeps_all: Bool) -> List<Stretch> {
-  claim search.none_face_downhill(result, @line.options)
+fn Contender.find_openings(
+  self,
+  options: Options,
+  obstacles: Obstacles,
+  keeps_all: Bool,
+) -> List<Stretch> {
+  claim search.none_face_downhill(result, options)
 
-  if @line.options.uphill is some(side) {
-    return @openings_on(@rails.facing(side), obstacles, keeps_all)
+  if options.uphill is some(side) {
+    return @openings_on(@rails.facing(side), options, obstacles, keeps_all)
   }
 
-  @openings_on(@rails.forward, obstacles, keeps_all)
-    + @openings_on(@rails.backward, obstacles, keeps_all)
+  @openings_on(@rails.forward, options, obstacles, keeps_all)
+    + @openings_on(@rails.backward, options, obstacles, keeps_all)
 }
 
-fn Contender.openings_on(self, rail: Rail, obstacles: Obstacles, keeps_all: Bool) -> List<Stretch> {
+fn Contender.openings_on(
+  self,
+  rail: Rail,
+  options: Options,
+  obstacles: Obstacles,
+  keeps_all: Bool,
+) -> List<Stretch> {
   claim search.all_read(result, rail.line.is_reversed)
 
-  openings.find(rail, @line.widths.sum(), @line.options.repeat_gap, keeps_all, obstacles, along => {
-    stretch = try search.stretch_at(along, @course, rail, @line.widths, @line.options)
+  openings.find(rail, @line.widths.sum(), options.repeat_gap, keeps_all, obstacles, along => {
+    stretch = try search.stretch_at(along, @course, rail, @line.widths, options)
     footprint = @footprint_on(stretch)
     blocker = obstacles.blocker_of(footprint)
     Attempt { stretch, footprint, blocker }

@@ -27,10 +27,6 @@ const pull_to_level = 0.001
 // even curve would otherwise seem straightest at its tips.
 const push_from_ends = 0.004
 
-// A stretch counts as straight if its straightness is this near to 1. It's what a curve of about a
-// quarter of a degree costs.
-const straight_tolerance = 1e-6
-
 // Where a label could go. Its glyphs aren't kept, as a long line has many stretches.
 pub data Stretch {
   start: F64,  // As in Label.
@@ -73,10 +69,6 @@ pub fn Rails.facing(self, side: Side) -> read Rail {
   if side == :left { @forward } else { @backward }
 }
 
-pub fn Rails.facing_away_from(self, side: Side) -> read Rail {
-  if side == :left { @backward } else { @forward }
-}
-
 pub fn Stretch.faces_downhill(self, options: Options) -> Bool {
   options.uphill is some(side) and @is_reversed == (side == :left)
 }
@@ -107,6 +99,17 @@ pub fn Rails.find_stretches(
 
   find_stretches(course, @forward, widths, options, keeps_all)
     + find_stretches(course, @backward, widths, options, keeps_all)
+}
+
+// Returns the options to search with, in turn, for the one label of a line that can't face uphill.
+// It gets what it would with no side and no repeats. Repeats add tries, which can find a sliver
+// that the others miss, so those come next, or saying which side is uphill could cost the line its
+// name.
+pub fn fallbacks(options: Options) -> List<Options> {
+  side = options.uphill else return []
+  plain = Options { ..options, uphill: none, repeat_gap: none }
+  if options.repeat_gap is none { return [plain] }
+  [plain, Options { ..options, uphill: if side == :left { :right } else { :left } }]
 }
 
 // Unless it `keeps_all`, it keeps only the best, since a long line's stretches can take gigabytes.
@@ -147,18 +150,7 @@ pub fn stretch_at(
   trial = try label.set(rail, along, widths, options)
   cost = cost_of(trial, rail.line, rail.character_width)
   (start, end) = try course.on_path(trial.start, trial.end)
-  stretch = Stretch { start, end, is_reversed: trial.is_reversed, along, cost }
-
-  // A label that faces downhill misleads, so only a straight stretch, which is owed one, gets it.
-  if stretch.faces_downhill(options) and not is_straight(trial, rail) { return none }
-  stretch
-}
-
-// Rounding costs a label more straightness on a long line, or far from the origin.
-fn is_straight(trial: Label, rail: Rail) -> Bool {
-  extent = max(rail.line.length(), trial.glyphs[0].position.max_abs_component())
-  rounding = 4.0 * F64.epsilon() * extent / rail.character_width
-  1.0 - trial.straightness <= straight_tolerance + rounding
+  Stretch { start, end, is_reversed: trial.is_reversed, along, cost }
 }
 
 // Sets the label again, on the rail that the stretch was found on.

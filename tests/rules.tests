@@ -162,8 +162,8 @@ fn expect_spaced(layout: Layout, options: Options) {
 
 // `expect_whole_and_in_order` checks `is_reversed` against the glyphs.
 fn expect_uphill(layout: Layout, options: Options) {
-  for label in layout.labels.filter(label => faces_downhill(label, options.uphill)) {
-    expect layout.labels.size == 1 and label.straightness >= 1.0 - 1.001e-6
+  if layout.labels.any(label => faces_downhill(label, options.uphill)) {
+    expect layout.labels.size == 1
   }
 }
 

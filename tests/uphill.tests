@@ -120,12 +120,12 @@ test "a vertical label reads upward, whichever side is uphill" {
   expect label.glyphs[0].position.y > label.glyphs[9].position.y
 }
 
-test "a curve that can't face uphill gets no label" {
+test "a curve that can't face uphill gets the label that it would with no side" {
   curve = arc(each(100.0, 1000.0), 225, 315)
   expect laid_out(curve, Options { uphill: :left }).labels.size == 1
 
   layout = laid_out(curve, Options { uphill: :right })
-  expect layout.labels.is_empty() and layout.pieces.size == 1
+  expect layout.labels.size == 1 and layout == laid_out(curve, Options {})
 }
 
 test "a label faces downhill if all that faces uphill is blocked, and isn't repeated" {
@@ -134,7 +134,7 @@ test "a label faces downhill if all that faces uphill is blocked, and isn't repe
   expect is_level_at(label, 0) and not label.is_reversed
 }
 
-// Rounding is at its worst here, and could make the line seem curved.
+// Rounding is at its worst here.
 test "a straight line that can't face uphill gets its label as far from the origin as is allowed" {
   (far, ahead) = (point(7.9e12, -7.9e12), direction(F64(each(-89..90)).to_radians()))
   widths = List.filled(each(1, 10), 8.0)
