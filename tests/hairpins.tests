@@ -1,7 +1,9 @@
 // Checks that smoothing doesn't cost a hairpin its tip.
 
-import ../lettering { Label, Layout, NamedLine, Options, Piece, Point, place }
-import ../src/shapes { path_of, point }
+import math { pi, tau }
+import random { Rng }
+import ../lettering { Label, Layout, NamedLine, Options, Point, place }
+import ../src/shapes { direction, is_near, path_of, point }
 import ./collisions { placed }
 
 const ten: List<F64> = List.filled(10, 8.0)
@@ -47,4 +49,112 @@ test "text that's beside a hairpin on a map leaves it its tip" {
   layout = placed([NamedLine { path: three_points(), widths: ten, height: 10.0, options }])[0]
   expect_text_up_to(layout, 282.0)
   expect layout.pieces[0].points.has(tip)
+}
+
+type Shape = pointed | square | round
+type Ends = open | seam_far_from_tip | seam_at_tip
+
+// Its legs come from the left to a tip at x = 0. `tips` are the points that are there.
+data Hairpin { path: List<Point>, tips: List<Point>, jitter: F64 }
+
+// Each leg is at least twice the smoothing, as README.md asks.
+fn some_hairpin(edit rng: Rng, shape: Shape, ends: Ends, smoothing: F64) -> Hairpin {
+  legs = List.filled_by(2, _ => 2.0 * smoothing + 200.0 * rng.float())
+  spread = [0.0, 0.02, 0.15][rng.below(3)] * rng.float()
+  radius = spread * smoothing
+  turn: List<Point> = match shape {
+    :pointed => [point(0, 0)]
+    :square => [point(0, -radius), point(0, radius)]
+    :round => List.filled_by(13, i => (direction(pi * F64(i - 6) / 12.0) - point(1, 0)) * radius)
+  }
+
+  sides =
+    legs.map(leg => point(-radius - leg, if shape == :pointed { spread * leg } else { radius }))
+  (first, last) = (point(sides[0].x, -sides[0].y), sides[1])
+  middle = turn.size / 2
+  corners = match ends {
+    :open => [first] + turn + [last]
+    :seam_far_from_tip => [first] + turn + [last, first]
+    :seam_at_tip => turn[middle..] + [last, first] + turn[..=middle]
+  }
+
+  step = [0.5, 1.0, 2.0, 5.0, 20.0, 1000.0][rng.below(6)]
+  jitter = if step <= 2.0 and rng.below(3) == 0 { smoothing / 30.0 } else { 0.0 }
+  var path: List<Point> = [corners[0]]
+  for i in 1..corners.size {
+    count = ((corners[i] - corners[i - 1]).length() / step).to_int() else panic("it's short")
+    for k in 1..count {
+      stray = direction(tau * rng.float()) * (jitter * rng.float())
+      path.push(corners[i - 1].mix(corners[i], F64(k) / F64(count)) + stray)
+    }
+
+    path.push(corners[i])
+  }
+
+  if rng.below(2) == 0 { path.reverse() }
+  Hairpin { path, tips: turn.filter(each => each.x == 0.0), jitter }
+}
+
+// Returns the greatest x that a label's text reaches, in the hairpin's own axes. Text that's near
+// the tip and across the legs is going around it, and isn't short of it.
+fn reach_of(label: Label, angle: F64, smoothing: F64) -> F64 {
+  reaches = label.glyphs.map(glyph => {
+    (x, reading) = (glyph.position.dot(direction(angle)), direction(glyph.angle - angle))
+    if x > -2.0 * smoothing and reading.y.abs() > 0.4 { 0.0 } else { x + 4.0 * reading.x.abs() }
+  })
+
+  reaches.max() else panic("it has characters")
+}
+
+test "any hairpin's tip is drawn if the text and its padding stop short of it" {
+  set_time_limit(120s)
+  (shape, ends) = (each(Shape.all), each(Ends.all))
+  var rng = random.new(each(0..3)), close_calls = 0
+  for _ in 0..100 {
+    smoothing = 10.0 + 90.0 * rng.float()
+    hairpin = some_hairpin(edit rng, shape, ends, smoothing)
+    angle = if rng.below(2) == 0 { 0.0 } else { tau * rng.float() }
+    path = hairpin.path.map(each => each.rotate(direction(angle)))
+    widths = List.filled([1, 3, 10][rng.below(3)], 8.0)
+    options = Options {
+      smoothing,
+      offset: [0.0, 10.0, -10.0][rng.below(3)],
+      padding: [0.0, 3.0, smoothing * rng.float() / 2.0][rng.below(3)],
+      repeat_gap: if rng.below(2) == 0 { none } else { 100.0 * rng.float() },
+    }
+
+    alone = place(path, widths, options)
+    for layout in [alone, placed([NamedLine { path, widths, height: 10.0, options }])[0]] {
+      expect layout.labels.all(label => 0.0 <= label.start < layout.length)
+      reach = layout.labels.map(label => reach_of(label, angle, smoothing)).max() else continue
+      shortfall = -reach - options.padding
+      if shortfall < 1.0 + 2.0 * hairpin.jitter { continue }
+      if shortfall < smoothing / 2.0 { close_calls += 1 }
+      for each in hairpin.tips.map(own => own.rotate(direction(angle))) {
+        expect layout.pieces.any(piece => piece.points.any(drawn => is_near(drawn, each, 1e-6)))
+      }
+    }
+
+    // The padding decides where the line is cut, but not where the text goes.
+    expect texts_of(alone) == texts_of(place(path, widths, Options { ..options, padding: 0.0 }))
+  }
+
+  expect close_calls >= 5
+}
+
+fn texts_of(layout: Layout) -> List<Point> {
+  layout.labels.map(label => label.glyphs[0].position).sorted_by(at => (at.x, at.y))
+}
+
+// The text is 18.1 short of the tip, and the smoothed line turns back 3 beyond it.
+test "all of the other leg is drawn, and none of the padding, however near that comes to the tip" {
+  padding = F64(each(0..=18))
+  path = each(three_points(), many_points())
+  layout = place(each(path, path.reversed()), ten, Options { smoothing: 60.0, padding })
+  expect_text_up_to(layout, 281.9)
+  piece =
+    layout.pieces.first_where(each => each.points.has(point(0, 0))) else panic("an end is lost")
+  expect path.filter(each => each.y == 0.0).all(each => piece.points.has(each))
+  way_back = piece.points.filter(each => each.y > 0.0)
+  expect not way_back.is_empty() and way_back.all(each => each.x >= 281.8 + padding)
 }
