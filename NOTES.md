@@ -1,6 +1,10 @@
 # Notes
 ## Open questions about the spec
-None.
+- Should a label ever move to keep clear of a hairpin's other leg? Keeping a tip leaves the text where
+  it is, with one exception. In `place_all`, with an offset of no more than half the height, a label
+  may lie over its own path only in its room and one text height beyond. That room no longer goes
+  around the tip, so a stretch that the other leg runs through now collides, and isn't used. Rule 8
+  was put first. It mostly affects labels of a character or two, on a line that retraces itself.
 
 ## Rules that must always hold
 These hold with any smoothing, for `place` and for each line of `place_all`.
@@ -73,6 +77,9 @@ With a `smoothing` above 0 (at 0, it changes no answer):
 - `length`, `is_ring`, and each `start` and `end` belong to the path. A label's `start` and `end` mark
   the part of the path that its text stands for: from where the path first draws level with the
   text, to where it last leaves it. The padding is cut in the same way.
+- It's a hairpin where the smoothed line turns back too. If the room above would take in its tip,
+  though the text and its padding stop short, the `start` or `end` and the padding are measured along
+  the text's own leg. Padding that reaches the tip goes on along the smoothed line.
 - A ring is smoothed across its seam. A straight line stays where it is, at its full length.
 - An open line's two ends stay where they are, even if they're noisy. A ring is averaged over no
   more than about half of itself, and one that's a speck beside a character isn't smoothed.

@@ -155,6 +155,11 @@ point to its last, and a circle has 0.6 of its radius.
 
 The offset is from the middle of the jitter, so add half the jitter's height to clear it.
 
+**A hairpin keeps its tip,** and its other leg, if the text and its padding stop short of the tip.
+That's sure if each leg is at least twice `smoothing` long, and they're within about 30° of each
+other. A shorter one can be taken for jitter, and cut away with the label's room. So is a fold that
+the text runs right across.
+
 ## Time and memory
 The work grows with the number of points, and with how many characters long the line is, though one
 segment counts for at most about three labels' widths, or 17 with a large offset. Repeats need memory
@@ -242,6 +247,7 @@ chosen for it, and in the direction that was searched. If that failed, it would 
   side, and that any other line gets the label that it would with no `uphill` and no `repeat_gap`;
 - measuring the path and recognizing a ring, which give the `length` and `is_ring` that the proofs use;
 - the pieces' points and order, and that no two overlap;
+- that a smoothed hairpin keeps its tip;
 - the smoothed line, which part of the path a label stands for on it, and that the gap and the
   padding are as large as was asked along it;
 - when characters are too small, and not panicking or hanging on other input.

@@ -4,7 +4,7 @@ pub module
 
 import ./src/collision
 import ./src/contender { Contender }
-import ./src/course { Course }
+import ./src/course { Course, is_within }
 import ./src/cutting
 import ./src/label
 import ./src/line { Line }
@@ -408,7 +408,8 @@ fn labels_on(
     labels.push(search.label_on(stretch, course, rails.under(stretch), widths, options))
   }
 
-  // The labels are as far apart as their stretches, which is slow to prove amid all the rest.
+  // The labels are at least as far apart as their stretches, which is slow to prove amid all the
+  // rest.
   proof if options.repeat_gap is some(gap) {
     spacing_carries_over(chosen, labels, gap, course.lap())
   }
@@ -419,8 +420,16 @@ fn labels_on(
 proof fn spacing_carries_over(chosen: [Stretch], labels: [Label], gap: F64, lap: F64) {
   require spacing.are_spaced(chosen, gap, lap), labels.size == chosen.size
   require every k in 0..labels.size {
-    labels[k].start == chosen[k].start and labels[k].end == chosen[k].end
+    is_within(labels[k].start, labels[k].end, chosen[k].start, chosen[k].end)
   }
 
   claim are_apart(labels, gap, true, lap)
+
+  prove every k in 0..labels.size {
+    if not (chosen[k].end + gap).is_nan() { labels[k].end + gap <= chosen[k].end + gap }
+  }
+
+  prove every k in 0..labels.size {
+    if not (chosen[k].start + lap).is_nan() { chosen[k].start + lap <= labels[k].start + lap }
+  }
 }

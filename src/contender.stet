@@ -64,7 +64,8 @@ pub fn Contender.repeats(self, stretch: Stretch) -> Bool {
 // the line gets alone.
 fn Contender.rank_of(self, stretch: Stretch, options: Options) -> (F64, F64) {
   is_spaced = options.repeat_gap is not none and @repeats(stretch)
-  (stretch.cost, if is_spaced { stretch.start } else { 0.0 })
+  start_in_lap = stretch.start - @course.path.lap_start(stretch.start)
+  (stretch.cost, if is_spaced { start_in_lap } else { 0.0 })
 }
 
 // Takes the room for as many repeats as are clear. Returns their stretches and the `first`, in

@@ -1,5 +1,7 @@
 // The line that the text follows, and how places on it match those on the caller's path.
 
+import ./hairpin { Hairpins, Tip }
+import ./label { Label, TextEnd }
 import ./line { Line }
 import ./scale { Scale }
 import ./smoothing { Smoothed }
@@ -13,6 +15,7 @@ data StandIn {
   line: Line,
   reached: Scale,  // The furthest that the path has been so far.
   left: Scale,     // The furthest back that it will be from here on.
+  hairpins: Hairpins,
 }
 
 pub fn Course.unsmoothed(take path: Line) -> Course { Course { path, stand_in: none } }
@@ -31,7 +34,8 @@ fn StandIn.new(path: Line, take smoothed: Smoothed) -> StandIn {
   levels = distances.map(distance => smoothed.level_with(path.point_at(distance), distance))
   reached = Scale.furthest_yet(distances, levels, path.is_ring)
   left = Scale.least_to_come(distances, levels, path.is_ring)
-  StandIn { line: take smoothed.line, reached, left }
+  hairpins = Hairpins.new(path, smoothed)
+  StandIn { line: take smoothed.line, reached, left, hairpins }
 }
 
 pub spec fn Course.is_unsmoothed(self) -> Bool { @stand_in is none }
@@ -57,17 +61,83 @@ pub fn Course.on_path(self, start: F64, end: F64) -> (F64, F64)? {
   (first - lap, last - lap)
 }
 
+// Each of `from` and `to` is where it was, or else is inside the span.
+pub spec fn is_within(from: F64, to: F64, start: F64, end: F64) -> Bool {
+  from <= to and (from == start or start < from < end) and (to == end or start < to < end)
+}
+
+// What `on_path` gives for a label can run around a tip that the text stops short of, or leave too
+// little room before it for the padding. This brings that `start` or `end` back to where the text's
+// own leg is level with it.
+pub fn Course.short_of_tips(
+  self,
+  start: F64,
+  end: F64,
+  text: Label,
+  widths: [F64],
+  padding: F64,
+) -> (F64, F64) {
+  claim if start <= end { is_within(result.0, result.1, start, end) }
+
+  stand_in = @stand_in else return (start, end)
+  if stand_in.hairpins.is_empty() { return (start, end) }
+  (first, last) = label.text_ends(text, widths)
+  var from = start, to = end
+  for room in [0.0, padding] {
+    (_, before) = stand_in.pad_start(start, room, to)
+    if @level_with(first, room, before, to) is some(level) and from < level < to { from = level }
+    (_, after) = stand_in.pad_end(end, room, from)
+    if @level_with(last, room, after, from) is some(level) and from < level < to { to = level }
+  }
+
+  (from, to)
+}
+
+// Returns none unless the text runs toward the tip, within 60 degrees, and its padding stops short.
+fn Course.level_with(self, text: TextEnd, padding: F64, lost: Tip?, until: F64) -> F64? {
+  tip = try lost
+  depth = tip.depth_of(text.position)
+  if tip.heading.dot(text.heading) > 0.5 and depth > padding {
+    tip.descend(depth, @path, until)
+  } else {
+    none
+  }
+}
+
 // Returns where on the path the padding before a label's `start` begins. It goes by the line, but
-// is never less along the path.
+// is never less along the path, and doesn't go around a tip that it stops short of.
 pub fn Course.padded_start(self, start: F64, padding: F64) -> F64 {
   stand_in = @stand_in else return start - padding
-  min(start - padding, stand_in.reached.distance_at(stand_in.reached.reading_at(start) - padding))
+  (cut, lost) = stand_in.pad_start(start, padding, start)
+  min(start - padding, @along_leg(start, padding, lost) else cut)
 }
 
 // Returns where on the path the padding after a label's `end` stops, in the same way.
 pub fn Course.padded_end(self, end: F64, padding: F64) -> F64 {
   stand_in = @stand_in else return end + padding
-  max(end + padding, stand_in.left.distance_at(stand_in.left.reading_at(end) + padding))
+  (cut, lost) = stand_in.pad_end(end, padding, end)
+  max(end + padding, @along_leg(end, padding, lost) else cut)
+}
+
+// Measures padding from a place on a hairpin's leg toward its tip. Returns none if it gets there.
+fn Course.along_leg(self, from: F64, padding: F64, lost: Tip?) -> F64? {
+  tip = try lost
+  depth = tip.depth_of(@path.point_at(from)) - padding
+  if depth > 0.0 { tip.descend(depth, @path, from) } else { none }
+}
+
+// Returns where padding begins if it just goes by the line, and any tip that's lost by cutting from
+// there to `until`.
+fn StandIn.pad_start(self, start: F64, padding: F64, until: F64) -> (F64, Tip?) {
+  reading = @reached.reading_at(start)
+  cut = min(start - padding, @reached.distance_at(reading - padding))
+  (cut, @hairpins.lost_before(reading, cut, until))
+}
+
+fn StandIn.pad_end(self, end: F64, padding: F64, until: F64) -> (F64, Tip?) {
+  reading = @left.reading_at(end)
+  cut = max(end + padding, @left.distance_at(reading + padding))
+  (cut, @hairpins.lost_after(reading, until, cut))
 }
 
 // Returns the least `start` on the path that leaves a gap along the line after a label's `end`.

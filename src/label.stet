@@ -97,3 +97,19 @@ fn angle_of(direction: Point, max_tilt: F64) -> F64 {
 fn is_gentle(angle: F64, next_angle: F64, max_bend: F64) -> Bool {
   (next_angle - angle).abs() <= max_bend
 }
+
+// One end of a label's text, and the way out of the text there.
+pub data TextEnd { position: Point, heading: Point }
+
+// Returns the end that's at the label's `start`, and then the other.
+pub fn text_ends(label: Label, widths: [F64]) -> (TextEnd, TextEnd) {
+  last = widths.size - 1
+  left = side_of(label.glyphs[0], widths[0], -1.0)
+  right = side_of(label.glyphs[last], widths[last], 1.0)
+  if label.is_reversed { (right, left) } else { (left, right) }
+}
+
+fn side_of(glyph: Glyph, width: F64, sign: F64) -> TextEnd {
+  heading = Point { x: glyph.angle.cos(), y: glyph.angle.sin() } * sign
+  TextEnd { position: glyph.position + heading * (width / 2.0), heading }
+}

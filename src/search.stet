@@ -1,7 +1,7 @@
 // Finds the stretches of a line that can take a label, and scores them.
 
 import math { pi }
-import ./course { Course }
+import ./course { Course, is_within }
 import ./label { Label }
 import ./line { Line }
 import ./options { Options, Side }
@@ -29,7 +29,7 @@ const push_from_ends = 0.004
 
 // Where a label could go. Its glyphs aren't kept, as a long line has many stretches.
 pub data Stretch {
-  start: F64,  // As in Label.
+  start: F64,  // As in Label, but near a hairpin the label may cover less.
   end: F64,
   is_reversed: Bool,
   along: F64,  // The distance along the rail's line to set the label from.
@@ -149,7 +149,7 @@ pub fn stretch_at(
 
   trial = try label.set(rail, along, widths, options)
   cost = cost_of(trial, rail.line, rail.character_width)
-  (start, end) = try course.on_path(trial.start, trial.end)
+  (start, end) = try on_path(trial, course, widths, options.padding)
   Stretch { start, end, is_reversed: trial.is_reversed, along, cost }
 }
 
@@ -161,14 +161,23 @@ pub fn label_on(
   widths: [F64],
   options: Options,
 ) -> Label {
-  claim result.start == stretch.start and result.end == stretch.end
+  claim is_within(result.start, result.end, stretch.start, stretch.end)
   claim result.is_reversed == rail.line.is_reversed
   claim result.keeps_rules(widths, rail.character_width, options)
 
   again = label.set(rail, stretch.along, widths, options) else panic("it fit when it was tried")
-  (start, end) = course.on_path(again.start, again.end) else panic("it was on the path then")
-  if start != stretch.start or end != stretch.end { panic("it's set as it was tried") }
+  (from, to) = on_path(again, course, widths, options.padding) else panic("it was on the path then")
+  if from != stretch.start or to != stretch.end { panic("it's set as it was tried") }
+  (start, end) = course.short_of_tips(from, to, again, widths, options.padding)
   Label { ..again, start, end }
+}
+
+// On a ring, it's the label that has to start in the first lap, so the stretch can start before it.
+fn on_path(trial: Label, course: Course, widths: [F64], padding: F64) -> (F64, F64)? {
+  (start, end) = try course.on_path(trial.start, trial.end)
+  if end < course.lap() { return (start, end) }
+  lap = course.path.lap_start(course.short_of_tips(start, end, trial, widths, padding).0)
+  (start - lap, end - lap)
 }
 
 fn cost_of(trial: Label, line: Line, character_width: F64) -> F64 {

@@ -13,7 +13,9 @@ const most_points_per_character = 4.0
 pub data Smoothed {
   line: Line,
   scale: Scale,  // How far along `line` the average around each place on the path is.
+  looks: Scale,  // How far along the path each place on it looks.
   reach: F64,    // How far each average extends on either side, as the path looks.
+  step: F64,     // How far apart the averages are, in the same way.
 }
 
 data Sample {
@@ -65,7 +67,7 @@ pub fn smooth(path: Line, smoothing: F64, character_width: F64) -> Smoothed? {
   if line.is_ring != path.is_ring { return none }
   distances = samples.map(sample => sample.along)
   scale = Scale { distances, readings: lengths_along(points), is_ring: line.is_ring }
-  Smoothed { line, scale, reach }
+  Smoothed { line, scale, looks, reach, step }
 }
 
 // Returns the part of a straight stretch that's over `margin` from its corners.
@@ -149,7 +151,7 @@ fn moment_between(samples: [Sample], start: F64, end: F64, origin: Point) -> Poi
   moment
 }
 
-fn lengths_along(points: [Point]) -> List<F64> {
+pub fn lengths_along(points: [Point]) -> List<F64> {
   var lengths: List<F64> = [0.0]
   for i in 1..points.size {
     lengths.push(lengths[i - 1] + (points[i] - points[i - 1]).length())

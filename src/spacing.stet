@@ -107,7 +107,9 @@ fn mark_chosen<Page: Any>(
 
   claim marks_are_spaced(stretches, result, gap, lap)
 
-  var best_first = List.filled_by(stretches.size, i => i)
+  // Ties go to the earlier start. One that's before a ring's seam counts as late in the lap.
+  before_seam = stretches.partition_point(stretch => stretch.start < 0.0)
+  var best_first = List.filled_by(stretches.size, i => (before_seam + i) % stretches.size)
   best_first.sort_by(i => stretches[i].cost)
   var is_chosen = List.filled(stretches.size, false)
   var is_occupied = List.filled(stretches.size, false)
