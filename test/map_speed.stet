@@ -1,0 +1,54 @@
+// Compares the times of maps that should be about as quick as each other. The limits leave room for
+// a busy machine.
+
+import lettering { NamedLine, Options, Point, Surroundings }
+
+type Disappointment = wrong_count(Text, Int) | too_slow(Text)
+
+Disappointment is Shown {
+  fn text(self) -> Text {
+    match self {
+      :wrong_count(name, labels) => "{name} shouldn't get {labels} labels"
+      :too_slow(name) => "{name} took too long"
+    }
+  }
+}
+
+// Returns how long it took.
+fn check(
+  name: Str,
+  lines: [NamedLine],
+  clearance: F64,
+  count: Int,
+  limit: Duration? = none,
+) -> Duration {
+  began = Clock.monotonic()
+  labels = lettering.place_all(lines, Surroundings { clearance }).sum(layout => layout.labels.size)
+  took = Clock.monotonic() - began
+  Console.print("{name}: {labels} labels in {took.ms()} ms")
+  if labels != count { fail Disappointment.wrong_count(name, labels) }
+  if limit is some(most) and took > most { fail Disappointment.too_slow(name) }
+  took
+}
+
+fn named(take path: List<Point>, options: Options) -> NamedLine {
+  NamedLine { path, widths: List.filled(10, 8.0), height: 10.0, options }
+}
+
+// 200 streets each way, of two points each.
+fn streets(degrees: F64) -> List<NamedLine> {
+  turn = Point { x: degrees.to_radians().cos(), y: degrees.to_radians().sin() }
+  List.filled_by(400, i => {
+    at = 120.0 * F64(i % 200)
+    across: List<Point> = [Point { x: 0, y: at }, Point { x: 24_000, y: at }]
+    path = if i < 200 { across } else { across.map(each => Point { x: each.y, y: each.x }) }
+    named(path.map(each => each.rotate(turn)), Options { repeat_gap: 200.0 })
+  })
+}
+
+fn main() {
+  upright = check("upright streets", streets(0.0), 2.0, 26_800)
+  for degrees in [45.0, 29.0] {
+    _ = check("streets turned {degrees} degrees", streets(degrees), 2.0, 26_800, upright * 3)
+  }
+}
