@@ -1,6 +1,9 @@
+import math { tau }
+import random
 import ./options { Options }
+import ./polygons { box_corners, distance_between }
 import ./reading { Glyph }
-import ./shapes { dense_series, measured, path_of, point }
+import ./shapes { dense_series, direction, measured, path_of, point }
 
 fn named(pairs: [(F64, F64)], options: Options = Options {}) -> NamedLine {
   NamedLine { path: path_of(pairs), widths: [20.0], height: 10.0, options }
@@ -98,5 +101,42 @@ test "with smoothing, what's let off is measured along the smoothed line" {
     glyphs: List<Glyph> = [Glyph { position: point(x, 0), angle: 0.0 }]
     label = Label { glyphs, start, end, is_reversed: false, straightness: 1.0 }
     expect (obstacles.blocker_of(Footprint.new(label, 0, line, course)) is none) == is_clear
+  }
+}
+
+// Returns the segments that get the full test for a collision with a box of the first line's. The
+// time that a crowded map takes goes by how many there are.
+fn Obstacles.segments_tested(self, center: Point, angle: F64) -> List<Segment> {
+  box = collision.boxes_of([Glyph { position: center, angle }], [8.0], 10.0)[0]
+  var tested = List<Segment>()
+  _ = @atlas.find(box.bounds(@clearance), obstacle => {
+    if obstacle is :segment(segment) { tested.push(segment) }
+    false
+  })
+
+  tested
+}
+
+test "a box is tested against the segments that are near it, whatever their length and angle" (
+  seed: Int,
+) {
+  var rng = random.new(seed)
+  lines = List.filled_by(200, _ => {
+    middle = point(rng.normal(), rng.normal()) * 200.0
+    half = direction(tau * rng.float()) * 10.0.pow(7.0 * rng.float())
+    NamedLine { path: [middle - half, middle + half] }
+  })
+
+  clearance = 5.0 * rng.float()
+  obstacles = Obstacles.new(lines, Surroundings { clearance })
+  for _ in 0..10 {
+    (center, angle) = (point(rng.normal(), rng.normal()) * 200.0, tau * rng.float())
+    corners = box_corners(center, angle, 8.0, 10.0, 0.0)
+    tested = obstacles.segments_tested(center, angle).map(segment => segment.line_index)
+    for i, line in lines {
+      distance = distance_between(corners, line.path)
+      if distance <= if i == 0 { 0.0 } else { clearance } { expect tested.has(i) }
+      if distance > 20.0 + 2.0 * clearance { expect not tested.has(i) }
+    }
   }
 }
