@@ -2,6 +2,7 @@
 // a busy machine.
 
 import lettering { NamedLine, Options, Point, Surroundings }
+import math { tau }
 
 type Disappointment = wrong_count(Text, Int) | too_slow(Text)
 
@@ -46,7 +47,25 @@ fn streets(degrees: F64) -> List<NamedLine> {
   })
 }
 
+// One line, whose laps all lie within 1 of each other.
+fn orbit(laps: Size, offset: F64) -> List<NamedLine> {
+  path = List.filled_by(400 * laps, i => {
+    (angle, drift) = (tau * F64(i) / 400.0, F64(i) / F64(400 * laps))
+    Point { x: (200.0 + drift) * angle.cos(), y: (100.0 + drift) * angle.sin() }
+  })
+
+  [named(path, Options { offset, repeat_gap: 100.0 })]
+}
+
 fn main() {
+  // With this offset, no lap is near the text.
+  far = check("1,000 laps, far from the text", orbit(1000, 20.0), 2.0, 12)
+  _ = check("250 laps", orbit(250, 8.0), 2.0, 10, far)
+  _ = check("500 laps", orbit(500, 8.0), 2.0, 10, far * 2)
+  _ = check("1,000 laps", orbit(1000, 8.0), 2.0, 10, far * 3)
+  _ = check("1,000 laps, within the clearance of the text", orbit(1000, 8.0), 6.0, 10, far * 3)
+  _ = check("1,000 laps, through the text", orbit(1000, 0.0), 2.0, 0, far * 3)
+
   upright = check("upright streets", streets(0.0), 2.0, 26_800)
   for degrees in [45.0, 29.0] {
     _ = check("streets turned {degrees} degrees", streets(degrees), 2.0, 26_800, upright * 3)
