@@ -140,3 +140,24 @@ test "a box is tested against the segments that are near it, whatever their leng
     }
   }
 }
+
+// A box that was tested against every lap that it's merely near would make the time quadratic.
+test "a box is only tested against the laps of its own line that it all but touches" (seed: Int) {
+  var rng = random.new(seed)
+  angle = tau * rng.float()
+
+  // It goes back and forth within 1 of the axis, with its points at different places each time.
+  path = List.filled_by(2000, i => {
+    x = 3.0 * F64((i % 40 - 20).abs()) + rng.float()
+    point(x, F64(i / 20) / 100.0).rotate(direction(angle))
+  })
+
+  obstacles = Obstacles.new([NamedLine { path }], Surroundings { clearance: 10.0 * rng.float() })
+  for _ in 0..10 {
+    center = point(20.0 + 20.0 * rng.float(), 20.0 * rng.float() - 10.0).rotate(direction(angle))
+    corners = box_corners(center, angle, 8.0, 10.0, 0.0)
+    for segment in obstacles.segments_tested(center, angle) {
+      expect distance_between(corners, [segment.from, segment.to]) < 0.05
+    }
+  }
+}
