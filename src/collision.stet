@@ -15,6 +15,18 @@ pub fn Rectangle.around(a: Point, b: Point) -> Rectangle {
   Rectangle { least: a.min(b), greatest: a.max(b) }
 }
 
+pub fn Rectangle.joined(self, other: Rectangle) -> Rectangle {
+  Rectangle { least: @least.min(other.least), greatest: @greatest.max(other.greatest) }
+}
+
+// Touching counts.
+pub fn Rectangle.meets(self, other: Rectangle) -> Bool {
+  @least.x <= other.greatest.x
+    and other.least.x <= @greatest.x
+    and @least.y <= other.greatest.y
+    and other.least.y <= @greatest.y
+}
+
 // The room that a character takes up. `axis` is the unit vector that it's read along, and `half` is
 // half of its width and of its height.
 pub data CharacterBox { center: Point, axis: Point, half: Point }

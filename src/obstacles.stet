@@ -1,6 +1,7 @@
 // All that a label has to keep clear of, and how near it may come to each thing.
 
 import ./atlas { Atlas }
+import ./bounds { Bounds, Vicinity }
 import ./collision { Block, CharacterBox, Rectangle }
 import ./course { Course }
 import ./label { Label }
@@ -10,7 +11,12 @@ import ./options { NamedLine, Surroundings }
 // No label can reach this far, as no coordinate, offset, width or height is over 1e100.
 const far_away = 1e150
 
-pub type Obstacles { atlas: Atlas<Obstacle>, clearance: F64 }
+// One search of an atlas serves this many boxes. With many more, a long label would spend its time
+// comparing each part of the page with boxes that are far from it.
+const boxes_per_search = 16
+
+// The paths have an atlas to themselves, as labels among them would widen its strips.
+pub type Obstacles { areas_and_labels: Atlas<Obstacle>, paths: Atlas<Segment>, clearance: F64 }
 
 // Each of these is convex.
 pub type Obstacle = area(Rectangle) | segment(Segment) | character(CharacterBox)
@@ -49,12 +55,22 @@ fn own_spans(label: Label, line: NamedLine, course: Course) -> [Span; 2] {
 }
 
 pub fn Obstacles.new(lines: [NamedLine], surroundings: Surroundings) -> Obstacles {
-  var obstacles = Obstacles { atlas: Atlas.new(), clearance: surroundings.clearance }
-  if surroundings.frame is some(frame) {
-    for side in outside_of(frame) { obstacles.atlas.add(side, :area(side)) }
+  var obstacles = Obstacles {
+    areas_and_labels: Atlas.new(),
+    paths: Atlas.new(),
+    clearance: surroundings.clearance,
   }
 
-  for area in surroundings.keep_out { obstacles.atlas.add(area, :area(area)) }
+  if surroundings.frame is some(frame) {
+    for side in outside_of(frame) {
+      obstacles.areas_and_labels.add(Bounds.of_rectangle(side), :area(side))
+    }
+  }
+
+  for area in surroundings.keep_out {
+    obstacles.areas_and_labels.add(Bounds.of_rectangle(area), :area(area))
+  }
+
   for i, line in lines { obstacles.add_path(line.path, i) }
   obstacles
 }
@@ -77,10 +93,13 @@ fn Obstacles.add_path(edit self, path: [Point], line_index: Int) {
   for i, to in path {
     if to == from and i < path.size - 1 { continue }
     end = start + (to - measured_from).length()
-    @atlas.add(
-      Rectangle.around(from, to),
-      :segment(Segment { line_index, from, to, span: Span { start, end } }),
-    )
+    @paths.add(Bounds.of_segment(from, to, line_index), Segment {
+      line_index,
+      from,
+      to,
+      span: Span { start, end },
+    })
+
     if end > start { measured_from = to }
     from = to
     start = end
@@ -89,14 +108,21 @@ fn Obstacles.add_path(edit self, path: [Point], line_index: Int) {
 
 // A label's own boxes aren't compared, as it's added only after it's found to be clear.
 pub fn Obstacles.add_label(edit self, footprint: Footprint) {
-  for box in footprint.boxes { @atlas.add(box.bounds(0.0), :character(box)) }
+  for box in footprint.boxes {
+    @areas_and_labels.add(Bounds.of_rectangle(box.bounds(0.0)), :character(box))
+  }
 }
 
 // Returns something that the label collides with, or none if it's clear.
 pub fn Obstacles.blocker_of(self, footprint: Footprint) -> Obstacle? {
-  for box in footprint.boxes {
-    found = @atlas.find(box.bounds(@clearance), obstacle => @hits(obstacle, box, footprint))
+  for boxes in footprint.boxes.chunks(boxes_per_search) {
+    near = Vicinity.new(boxes, @clearance, footprint.line_index)
+    found = @areas_and_labels.find(near, (obstacle, box) => @hits(obstacle, box, footprint))
     if found is not none { return found }
+    if @paths.find(near, (segment, box) => @hits(:segment(segment), box, footprint))
+        is some(segment) {
+      return :segment(segment)
+    }
   }
 
   none
@@ -104,6 +130,12 @@ pub fn Obstacles.blocker_of(self, footprint: Footprint) -> Obstacle? {
 
 // Whether the label collides with this one obstacle.
 pub fn Obstacles.blocks(self, obstacle: Obstacle, footprint: Footprint) -> Bool {
+  // Making a segment's block costs as much as testing it, so it's made once.
+  if obstacle is :segment(other) and other.line_index != footprint.line_index {
+    block = Block.of_segment(other.from, other.to)
+    return footprint.boxes.any(box => box.collides_with(block, @clearance))
+  }
+
   footprint.boxes.any(box => @hits(obstacle, box, footprint))
 }
 

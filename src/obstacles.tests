@@ -107,10 +107,10 @@ test "with smoothing, what's let off is measured along the smoothed line" {
 // Returns the segments that get the full test for a collision with a box of the first line's. The
 // time that a crowded map takes goes by how many there are.
 fn Obstacles.segments_tested(self, center: Point, angle: F64) -> List<Segment> {
-  box = collision.boxes_of([Glyph { position: center, angle }], [8.0], 10.0)[0]
+  boxes = collision.boxes_of([Glyph { position: center, angle }], [8.0], 10.0)
   var tested = List<Segment>()
-  _ = @atlas.find(box.bounds(@clearance), obstacle => {
-    if obstacle is :segment(segment) { tested.push(segment) }
+  _ = @paths.find(Vicinity.new(boxes, @clearance, 0), (segment, _) => {
+    tested.push(segment)
     false
   })
 
