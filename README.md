@@ -135,7 +135,8 @@ line's. In `place_all`, each line has its own setting.
 page, and a hollow toward the top. Some lines have no stretch where a label can face uphill, or in
 `place_all` none that's clear. Such a line gets **one label that faces downhill,** with no repeats,
 where it would with no `uphill` and no `repeat_gap`. You can tell, as it `is_reversed` with uphill
-`:left`, or isn't with `:right`.
+`:left`, or isn't with `:right`. So saying which side is uphill never costs a line, labeled alone,
+its name.
 
 ## Noisy lines
 With no smoothing, a noisy series seldom gets a label: it bends too much, or its jitter makes it a
@@ -160,6 +161,16 @@ That's sure if each leg is at least twice `smoothing` long, and they're within a
 other. A shorter one can be taken for jitter, and cut away with the label's room. So is a fold that
 the text runs right across.
 
+## What to watch for
+- With smoothing, a narrow spike under the text is cut away with the label's room, so if spikes
+  matter, offset the text by over half its height and use `place_all`, which then keeps it off them.
+- In `place_all`, two lines on one path, with no offset, block each other and both go unnamed, so
+  offset them by more than half the height plus the clearance.
+- Repeats on a nearly vertical line can read in opposite directions, unless you set `uphill`, which
+  keeps only those that face one side.
+- A short hook of a line, just past its label, can reach into the text, even in `place_all`, unless
+  the `padding` is long enough to cut it away.
+
 ## Time and memory
 The work grows with the number of points, and with how many characters long the line is, though one
 segment counts for at most about three labels' widths, or 17 with a large offset. Repeats need memory
@@ -178,8 +189,8 @@ takes less. With a `smoothing` of 30:
 
 | Points | Apart | Characters | One label | With `offset` 10 and `repeat_gap` 200 |
 |-|-|-|-|-|
-| 1,000,000 | noise across 800 | 10 | 0.5 s, 160 MB | 0.5 s, 160 MB |
-| 1,000,000 | 1 | 10 | 2.5 s, 240 MB | 3 s, 260 MB |
+| 1,000,000 | noise across 800 | 10 | 0.5 s, 180 MB | 0.5 s, 180 MB |
+| 1,000,000 | 1 | 10 | 2.5 s, 270 MB | 3 s, 290 MB |
 | 1,000,000 | 20 | 10 | 30 s, 2.2 GB | 70 s, 2.8 GB |
 | 100,000 | 200 | 10 | 18 s, 800 MB | 31 s, 1.5 GB |
 
@@ -200,8 +211,10 @@ each, with ten characters and a clearance of 2:
 | 20 | 100,000 | 8 s | 13 s |
 | 20 | 10,000, so crowded | 12 s | 27 s |
 
-None took over 650 MB. It's slower where very many lines lie on top of each other: 2,000 copies of one
-curve take 26 s.
+None took over 700 MB. A grid of 400 streets, each 24,000 long, gets 26,800 labels in 7 s at any
+angle. An orbit of 1,000 laps and 400,000 points takes 2 s, and so do 2,000 copies of one curve.
+
+A line that can't face uphill is searched again, so one that then finds no room can take twice as long.
 
 ## What's proved, and what's tested
 All of this is about every layout that `place` or `place_all` returns, with any smoothing unless it
@@ -243,6 +256,7 @@ chosen for it, and in the direction that was searched. If that failed, it would 
   score is right, on arcs;
 - that the text is at the offset, on the right side, and beside the path between `start` and `end`,
   and that outside a corner it's no nearer than NOTES.md gives;
+- that `uphill` never costs a line, labeled alone, its name;
 - that a line that can take a label facing uphill gets one, that its characters' tops point to that
   side, and that any other line gets the label that it would with no `uphill` and no `repeat_gap`;
 - measuring the path and recognizing a ring, which give the `length` and `is_ring` that the proofs use;
@@ -260,4 +274,5 @@ And for `place_all`:
 - which line and which value a refusal names, and its limit on repeats.
 
 Time and memory were measured by hand. The scripts in test/ run inputs of a million points and maps
-of 2,000 lines, and only check how many labels they get.
+of 2,000 lines, and check how many labels they get. One also checks that turning a grid, or putting
+text close beside many laps, doesn't make it several times slower.
