@@ -20,7 +20,7 @@ pub data Tip {
 // for a label can reach.
 pub type Hairpins { from_before: List<Tip> = [], from_after: List<Tip> = [] }
 
-// It's a hairpin if the smoothed line has two arms, as long as its own reach, that are within 60
+// It's a hairpin if the smoothed line has two arms, as long as its own reach, that are within 75
 // degrees of each other. Jitter doesn't turn it that far.
 pub fn Hairpins.new(path: Line, smoothed: Smoothed) -> Hairpins {
   line = smoothed.line
@@ -36,7 +36,7 @@ pub fn Hairpins.new(path: Line, smoothed: Smoothed) -> Hairpins {
   var hairpins = Hairpins {}
   count = sharpness.size - 1
   for i in 0..count {
-    if sharpness[i] <= 0.5 * reach * reach { continue }
+    if sharpness[i] <= 0.25 * reach * reach { continue }
     (before, after) = (sharpness[(i + count - 1) % count], sharpness[(i + 1) % count])
     if before < sharpness[i] and after <= sharpness[i] { hairpins.add(i, path, smoothed, reach) }
   }

@@ -158,3 +158,22 @@ test "all of the other leg is drawn, and none of the padding, however near that 
   way_back = piece.points.filter(each => each.y > 0.0)
   expect not way_back.is_empty() and way_back.all(each => each.x >= 281.8 + padding)
 }
+
+// Jitter makes the legs look shorter at the tip, so the smoothed line turns less sharply.
+test "a noisy hairpin keeps its tip when its legs are 30 degrees apart" {
+  var rng = random.new(each(0..10))
+  path = List.filled_by(601, i => {
+    away = F64(i - 300)
+    stray = direction(tau * rng.float()) * if i == 300 { 0.0 } else { 1.5 }
+    direction(165.0.to_radians() * F64((i - 300).sign())) * away.abs() + stray
+  })
+
+  for padding in 0..30 {
+    layout =
+      place(path, ten, Options { smoothing: 100.0, padding: 2.0 * F64(padding), repeat_gap: 0.0 })
+    reach = layout.labels.map(label => reach_of(label, 0.0, 0.0)).max() else panic("there's room")
+    if reach + 2.0 * F64(padding) < -3.0 {
+      expect layout.pieces.any(piece => piece.points.has(path[300]))
+    }
+  }
+}
