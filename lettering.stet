@@ -96,8 +96,8 @@ pub fn place(path: [Point], widths: [F64], options: Options = Options {}) -> Lay
     cutting.are_clear(result.pieces, result.labels, options.padding)
   }
 
-  // They're the rest of the line. Smoothing can widen the room, and `cut` has the claim for that.
-  claim if succeeds and options.smoothing == 0.0 {
+  // They're the rest of the line. Smoothing can widen padding, and `cut` has the claim for that.
+  claim if succeeds and (options.smoothing == 0.0 or options.padding == 0.0) {
     cutting.fill_gaps(
       result.pieces,
       result.labels,
@@ -202,7 +202,7 @@ spec fn Layout.keeps_rules(self, line: NamedLine) -> Bool {
     and face_uphill_or_alone(@labels, options.uphill)
     and cutting.are_ordered(@labels)
     and cutting.are_clear(@pieces, @labels, options.padding)
-    and (options.smoothing != 0.0 or is_rest_of_line)
+    and ((options.smoothing != 0.0 and options.padding != 0.0) or is_rest_of_line)
 }
 
 spec fn are_readable(labels: [Label], widths: [F64], options: Options) -> Bool {

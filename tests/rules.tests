@@ -167,6 +167,12 @@ fn expect_uphill(layout: Layout, options: Options) {
   }
 }
 
+// How much of the path is in no piece and under no label.
+fn cut_as_padding(layout: Layout) -> F64 {
+  drawn = layout.pieces.sum(piece => piece.end - piece.start)
+  layout.length - drawn - layout.labels.sum(label => label.end - label.start)
+}
+
 fn expect_cut(layout: Layout, path: [Point], options: Options) {
   padding = options.padding
   for i, piece in layout.pieces {
@@ -175,6 +181,8 @@ fn expect_cut(layout: Layout, path: [Point], options: Options) {
     expect length_of(piece.points).is_near(piece.end - piece.start, 1e-6)
     if i > 0 { expect layout.pieces[i - 1].end < piece.start }
   }
+
+  if padding == 0.0 { expect cut_as_padding(layout).abs() <= 1e-6 }
 
   // Each place on the line is either in one piece, or in the room for a label.
   if layout.length == 0.0 { return }
@@ -185,7 +193,7 @@ fn expect_cut(layout: Layout, path: [Point], options: Options) {
     is_room =
       layout.labels.any(label => places.any(at => label.start - padding < at < label.end + padding))
     drawn = layout.pieces.count(piece => places.any(at => piece.start <= at <= piece.end))
-    if options.smoothing == 0.0 or is_room {
+    if options.smoothing == 0.0 or padding == 0.0 or is_room {
       expect drawn == if is_room { 0 } else { 1 }
     } else if drawn != 1 {
       // Smoothing widens the room along the path, but only to what's beside the padding.
@@ -237,6 +245,30 @@ test "long winding paths get labels, and keep the rules" {
 test "every smoothed layout keeps the rules" (request: Request, smoothing: Length) {
   options = Options { ..request.options(), smoothing: F64(smoothing) + 0.5 }
   _ = expect_rules(request.path(), request.widths(), options)
+}
+
+test "a route that doubles back loses none of its line to no padding, and little to a little" {
+  set_time_limit(120s)
+  var rng = random.new(each(0..500))
+  corners = List.filled_by(
+    3 + rng.below(5),
+    i => point(450.0 * rng.float(), 20.0 * F64(i) + 40.0 * rng.float()),
+  )
+
+  path = if rng.below(3) == 0 { corners + [corners[0]] } else { corners }
+  widths = List.filled(1 + rng.below(10), 8.0)
+  options = Options {
+    smoothing: 10.0 + 90.0 * rng.float(),
+    offset: [0.0, 10.0, -10.0][rng.below(3)],
+    repeat_gap: if rng.below(2) == 0 { none } else { 100.0 * rng.float() },
+    padding: each(0.0, 1e-6),
+  }
+
+  line = NamedLine { path, widths, height: 10.0, options }
+  for layout in [place(path, widths, options), placed([line])[0]] {
+    expect_rules_of(layout, path, widths, options)
+    expect cut_as_padding(layout) < 0.01
+  }
 }
 
 test "on a crowded map, no label collides, and every layout keeps the rules" (seed: Int) {
