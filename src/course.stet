@@ -1,6 +1,6 @@
 // The line that the text follows, and how places on it match those on the caller's path.
 
-import ./hairpin { Hairpins, Tip }
+import ./hairpin { CutNearTip, Hairpins }
 import ./label { Label, TextEnd }
 import ./line { Line }
 import ./scale { Scale }
@@ -25,16 +25,16 @@ pub fn Course.new(take path: Line, smoothing_length: F64, character_width: F64) 
   if smoothing_length == 0.0 { return Course.unsmoothed(path) }
   smoothed =
     smoothing.smooth(path, smoothing_length, character_width) else return Course.unsmoothed(path)
-  stand_in = StandIn.new(path, smoothed)
+  stand_in = StandIn.new(path, smoothed, character_width)
   Course { path, stand_in }
 }
 
-fn StandIn.new(path: Line, take smoothed: Smoothed) -> StandIn {
+fn StandIn.new(path: Line, take smoothed: Smoothed, character_width: F64) -> StandIn {
   distances = (path.distances + smoothed.scale.distances).sorted()
   levels = distances.map(distance => smoothed.level_with(path.point_at(distance), distance))
   reached = Scale.furthest_yet(distances, levels, path.is_ring)
   left = Scale.least_to_come(distances, levels, path.is_ring)
-  hairpins = Hairpins.new(path, smoothed)
+  hairpins = Hairpins.new(path, smoothed, character_width)
   StandIn { line: take smoothed.line, reached, left, hairpins }
 }
 
@@ -94,50 +94,53 @@ pub fn Course.short_of_tips(
 }
 
 // Returns none unless the text runs toward the tip, within 60 degrees, and its padding stops short.
-fn Course.level_with(self, text: TextEnd, padding: F64, lost: Tip?, until: F64) -> F64? {
-  tip = try lost
-  depth = tip.depth_of(text.position)
-  if tip.heading.dot(text.heading) > 0.5 and depth > padding {
-    tip.descend(depth, @path, until)
+fn Course.level_with(self, text: TextEnd, padding: F64, near: CutNearTip?, until: F64) -> F64? {
+  cut = try near
+  depth = cut.tip.depth_of(text.position)
+  if cut.loses_tip and cut.tip.heading.dot(text.heading) > 0.5 and depth > padding {
+    cut.brought_back(depth, @path, until)
   } else {
     none
   }
 }
 
 // Returns where on the path the padding before a label's `start` begins. It goes by the line, but
-// is never less along the path, and doesn't go around a tip that it stops short of.
+// is never less along the path. Near a tip that it stops short of, it goes by the leg.
 pub fn Course.padded_start(self, start: F64, padding: F64) -> F64 {
   stand_in = @stand_in else return start - padding
-  (cut, lost) = stand_in.pad_start(start, padding, start)
-  min(start - padding, @along_leg(start, padding, lost) else cut)
+  if padding == 0.0 { return start }
+  (cut, near) = stand_in.pad_start(start, padding, start)
+  min(start - padding, @along_leg(start, padding, near) else cut)
 }
 
 // Returns where on the path the padding after a label's `end` stops, in the same way.
 pub fn Course.padded_end(self, end: F64, padding: F64) -> F64 {
   stand_in = @stand_in else return end + padding
-  (cut, lost) = stand_in.pad_end(end, padding, end)
-  max(end + padding, @along_leg(end, padding, lost) else cut)
+  if padding == 0.0 { return end }
+  (cut, near) = stand_in.pad_end(end, padding, end)
+  max(end + padding, @along_leg(end, padding, near) else cut)
 }
 
-// Measures padding from a place on a hairpin's leg toward its tip. Returns none if it gets there.
-fn Course.along_leg(self, from: F64, padding: F64, lost: Tip?) -> F64? {
-  tip = try lost
-  depth = tip.depth_of(@path.point_at(from)) - padding
-  if depth > 0.0 { tip.descend(depth, @path, from) } else { none }
+// Measures padding from a place on a hairpin's leg toward its tip. Returns none if it gets there,
+// or the cut is right as it is.
+fn Course.along_leg(self, from: F64, padding: F64, near: CutNearTip?) -> F64? {
+  cut = try near
+  depth = cut.tip.depth_of(@path.point_at(from)) - padding
+  if depth > 0.0 { cut.brought_back(depth, @path, from) } else { none }
 }
 
-// Returns where padding begins if it just goes by the line, and any tip that's lost by cutting from
-// there to `until`.
-fn StandIn.pad_start(self, start: F64, padding: F64, until: F64) -> (F64, Tip?) {
+// Returns where padding begins if it just goes by the line, and whether cutting from there to
+// `until` comes near a tip.
+fn StandIn.pad_start(self, start: F64, padding: F64, until: F64) -> (F64, CutNearTip?) {
   reading = @reached.reading_at(start)
   cut = min(start - padding, @reached.distance_at(reading - padding))
-  (cut, @hairpins.lost_before(reading, cut, until))
+  (cut, @hairpins.near_start(reading, cut, until))
 }
 
-fn StandIn.pad_end(self, end: F64, padding: F64, until: F64) -> (F64, Tip?) {
+fn StandIn.pad_end(self, end: F64, padding: F64, until: F64) -> (F64, CutNearTip?) {
   reading = @left.reading_at(end)
   cut = max(end + padding, @left.distance_at(reading + padding))
-  (cut, @hairpins.lost_after(reading, until, cut))
+  (cut, @hairpins.near_end(reading, until, cut))
 }
 
 // Returns the least `start` on the path that leaves a gap along the line after a label's `end`.

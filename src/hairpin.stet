@@ -7,22 +7,35 @@ import ./smoothing { Smoothed }
 // A tip can be blunt, so it's taken to be this much of all that smoothing took off.
 const tip_share = 0.25
 
+// A cut that's out by less than this much of a character is left where it is.
+const slack_share = 0.01
+
 // A hairpin's tip, as it's seen from one of its legs.
 pub data Tip {
   turn: F64,        // The distance along the smoothed line at which that leg ends.
+  foot: F64,        // The distance along the path at which the leg comes near the tip.
   edge: F64,        // The distance along the path at which the leg reaches the tip.
   along: F64,       // The distance along the path of the tip's furthest point.
   position: Point,  // That point.
   heading: Point,   // The way to it along the leg.
 }
 
+// A cut in the path that's near a tip or beyond it, where going by the smoothed line can put it
+// much too far from its label.
+pub type CutNearTip {
+  pub readonly along: F64,
+  pub readonly tip: Tip,
+  pub readonly loses_tip: Bool,
+  slack: F64,
+}
+
 // Both lists are in their order along the path. A ring's tips are given for each lap that the room
 // for a label can reach.
-pub type Hairpins { from_before: List<Tip> = [], from_after: List<Tip> = [] }
+pub type Hairpins { from_before: List<Tip> = [], from_after: List<Tip> = [], slack: F64 }
 
 // It's a hairpin if the smoothed line has two arms, as long as its own reach, that are within 75
 // degrees of each other. Jitter doesn't turn it that far.
-pub fn Hairpins.new(path: Line, smoothed: Smoothed) -> Hairpins {
+pub fn Hairpins.new(path: Line, smoothed: Smoothed, character_width: F64) -> Hairpins {
   line = smoothed.line
 
   // Over more of a ring than this, even a circle would seem to turn back.
@@ -33,7 +46,7 @@ pub fn Hairpins.new(path: Line, smoothed: Smoothed) -> Hairpins {
     back.dot(ahead)
   })
 
-  var hairpins = Hairpins {}
+  var hairpins = Hairpins { slack: slack_share * character_width }
   count = sharpness.size - 1
   for i in 0..count {
     if sharpness[i] <= 0.25 * reach * reach { continue }
@@ -45,6 +58,7 @@ pub fn Hairpins.new(path: Line, smoothed: Smoothed) -> Hairpins {
   Hairpins {
     from_before: in_every_lap(hairpins.from_before, path, line),
     from_after: in_every_lap(hairpins.from_after, path, line),
+    slack: hairpins.slack,
   }
 }
 
@@ -77,6 +91,7 @@ fn Hairpins.add(edit self, index: Int, path: Line, smoothed: Smoothed, reach: F6
   // The line's points only place the turn to within a step, so each leg is given that much more.
   @from_before.push(Tip {
     turn: turn + smoothed.step,
+    foot: min(smoothed.scale.distance_at(turn - reach), distances[first]),
     edge: distances[first],
     along,
     position,
@@ -85,6 +100,7 @@ fn Hairpins.add(edit self, index: Int, path: Line, smoothed: Smoothed, reach: F6
 
   @from_after.push(Tip {
     turn: turn - smoothed.step,
+    foot: max(smoothed.scale.distance_at(turn + reach), distances[last]),
     edge: distances[last],
     along,
     position,
@@ -101,6 +117,7 @@ fn in_every_lap(tips: [Tip], path: Line, line: Line) -> List<Tip> {
   [-1.0, 0.0, 1.0, 2.0].flat_map(laps => tips.map(tip => Tip {
     ..tip,
     turn: tip.turn + laps * line.length(),
+    foot: tip.foot + laps * path.length(),
     edge: tip.edge + laps * path.length(),
     along: tip.along + laps * path.length(),
   }))
@@ -108,24 +125,35 @@ fn in_every_lap(tips: [Tip], path: Line, line: Line) -> List<Tip> {
 
 pub fn Hairpins.is_empty(self) -> Bool { @from_before.is_empty() }
 
-// Returns the last tip before a place on the smoothed line, if it would be lost by cutting the path
-// from `start` to `end`.
-pub fn Hairpins.lost_before(self, reading: F64, start: F64, end: F64) -> Tip? {
+// Looks at the last tip before a place on the smoothed line. Returns none unless cutting the path
+// from `start` to `end` would come near that tip, or lose it.
+pub fn Hairpins.near_start(self, reading: F64, start: F64, end: F64) -> CutNearTip? {
   tip = try @from_after.get(@from_after.partition_point(each => each.turn <= reading) - 1)
-  if start <= tip.edge and tip.along < end { tip } else { none }
+  if not (start <= tip.foot and tip.along < end) { return none }
+  CutNearTip { along: start, tip, loses_tip: start <= tip.edge, slack: @slack }
 }
 
 // The same for the first tip after it.
-pub fn Hairpins.lost_after(self, reading: F64, start: F64, end: F64) -> Tip? {
+pub fn Hairpins.near_end(self, reading: F64, start: F64, end: F64) -> CutNearTip? {
   tip = try @from_before.get(@from_before.partition_point(each => each.turn < reading))
-  if start < tip.along and tip.edge <= end { tip } else { none }
+  if not (start < tip.along and tip.foot <= end) { return none }
+  CutNearTip { along: end, tip, loses_tip: tip.edge <= end, slack: @slack }
+}
+
+// Brings the cut back toward `until`, to where the leg is `depth` short of the tip. Returns none if
+// it keeps the tip, and doesn't go past there.
+pub fn CutNearTip.brought_back(self, depth: F64, path: Line, until: F64) -> F64? {
+  if @loses_tip { return @tip.descend(depth, path, until) }
+  if depth - @tip.depth_of(path.point_at(@along)) <= @slack { return none }
+  level = @tip.descend(depth, path, until)
+  if (level - until).abs() < (@along - until).abs() { level } else { none }
 }
 
 // How far a point on the leg is short of the tip.
 pub fn Tip.depth_of(self, point: Point) -> F64 { (@position - point).dot(@heading) }
 
 // Follows the leg from the tip, and returns where it's first come back by `depth`, or else `until`.
-pub fn Tip.descend(self, depth: F64, path: Line, until: F64) -> F64 {
+fn Tip.descend(self, depth: F64, path: Line, until: F64) -> F64 {
   var points = path.between(min(@along, until), max(@along, until))
   if until < @along { points.reverse() }
   depths = points.map(point => @depth_of(point))
