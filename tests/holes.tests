@@ -1,7 +1,7 @@
 // Checks that smoothing leaves no hole in the line beside a label.
 
 import ../lettering { Layout, NamedLine, Options, Point, place }
-import ../src/shapes { is_near, path_of, point }
+import ../src/shapes { is_near, measured, path_of, point }
 import ./collisions { placed }
 
 const five: List<F64> = List.filled(5, 8.0)
@@ -71,4 +71,12 @@ test "a piece begins at the end of each repeat" {
   layout = place(path, five, Options { smoothing: 60.0, repeat_gap: 50.0 })
   expect layout.labels.size == 5 and layout.labels[1].end.is_near(211.6, 0.1)
   expect layout.pieces[1..].map(piece => piece.start) == layout.labels.map(label => label.end)
+}
+
+test "a label ends where its text does, whatever the padding" {
+  (padding, tolerance) = each((0.0, 0.5), (6.0, 0.1))
+  layout = place(track(2, 5), ten, Options { smoothing: 60.0, padding })
+  expect_text_between(layout, 182.4, 262.4)
+  expect measured(track(2, 5)).point_at(layout.labels[0].end).x.is_near(262.4, tolerance)
+  expect layout.pieces[1].points[0].x.is_near(262.4 + padding, tolerance)
 }
