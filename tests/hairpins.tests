@@ -1,10 +1,11 @@
-// Checks that smoothing doesn't cost a hairpin its tip.
+// Checks that smoothing doesn't cost a hairpin its tip, or any of the leg that leads to it.
 
 import math { pi, tau }
 import random { Rng }
-import ../lettering { Label, Layout, NamedLine, Options, Point, place }
-import ../src/shapes { direction, is_near, path_of, point }
+import ../lettering { Label, Layout, NamedLine, Options, Point, Surroundings, place }
+import ../src/shapes { direction, is_near, measured, path_of, point }
 import ./collisions { placed }
+import ./maps { area }
 
 const ten: List<F64> = List.filled(10, 8.0)
 const tip = point(300, 0)
@@ -54,8 +55,9 @@ test "text that's beside a hairpin on a map leaves it its tip" {
 type Shape = pointed | square | round
 type Ends = open | seam_far_from_tip | seam_at_tip
 
-// Its legs come from the left to a tip at x = 0. `tips` are the points that are there.
-data Hairpin { path: List<Point>, tips: List<Point>, jitter: F64 }
+// Its legs come from the left to a tip at x = 0. `tips` are the points that are there. `slope`
+// is that of the leg whose y is negative.
+data Hairpin { path: List<Point>, tips: List<Point>, jitter: F64, slope: F64 }
 
 // Each leg is at least twice the smoothing, as README.md asks.
 fn some_hairpin(edit rng: Rng, shape: Shape, ends: Ends, smoothing: F64) -> Hairpin {
@@ -92,7 +94,8 @@ fn some_hairpin(edit rng: Rng, shape: Shape, ends: Ends, smoothing: F64) -> Hair
   }
 
   if rng.below(2) == 0 { path.reverse() }
-  Hairpin { path, tips: turn.filter(each => each.x == 0.0), jitter }
+  slope = if shape == :pointed { spread * legs[0] / (radius + legs[0]) } else { 0.0 }
+  Hairpin { path, tips: turn.filter(each => each.x == 0.0), jitter, slope }
 }
 
 // Returns the greatest x that a label's text reaches, in the hairpin's own axes. Text that's near
@@ -144,6 +147,57 @@ test "any hairpin's tip is drawn if the text and its padding stop short of it" {
 
 fn texts_of(layout: Layout) -> List<Point> {
   layout.labels.map(label => label.glyphs[0].position).sorted_by(at => (at.x, at.y))
+}
+
+// Checks one end of a label, and the piece beside it. Returns false if the text there isn't running
+// up a leg, near the tip, with room for its padding.
+fn expect_level(hairpin: Hairpin, layout: Layout, label: Label, padding: F64) -> Bool {
+  // The text reads toward the tip, so it's the last character that's nearest.
+  glyph = label.glyphs[label.glyphs.size - 1]
+  edge = glyph.position + direction(glyph.angle) * 4.0
+  if glyph.angle.abs() > 0.2 or not (-50.0 < edge.x < -padding - 5.0) { return false }
+
+  path = measured(hairpin.path)
+  (near, far) = if label.is_reversed { (label.start, label.end) } else { (label.end, label.start) }
+  slope = if path.point_at(far).y < 0.0 { hairpin.slope } else { -hairpin.slope }
+  leg = point(1, slope).normalize_or_zero()
+
+  // Text that's off to one side can slant from the leg, so what's level with it is less sure.
+  // Outside the turn, an offset carries it ahead of the part that it stands for, as NOTES.md says.
+  beyond = path.point_at(near) - edge
+  aside = beyond.cross(leg).abs()
+  expect -0.5 - 0.6 * aside <= beyond.dot(leg) <= 0.5 + 0.25 * aside
+
+  cuts = layout.pieces.map(piece => if label.is_reversed { piece.end } else { piece.start })
+  cut = cuts.min_by(along => {
+    onward = if label.is_reversed { near - along } else { along - near }
+    (onward + 1e-6 + 2.0 * layout.length) % layout.length
+  }) else panic("the tip is drawn")
+
+  expect (path.point_at(cut) - path.point_at(near)).dot(leg).is_near(padding, 0.5)
+  true
+}
+
+test "on any hairpin, a label ends level with its text, and its padding cuts only what was asked" {
+  set_time_limit(120s)
+  (shape, ends) = (each(Shape.all), each(Ends.all))
+  var rng = random.new(each(0..2)), checked = 0
+  for _ in 0..100 {
+    smoothing = 40.0 + 60.0 * rng.float()
+    hairpin = some_hairpin(edit rng, shape, ends, smoothing)
+    widths = List.filled([1, 3, 10][rng.below(3)], 8.0)
+    padding = [0.0, 0.5, 10.0 * rng.float()][rng.below(3)]
+    options = Options { smoothing, offset: [0.0, 10.0, -10.0][rng.below(3)], padding }
+    line = NamedLine { path: hairpin.path, widths, height: 10.0, options }
+
+    // The frame leaves the text no room but near the tip.
+    frame = area(-widths.sum() - 25.0 - 25.0 * rng.float(), -100, 100, 100)
+    for layout in [place(line.path, widths, options), placed([line], Surroundings { frame })[0]] {
+      checked += layout.labels.count(label => expect_level(hairpin, layout, label, padding))
+    }
+  }
+
+  expect checked >= 20
 }
 
 // The text is 18.1 short of the tip, and the smoothed line turns back 3 beyond it.
