@@ -66,9 +66,9 @@ pub spec fn is_within(from: F64, to: F64, start: F64, end: F64) -> Bool {
   from <= to and (from == start or start < from < end) and (to == end or start < to < end)
 }
 
-// What `on_path` gives for a label can run around a tip that the text stops short of, or leave too
-// little room before it for the padding. This brings that `start` or `end` back to where the text's
-// own leg is level with it.
+// Near a tip that the text stops short of, what `on_path` gives for a label can run on past the
+// text, even around the tip, or leave too little room before it for the padding. This brings that
+// `start` or `end` back to where the text's own leg is level with it.
 pub fn Course.short_of_tips(
   self,
   start: F64,
@@ -97,11 +97,14 @@ pub fn Course.short_of_tips(
 fn Course.level_with(self, text: TextEnd, padding: F64, near: CutNearTip?, until: F64) -> F64? {
   cut = try near
   depth = cut.tip.depth_of(text.position)
-  if cut.loses_tip and cut.tip.heading.dot(text.heading) > 0.5 and depth > padding {
-    cut.brought_back(depth, @path, until)
-  } else {
-    none
-  }
+  if not (cut.tip.heading.dot(text.heading) > 0.5 and depth > padding) { return none }
+  if cut.loses_tip { return cut.brought_back(depth, @path, until) }
+
+  // With the tip safe, all that matters is whether the label's own end runs past its text. A leg
+  // that's short or bent may not run the way of the tip's heading, so the answer can be worse.
+  if padding > 0.0 { return none }
+  level = try cut.brought_back(depth, @path, until)
+  if text.is_better_met(@path.point_at(level), @path.point_at(cut.along)) { level } else { none }
 }
 
 // Returns where on the path the padding before a label's `start` begins. It goes by the line, but

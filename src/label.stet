@@ -101,6 +101,12 @@ fn is_gentle(angle: F64, next_angle: F64, max_bend: F64) -> Bool {
 // One end of a label's text, and the way out of the text there.
 pub data TextEnd { position: Point, heading: Point }
 
+// Whether one point is nearer to this end than another is, or more nearly level with it.
+pub fn TextEnd.is_better_met(self, at: Point, than_at: Point) -> Bool {
+  (miss, other) = (at - @position, than_at - @position)
+  miss.length() < other.length() or miss.dot(@heading).abs() < other.dot(@heading).abs()
+}
+
 // Returns the end that's at the label's `start`, and then the other.
 pub fn text_ends(label: Label, widths: [F64]) -> (TextEnd, TextEnd) {
   last = widths.size - 1

@@ -1,6 +1,7 @@
 // Checks that smoothing leaves no hole in the line beside a label.
 
 import ../lettering { Layout, NamedLine, Options, Point, place }
+import ../src/label as setting { text_ends }
 import ../src/shapes { is_near, measured, path_of, point }
 import ./collisions { placed }
 
@@ -79,4 +80,15 @@ test "a label ends where its text does, whatever the padding" {
   expect_text_between(layout, 182.4, 262.4)
   expect measured(track(2, 5)).point_at(layout.labels[0].end).x.is_near(262.4, tolerance)
   expect layout.pieces[1].points[0].x.is_near(262.4 + padding, tolerance)
+}
+
+// The way to this tip is far from the way that the leg runs beside the text.
+test "on a leg that bends, the line isn't brought back alongside the text" {
+  path = path_of([(230, 40), (70, 90), (50, 0), (230, 100)])
+  layout = place(path, five, Options { smoothing: 100.0, repeat_gap: 20.0, offset: 10.0 })
+  expect layout.labels.size >= 3
+  for label in layout.labels {
+    text = text_ends(label, five).1
+    expect (measured(path).point_at(label.end) - text.position).dot(text.heading) > -8.0
+  }
 }
