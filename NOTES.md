@@ -1,10 +1,6 @@
 # Notes
 ## Open questions about the spec
-- Should a label ever move to keep clear of a hairpin's other leg? Keeping a tip leaves the text where
-  it is, with one exception. In `place_all`, with an offset of no more than half the height, a label
-  may lie over its own path only in its room and one text height beyond. That room no longer goes
-  around the tip, so a stretch that the other leg runs through now collides, and isn't used. Rule 8
-  was put first. It mostly affects labels of a character or two, on a line that retraces itself.
+None.
 
 ## Rules that must always hold
 These hold with any smoothing, for `place` and for each line of `place_all`.
@@ -22,7 +18,8 @@ These hold with any smoothing, for `place` and for each line of `place_all`.
 And for `place_all`:
 
 8. No label collides with anything, as README.md defines it: the frame's edge, a keep-out area,
-   another label, another line or its own path.
+   another label, another line or its own path. So a label moves, or is left out, rather than
+   collide with a hairpin's other leg.
 9. A repeat never costs another line its name. Each line in turn gets its best clear stretch, and
    only then does each in turn get repeats.
 10. If the labels that my lines get from `place` collide with nothing, they're the answer.

@@ -166,6 +166,8 @@ the text runs right across.
   matter, offset the text by over half its height and use `place_all`, which then keeps it off them.
 - In `place_all`, two lines on one path, with no offset, block each other and both go unnamed, so
   offset them by more than half the height plus the clearance.
+- In `place_all`, a label moves, or is left out, rather than collide with a hairpin's other leg, so
+  on a route that retraces itself, offset the text by over half its height.
 - Repeats on a nearly vertical line can read in opposite directions, unless you set `uphill`, which
   keeps only those that face one side.
 - A short hook of a line, just past its label, can reach into the text, even in `place_all`, unless

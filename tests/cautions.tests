@@ -25,6 +25,13 @@ test "two lines on one path block each other, unless they're offset" {
   expect layouts.all(layout => layout.labels.size == count)
 }
 
+test "a hairpin's other leg blocks its label, unless that's offset" {
+  (offset, count) = each((0.0, 0), (10.0, 1), (-10.0, 1))
+  hairpin = named([(0, 0), (300, 0), (0, 3)], Options { smoothing: 60.0, offset })
+  layout = placed([NamedLine { ..hairpin, widths: [8.0] }])[0]
+  expect layout.labels.size == count and layout.pieces.size == count + 1
+}
+
 test "repeats on a nearly vertical line read both ways, unless a side is uphill" {
   leaning: List<(F64, F64)> = [(0, 0), (0.01, 500), (0, 1000)]
   both = placed([named(leaning, Options { repeat_gap: 100.0 })])[0].labels
