@@ -1,6 +1,11 @@
 # Notes
 ## Open questions about the spec
-None.
+- Should a blunt turn count as a hairpin? One that's wider than about a fifth of `smoothing` may not,
+  however long and parallel its legs are. Its room is then cut as at any corner, so padding that nearly
+  reaches the turn can cut a character or two more than was asked, and take the corner with it.
+- Should a label's room grow where an offset carries its text ahead, around the outside of a hairpin?
+  Its `start` or `end` can then stop short of level with the text, by over half the offset. That
+  leaves no hole, and growing it would cut more of the line and could break rule 3, so it doesn't.
 
 ## Rules that must always hold
 These hold with any smoothing, for `place` and for each line of `place_all`.
@@ -10,7 +15,8 @@ These hold with any smoothing, for `place` and for each line of `place_all`.
 4. My text is never upside down.
 5. Characters neither crowd nor spread on a curve, whatever the offset.
 6. The pieces are my own line, never the smoothed one. They're all of it except the room for the
-   text, and none of that room.
+   text, and none of that room. With no padding, each piece reaches the label beside it, so the pieces
+   and the labels' stretches make up my whole path, apart from rounding.
 7. If there's a straight stretch with room for my label, I get a label, unless it's steeper than my
    `max_tilt`. With the default limit, no stretch is too steep. In `place_all` the stretch must also
    be clear, with an average character to spare, and then it's found wherever it lies.
@@ -74,9 +80,10 @@ With a `smoothing` above 0 (at 0, it changes no answer):
 - `length`, `is_ring`, and each `start` and `end` belong to the path. A label's `start` and `end` mark
   the part of the path that its text stands for: from where the path first draws level with the
   text, to where it last leaves it. The padding is cut in the same way.
-- It's a hairpin where the smoothed line turns back too. If the room above would take in its tip,
-  though the text and its padding stop short, the `start` or `end` and the padding are measured along
-  the text's own leg. Padding that reaches the tip goes on along the smoothed line.
+- It's a hairpin where the smoothed line turns back too. If the text and its padding stop short of
+  the tip, and the room above would run on past them toward it, the `start` or `end` is where the text's
+  own leg is level with the text, and the padding is measured along that leg. Padding that reaches
+  the tip goes on along the smoothed line.
 - A ring is smoothed across its seam. A straight line stays where it is, at its full length.
 - An open line's two ends stay where they are, even if they're noisy. A ring is averaged over no
   more than about half of itself, and one that's a speck beside a character isn't smoothed.

@@ -158,8 +158,11 @@ The offset is from the middle of the jitter, so add half the jitter's height to 
 
 **A hairpin keeps its tip,** and its other leg, if the text and its padding stop short of the tip.
 That's sure if each leg is at least twice `smoothing` long, and they're within about 30° of each
-other. A shorter one can be taken for jitter, and cut away with the label's room. So is a fold that
-the text runs right across.
+other. The label's `start` and `end` are then where its own leg is level with the text, apart from the
+slant that an offset gives it near the turn, and the padding cuts only as much more as you asked. A
+shorter hairpin can be taken for jitter, and cut away with the label's room. So is a fold that the text
+runs right across. A turn that's wider than about a fifth of `smoothing` can be taken for two corners,
+where padding can cut more than you asked.
 
 ## What to watch for
 - With smoothing, a narrow spike under the text is cut away with the label's room, so if spikes
@@ -231,8 +234,10 @@ path, and that `place_all`'s labels collide with nothing.
 - With `uphill`, if a line has two or more labels, they all face uphill, going by `is_reversed`. For a
   line with one label, the way that it faces is only tested.
 - The pieces are all of the line except the labels and their padding, apart from slivers under 1e-14
-  of its length. With smoothing, it's proved that no piece runs into a label or its padding, but only
-  tested that the rest of the line is kept. Across a ring's seam, both are only tested.
+  of its length. So with no padding, each piece reaches the `start` or `end` of the label beside it.
+  With both smoothing and padding, it's proved that no piece runs into a label or its padding, but only
+  tested that the rest of the line is kept. On a ring, from the last label across the seam to the first,
+  all of this is only tested.
 - A number that's out of range is refused, including a height, a clearance or a rectangle. Other input
   can only be refused with `characters_too_small` or `too_many_repeats`.
 - `place` refuses a line that's over the limit on repeats, unless the text has no width. It doesn't
@@ -263,7 +268,8 @@ chosen for it, and in the direction that was searched. If that failed, it would 
   side, and that any other line gets the label that it would with no `uphill` and no `repeat_gap`;
 - measuring the path and recognizing a ring, which give the `length` and `is_ring` that the proofs use;
 - the pieces' points and order, and that no two overlap;
-- that a smoothed hairpin keeps its tip;
+- that a smoothed hairpin keeps its tip, and that a label's room there doesn't run on past its text
+  and padding;
 - the smoothed line, which part of the path a label stands for on it, and that the gap and the
   padding are as large as was asked along it;
 - when characters are too small, and not panicking or hanging on other input.
