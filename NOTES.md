@@ -1,12 +1,4 @@
 # Notes
-## Open questions about the spec
-- Should a blunt turn count as a hairpin? One that's wider than about a fifth of `smoothing` may not,
-  however long and parallel its legs are. Its room is then cut as at any corner, so padding that nearly
-  reaches the turn can cut a character or two more than was asked, and take the corner with it.
-- Should a label's room grow where an offset carries its text ahead, around the outside of a hairpin?
-  Its `start` or `end` can then stop short of level with the text, by over half the offset. That
-  leaves no hole, and growing it would cut more of the line and could break rule 3, so it doesn't.
-
 ## Rules that must always hold
 These hold with any smoothing, for `place` and for each line of `place_all`.
 1. My label is placed whole, with its characters in order, or it isn't placed at all.
@@ -84,6 +76,8 @@ With a `smoothing` above 0 (at 0, it changes no answer):
   the tip, and the room above would run on past them toward it, the `start` or `end` is where the text's
   own leg is level with the text, and the padding is measured along that leg. Padding that reaches
   the tip goes on along the smoothed line.
+- A label's room doesn't grow where an offset carries its text ahead, around the outside of a hairpin.
+  Its `start` or `end` can then stop short of level with the text, by over half the offset.
 - A ring is smoothed across its seam. A straight line stays where it is, at its full length.
 - An open line's two ends stay where they are, even if they're noisy. A ring is averaged over no
   more than about half of itself, and one that's a speck beside a character isn't smoothed.
