@@ -1,18 +1,13 @@
 import math { pi }
 import ./src/shapes { arc, direction, is_near, path_of, point }
+import ./tests/labels { only_label, ten }
 
 fn letters(count: Size) -> List<F64> { List.filled(count, 10.0) }
 
 fn level(length: F64) -> List<Point> { path_of([(0, 0), (length, 0)]) }
 
-fn only_label(path: [Point], widths: [F64], options: Options = Options {}) -> Label {
-  labels = place(path, widths, options).labels
-  expect labels.size == 1
-  labels[0]
-}
-
 test "characters are set end to end in the middle of a straight line" {
-  placed = only_label(level(100.0), [10.0, 4.0, 6.0])
+  placed = only_label(place(level(100.0), [10.0, 4.0, 6.0]))
   expect placed.glyphs.size == 3
   for i, x in [45.0, 52.0, 57.0] {
     expect is_near(placed.glyphs[i].position, point(x, 0))
@@ -24,14 +19,14 @@ test "characters are set end to end in the middle of a straight line" {
 }
 
 test "a label that's as long as the line fits, and a longer one is left out whole" {
-  expect only_label(level(50.0), letters(5)).glyphs.size == 5
+  expect only_label(place(level(50.0), letters(5))).glyphs.size == 5
   expect place(level(49.99), letters(5)).labels == []
 }
 
 test "characters follow a curve, up to the bend limit" {
   // On a radius of 50, each chord of 10 turns by 11.5 degrees.
   curve = arc(50.0, 200, 340)
-  placed = only_label(curve, letters(5), Options { max_bend: 12.0.to_radians() })
+  placed = only_label(place(curve, letters(5), Options { max_bend: 12.0.to_radians() }))
   for glyph in placed.glyphs {
     expect is_near(glyph.position, direction(glyph.angle - pi / 2.0) * 49.67, 0.05)
   }
@@ -41,18 +36,18 @@ test "characters follow a curve, up to the bend limit" {
 
 test "a bend limit of 0 accepts a straight line at any slope" {
   slope = List.filled_by(100, i => point(500, 700) + direction(0.7) * F64(i))
-  placed = only_label(slope, letters(8), Options { max_bend: 0.0 })
+  placed = only_label(place(slope, letters(8), Options { max_bend: 0.0 }))
   expect placed.glyphs.all(glyph => glyph.angle.is_near(0.7, 1e-9))
 }
 
 test "steps that are finer than a character don't shake it" {
   stairs = List.filled_by(200, i => point(F64((i + 1) / 2), F64(i / 2)))
-  placed = only_label(stairs, [9.0, 3.0, 9.0, 3.0, 3.0, 9.0])
+  placed = only_label(place(stairs, [9.0, 3.0, 9.0, 3.0, 3.0, 9.0]))
   expect placed.glyphs.all(glyph => glyph.angle.to_degrees().is_near(45.0, 3.0))
 }
 
 test "an accent of no width turns with its letter" {
-  glyphs = only_label(arc(50.0, 200, 340), [10.0, 10.0, 0.0, 10.0]).glyphs
+  glyphs = only_label(place(arc(50.0, 200, 340), [10.0, 10.0, 0.0, 10.0])).glyphs
   expect glyphs[2].angle == glyphs[1].angle
   expect is_near(glyphs[2].position, glyphs[1].position + direction(glyphs[1].angle) * 5.0)
 }
@@ -60,13 +55,13 @@ test "an accent of no width turns with its letter" {
 test "thin characters don't double back around a hairpin" {
   widths = [99.0] + List.filled(100, 0.05)
   expect place(path_of([(0, 0), (100, 0), (95, 0)]), widths).labels == []
-  expect only_label(level(105.0), widths).glyphs.map(glyph => glyph.position.x).is_sorted()
+  expect only_label(place(level(105.0), widths)).glyphs.map(glyph => glyph.position.x).is_sorted()
 }
 
 test "a straight stretch beats a gentle curve in the middle" {
   bow = arc(100.0, 180, 330)
   tail = bow[bow.size - 1] + direction(60.0.to_radians()) * 70.0
-  placed = only_label(bow + [tail], letters(6))
+  placed = only_label(place(bow + [tail], letters(6)))
   expect placed.straightness > 0.9999 and placed.start > 250.0
 }
 
@@ -74,24 +69,24 @@ test "a straight stretch at the very end beats a curve that's over 0.005 less st
   // On a radius of 100, a label of 40 has a straightness of 0.993.
   // The stretch runs into the curve, or meets it at a corner, which leaves no room to slide along.
   path = each([point(-41, -100)] + arc(100.0, 270, 340), [point(-145.5, 0)] + arc(100.0, 180, 300))
-  expect only_label(path, letters(4)).straightness > 0.999
+  expect only_label(place(path, letters(4))).straightness > 0.999
 }
 
 test "the gentler of two curves is chosen" {
   tight = arc(40.0, 180, 270).map(each => each + point(0, 40))
   wide = arc(200.0, 270, 286).map(each => each + point(0, 200))
-  expect only_label(tight + wide, letters(4)).glyphs.all(glyph => glyph.position.x > 0.0)
+  expect only_label(place(tight + wide, letters(4))).glyphs.all(glyph => glyph.position.x > 0.0)
 }
 
 test "on an even curve, the label goes in the middle" {
   // The arc is a polygon, so its stretches differ slightly. The middle letter has to cover its top.
-  placed = only_label(arc(each(30.0, 50.0, 100.0, 1000.0), 200, 340), letters(3))
+  placed = only_label(place(arc(each(30.0, 50.0, 100.0, 1000.0), 200, 340), letters(3)))
   expect placed.glyphs[1].position.x.abs() < 5.0
 }
 
 test "the one leg of a zigzag that's long enough is found" {
   zigzag = path_of([(0, 0), (30, 30), (60, 0), (96, 36), (126, 6), (156, 36), (186, 6), (216, 36)])
-  placed = only_label(zigzag, letters(5))
+  placed = only_label(place(zigzag, letters(5)))
   expect placed.glyphs.all(glyph => 60.0 < glyph.position.x < 96.0)
   expect place(zigzag, letters(7)).labels == []
 }
@@ -99,34 +94,36 @@ test "the one leg of a zigzag that's long enough is found" {
 test "an offset label needs only 1.5 times the offset at each corner" {
   length = each(70.0, 76.0)
   path = path_of([(0, 35), (0, 0), (length, 0), (length, -35)])
-  placed = only_label(path, List.filled(5, 8.0), Options { offset: 10.0, max_bend: 0.0 })
+  placed = only_label(place(path, List.filled(5, 8.0), Options { offset: 10.0, max_bend: 0.0 }))
   expect is_near(placed.glyphs[2].position, point(length / 2.0, -10))
 }
 
 test "a single character keeps off a corner" {
-  placed = only_label(path_of([(0, 0), (50, 50), (100, 0)]), letters(1))
+  placed = only_label(place(path_of([(0, 0), (50, 50), (100, 0)]), letters(1)))
   expect placed.glyphs[0].angle.abs().to_degrees().is_near(45.0, 1.0)
 }
 
 test "an offset label goes beside a long leg, and not across the tip of a hairpin" {
   peak = path_of([(-9, 500), (0, 0), (9, 500)])
-  placed = only_label(peak, List.filled(3, 8.0), Options { offset: 20.0 })
+  placed = only_label(place(peak, List.filled(3, 8.0), Options { offset: 20.0 }))
   expect placed.end < 500.0 or placed.start > 500.1
   expect placed.glyphs.all(glyph => glyph.angle.abs().to_degrees().is_near(89.0, 1.0))
 }
 
 test "a line of any length is quick if it has few points" {
-  expect only_label(level(1e12), letters(2)).start.is_near(5e11 - 10.0, 1e-3)
+  expect only_label(place(level(1e12), letters(2))).start.is_near(5e11 - 10.0, 1e-3)
 }
 
 test "an offset of any size is quick" {
   path = path_of([(0, 0), (1e10, 0), (1e10, 1e9)])
-  expect only_label(path, letters(2), Options { offset: 1e9 }).straightness > 0.999
+  expect only_label(place(path, letters(2), Options { offset: 1e9 })).straightness > 0.999
 }
 
 test "a line that runs leftward is lettered from its far end" {
-  placed =
-    only_label(path_of([(100, 0), (0, 0), (0, -15)]), [10.0, 4.0, 6.0], Options { max_bend: 0.0 })
+  placed = only_label(place(path_of([(100, 0), (0, 0), (0, -15)]), [10.0, 4.0, 6.0], Options {
+    max_bend: 0.0,
+  }))
+
   expect placed.is_reversed
   expect placed.start.is_near(47.5, 1e-9) and placed.end.is_near(67.5, 1e-9)
   for i, x in [37.5, 44.5, 49.5] {
@@ -137,21 +134,21 @@ test "a line that runs leftward is lettered from its far end" {
 
 test "a line at any slope gets a label that reads rightward" {
   heading = direction(F64(each(0..72) * 5).to_radians())
-  glyphs = only_label([point(0, 0), heading * 100.0], letters(3)).glyphs
+  glyphs = only_label(place([point(0, 0), heading * 100.0], letters(3))).glyphs
   expect glyphs.all(glyph => glyph.angle.abs() <= pi / 2.0 + 1e-9)
   expect glyphs[2].position.x >= glyphs[0].position.x - 1e-9
 }
 
 test "a vertical label reads upward, whichever way y grows" {
   path = path_of([(0, 0), (each(0.0, 1e-13, -1e-13), each(100.0, -100.0))])
-  expect only_label(path, letters(3)).glyphs[0].angle.is_near(-pi / 2.0, 1e-9)
-  expect only_label(path, letters(3), Options { y_axis: :up }).glyphs[0].angle
+  expect only_label(place(path, letters(3))).glyphs[0].angle.is_near(-pi / 2.0, 1e-9)
+  expect only_label(place(path, letters(3), Options { y_axis: :up })).glyphs[0].angle
     .is_near(pi / 2.0, 1e-9)
 }
 
 test "a line that's all but vertical gets a label within a tilt limit of 90 degrees" {
   path = path_of([(0, 0), (F64(each(-30..=30)) * 1e-5, 100)])
-  _ = only_label(path, letters(3), Options { max_tilt: pi / 2.0, y_axis: each(YAxis.all) })
+  _ = only_label(place(path, letters(3), Options { max_tilt: pi / 2.0, y_axis: each(YAxis.all) }))
 }
 
 test "with no tilt limit, a label still reads rightward" {
@@ -165,20 +162,20 @@ test "with no tilt limit, a label still reads rightward" {
 test "a label isn't wrapped so far around that its ends are upside down" {
   horseshoe = arc(40.0, 110, 430)
   expect place(horseshoe, letters(20)).labels == []
-  expect only_label(horseshoe, letters(20), Options { max_tilt: pi }).glyphs.size == 20
+  expect only_label(place(horseshoe, letters(20), Options { max_tilt: pi })).glyphs.size == 20
 }
 
 test "a small tilt limit keeps a label to the level parts" {
   path = path_of([(0, 0), (60, 0), (260, 400)])
-  expect only_label(path, letters(4)).start > 60.0
-  expect only_label(path, letters(4), Options { max_tilt: 0.3 }).end <= 62.0
+  expect only_label(place(path, letters(4))).start > 60.0
+  expect only_label(place(path, letters(4), Options { max_tilt: 0.3 })).end <= 62.0
 }
 
 test "an offset is above the text, whichever way the line runs or y grows" {
   path = each(level(100.0), level(100.0).reversed())
   offset = each(7.0, -7.0)
-  on_screen = only_label(path, letters(1), Options { offset })
-  on_map = only_label(path, letters(1), Options { offset, y_axis: :up })
+  on_screen = only_label(place(path, letters(1), Options { offset }))
+  on_map = only_label(place(path, letters(1), Options { offset, y_axis: :up }))
   expect is_near(on_screen.glyphs[0].position, point(50, -offset))
   expect is_near(on_map.glyphs[0].position, point(50, offset))
 }
@@ -186,7 +183,7 @@ test "an offset is above the text, whichever way the line runs or y grows" {
 test "characters keep their spacing inside and outside a curve" {
   offset = each(-40.0, -10.0, 10.0, 40.0)
   widths = [10.0, 4.0, 12.0, 7.0, 10.0]
-  placed = only_label(arc(100.0, 180, 360), widths, Options { offset })
+  placed = only_label(place(arc(100.0, 180, 360), widths, Options { offset }))
   for i, glyph in placed.glyphs {
     expect glyph.position.length().is_near(100.0 + offset, 0.4)
     if i > 0 {
@@ -207,7 +204,8 @@ test "the bend that counts is the text's, and not the line's" {
 
 test "an offset past a curve's center doesn't letter the far side" {
   // Below the top of this circle there's no room, so the label has to hang under its bottom.
-  placed = only_label(arc(20.0, 0, 350), letters(2), Options { offset: -60.0, max_tilt: 0.5 })
+  placed =
+    only_label(place(arc(20.0, 0, 350), letters(2), Options { offset: -60.0, max_tilt: 0.5 }))
   expect placed.end < 20.0 * pi
 }
 
@@ -234,14 +232,12 @@ test "repeats aren't needlessly sparse on the legs of a corner" {
 }
 
 test "a gap longer than the line leaves one label" {
-  expect only_label(level(1000.0), letters(5), Options { repeat_gap: 1e100 }).start
+  expect only_label(place(level(1000.0), letters(5), Options { repeat_gap: 1e100 })).start
     .is_near(475.0, 1e-9)
 }
 
 // A failing test prints this count, where the labels themselves could be too many to print.
-fn count_labels(path: [Point], options: Options) -> Size {
-  place(path, List.filled(10, 8.0), options).labels.size
-}
+fn count_labels(path: [Point], options: Options) -> Size { place(path, ten, options).labels.size }
 
 test "a line with room for over a million repeats is refused" {
   path = level(each(280_000_280.0, 1e9))
@@ -325,7 +321,7 @@ test "a ring's piece runs through the seam" {
 
 test "on a circle, the label goes where it's level" {
   from = each(0, 45, 90, 270)
-  placed = only_label(arc(100.0, from, from + 360), letters(5))
+  placed = only_label(place(arc(100.0, from, from + 360), letters(5)))
   expect placed.glyphs[2].angle.to_degrees().abs() < 5.0
 }
 
@@ -352,13 +348,13 @@ test "a label doesn't lap a ring" {
 
   // Stood on end, it never heads left, so only its length of 366 can stop the text.
   standing = figure_eight.map(each => each.perpendicular() * 2.0)
-  expect only_label(standing, letters(36), options).glyphs.size == 36
+  expect only_label(place(standing, letters(36), options)).glyphs.size == 36
   expect place(standing, letters(each(37..45)), options).labels == []
 }
 
 test "a hairpin at a ring's seam doesn't score as straighter than straight" {
   there_and_back = [point(0, 0), direction((-178.0).to_radians()) * 109.0, point(0, 0)]
-  placed = only_label(there_and_back, [1.0], Options { offset: -28.0, y_axis: :up })
+  placed = only_label(place(there_and_back, [1.0], Options { offset: -28.0, y_axis: :up }))
   expect placed.straightness.is_near(1.0, 1e-9)
 }
 
@@ -398,11 +394,11 @@ test "characters that rounding would swallow are refused" {
 }
 
 test "characters are accepted down to the limits that README.md gives" {
-  expect only_label(level(1e12), [1.01]).glyphs.size == 1
+  expect only_label(place(level(1e12), [1.01])).glyphs.size == 1
   expect place(level(1e12), [0.99]) fails :characters_too_small
-  expect only_label(level(1e-99), [1.01e-100]).glyphs.size == 1
+  expect only_label(place(level(1e-99), [1.01e-100])).glyphs.size == 1
   expect place(level(1e-99), [0.99e-100]) fails :characters_too_small
-  expect only_label(path_of([(-1e100, 1e100), (1e100, 1e100)]), [1e100]).glyphs.size == 1
+  expect only_label(place(path_of([(-1e100, 1e100), (1e100, 1e100)]), [1e100])).glyphs.size == 1
 }
 
 test "a refusal names what's wrong" {
@@ -428,5 +424,6 @@ test "the defaults are those that README.md gives" {
     padding: 0.0,
     y_axis: :down,
     smoothing: 0.0,
+    uphill: none,
   }
 }

@@ -4,9 +4,9 @@ import ../lettering { Layout, NamedLine, Options, Point, place }
 import ../src/label as setting { text_ends }
 import ../src/shapes { is_near, measured, path_of, point }
 import ./collisions { placed }
+import ./labels { only_label, runs_from, ten }
 
 const five: List<F64> = List.filled(5, 8.0)
-const ten: List<F64> = List.filled(10, 8.0)
 
 fn switchback() -> List<Point> { path_of([(0, 0), (280, 40), (140, 60), (430, 90)]) }
 
@@ -25,14 +25,6 @@ fn expect_spans(layout: Layout, label: (F64, F64), pieces: [(F64, F64)]) {
   for i, piece in layout.pieces {
     expect piece.start.is_near(pieces[i].0, 0.1) and piece.end.is_near(pieces[i].1, 0.1)
   }
-}
-
-// Expects one label of `ten`, which is nearly level.
-fn expect_text_between(layout: Layout, left: F64, right: F64) {
-  expect layout.labels.size == 1
-  glyphs = layout.labels[0].glyphs
-  expect (glyphs[0].position.x - 4.0).is_near(left, 0.1)
-  expect (glyphs[9].position.x + 4.0).is_near(right, 0.1)
 }
 
 test "with no padding, a piece begins at its label's end, in both calls" {
@@ -57,7 +49,7 @@ test "a small padding cuts only that much more" {
 test "a noisy track is drawn from its text to its turn" {
   (padding, least_x, most_x) = each((0.0, 263.7, 263.9), (0.5, 264.1, 264.8))
   layout = place(track(8, 11), ten, Options { smoothing: 60.0, padding })
-  expect_text_between(layout, 183.8, 263.8)
+  expect runs_from(only_label(layout), 183.8, 263.8)
   expect least_x <= layout.pieces[1].points[0].x <= most_x
   if padding == 0.0 { expect layout.pieces[1].start == layout.labels[0].end }
 }
@@ -77,7 +69,7 @@ test "a piece begins at the end of each repeat" {
 test "a label ends where its text does, whatever the padding" {
   (padding, tolerance) = each((0.0, 0.5), (6.0, 0.1))
   layout = place(track(2, 5), ten, Options { smoothing: 60.0, padding })
-  expect_text_between(layout, 182.4, 262.4)
+  expect runs_from(only_label(layout), 182.4, 262.4)
   expect measured(track(2, 5)).point_at(layout.labels[0].end).x.is_near(262.4, tolerance)
   expect layout.pieces[1].points[0].x.is_near(262.4 + padding, tolerance)
 }

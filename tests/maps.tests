@@ -3,11 +3,12 @@
 import random { Rng }
 import ../lettering { NamedLine, Options, Rectangle, Surroundings }
 import ../src/shapes { path_of, point }
+import ./labels { ten }
 import ./requests { uphill_settings, winding_request }
 
 // Its label is 80 wide and 10 high.
 pub fn named(pairs: [(F64, F64)], options: Options = Options {}) -> NamedLine {
-  NamedLine { path: path_of(pairs), widths: List.filled(10, 8.0), height: 10.0, options }
+  NamedLine { path: path_of(pairs), widths: ten, height: 10.0, options }
 }
 
 pub fn unnamed(pairs: [(F64, F64)]) -> NamedLine { NamedLine { path: path_of(pairs) } }

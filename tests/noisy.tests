@@ -2,15 +2,9 @@
 
 import math { tau }
 import random
-import ../lettering { Label, Layout, Options, Point, place }
+import ../lettering { Layout, Options, Point, place }
 import ../src/shapes { arc, dense_series, direction, is_near, path_of, point }
-
-const ten: List<F64> = List.filled(10, 8.0)
-
-// Where the text begins and ends in x, for a level label of `ten`.
-fn left_of(label: Label) -> F64 { label.glyphs[0].position.x - 4.0 }
-
-fn right_of(label: Label) -> F64 { label.glyphs[9].position.x + 4.0 }
+import ./labels { extent_of, ten }
 
 fn price_series(seed: Int) -> List<Point> {
   var rng = random.new(seed), series: List<Point> = [point(0, 0)]
@@ -30,8 +24,8 @@ test "a dense series gets a level label, and its pieces are its own points" {
   (before, after) = (layout.pieces[0].points, layout.pieces[1].points)
   expect before[..before.size - 1] == series[..before.size - 1]
   expect after[1..] == series.last_items(after.size - 1)
-  expect before[before.size - 1].x.is_near(left_of(layout.labels[0]), 0.1)
-  expect after[0].x.is_near(right_of(layout.labels[0]), 0.1)
+  expect before[before.size - 1].x.is_near(extent_of(layout.labels[0]).left, 0.1)
+  expect after[0].x.is_near(extent_of(layout.labels[0]).right, 0.1)
   expect place(series, ten).labels == []
 }
 
@@ -39,7 +33,7 @@ test "a dense series gets a level label, and its pieces are its own points" {
 fn clearances(layout: Layout) -> List<F64> {
   cuts = layout.pieces.flat_map(piece => [piece.points[0].x, piece.points[piece.points.size - 1].x])
   cuts.filter(x => 0.0 < x < 800.0).map(x => {
-    layout.labels.map(label => max(left_of(label) - x, x - right_of(label))).min()
+    layout.labels.map(label => max(extent_of(label).left - x, x - extent_of(label).right)).min()
       else panic("only a label cuts the line")
   })
 }
@@ -47,9 +41,12 @@ fn clearances(layout: Layout) -> List<F64> {
 test "the gap and the padding look as large as was asked" {
   series = each(dense_series(0.5), dense_series(0.5).reversed())
   layout = place(series, ten, Options { smoothing: 30.0, repeat_gap: 100.0, padding: 3.0 })
-  labels = layout.labels.sorted_by(label => left_of(label))
+  labels = layout.labels.sorted_by(label => extent_of(label).left)
   expect 3 <= labels.size <= 5
-  for i in 1..labels.size { expect left_of(labels[i]) - right_of(labels[i - 1]) >= 99.0 }
+  for i in 1..labels.size {
+    expect extent_of(labels[i]).left - extent_of(labels[i - 1]).right >= 99.0
+  }
+
   expect clearances(layout).size >= 2 * labels.size - 2
   expect clearances(layout).all(clearance => clearance.is_near(3.0, 0.1))
 }
@@ -67,7 +64,7 @@ test "no piece comes into the padding, where the jitter is uneven and runs along
   expect layout.labels.size >= 4
   expect clearances(layout).all(clearance => clearance.is_near(5.0, 0.5))
   for label in layout.labels {
-    (left, right) = (left_of(label) - 4.5, right_of(label) + 4.5)
+    (left, right) = (extent_of(label).left - 4.5, extent_of(label).right + 4.5)
     expect layout.pieces.all(piece => not piece.points.any(at => left < at.x < right))
   }
 }
@@ -144,10 +141,10 @@ test "a smoothed ring keeps its size and its length" {
 test "the middle of a line is the middle of the smoothed one, and the cut is beside the text" {
   path = dense_series(3.0).map(at => if 0.0 < at.x < 300.0 { at } else { point(at.x, 0) })
   layout = place(path, ten, Options { smoothing: each(30.0, 400.0, 1e100) })
-  expect layout.labels.size == 1 and left_of(layout.labels[0]).is_near(360.0, 2.5)
+  expect layout.labels.size == 1 and extent_of(layout.labels[0]).left.is_near(360.0, 2.5)
   (before, after) = (layout.pieces[0].points, layout.pieces[1].points)
-  expect before[before.size - 1].x.is_near(left_of(layout.labels[0]), 0.1)
-  expect after[0].x.is_near(right_of(layout.labels[0]), 0.1)
+  expect before[before.size - 1].x.is_near(extent_of(layout.labels[0]).left, 0.1)
+  expect after[0].x.is_near(extent_of(layout.labels[0]).right, 0.1)
 }
 
 test "the limit on repeats goes by the smoothed line" {

@@ -6,21 +6,12 @@ import ../lettering {
 }
 import ../src/shapes { point }
 import ./collisions { find_collision, placed, touch }
+import ./labels { Extent, extent_of, is_level, only_label, runs_from }
 import ./maps { area, named, unnamed }
 
-// Returns the least and the greatest x of a level label whose characters are 8 wide.
-fn extent_of(label: Label) -> (F64, F64) {
-  expect label.glyphs.all(glyph => glyph.angle == 0.0)
-  (label.glyphs[0].position.x - 4.0, label.glyphs[label.glyphs.size - 1].position.x + 4.0)
-}
-
-fn only_extent(layout: Layout) -> (F64, F64) {
-  expect layout.labels.size == 1
-  extent_of(layout.labels[0])
-}
-
-fn runs_from(label: Label, left: F64, right: F64) -> Bool {
-  extent_of(label).0.is_near(left, 1e-9) and extent_of(label).1.is_near(right, 1e-9)
+fn only_level_label(layout: Layout) -> Label {
+  expect is_level(only_label(layout))
+  layout.labels[0]
 }
 
 fn is_whole(layout: Layout, line: NamedLine) -> Bool {
@@ -30,28 +21,29 @@ fn is_whole(layout: Layout, line: NamedLine) -> Bool {
 test "a line that's alone gets the label that `place` gives it" {
   line = named([(0, 0), (400, 0)])
   layout = placed([line])[0]
-  expect layout == place(line.path, line.widths) and runs_from(layout.labels[0], 160, 240)
+  expect layout == place(line.path, line.widths)
+  expect runs_from(only_level_label(layout), 160, 240, 1e-9)
 }
 
 test "a label moves aside for a line that crosses it" {
   crossing = unnamed([(200, -50), (200, 50)])
   clearance = each(0.0, 6.0)
   layouts = placed([named([(0, 0), (400, 0)]), crossing], Surroundings { clearance })
-  (left, right) = only_extent(layouts[0])
+  Extent { left, right } = extent_of(only_level_label(layouts[0]))
   expect clearance - touch <= max(200.0 - right, left - 200.0) <= clearance + 2.51
   expect is_whole(layouts[1], crossing)
 }
 
 test "a blocked label goes as near to the middle as it can, on whichever side that is" {
   line = each(named([(0, 0), (10_000, 0)]), named([(10_000, 0), (0, 0)]))
-  (left, _) = only_extent(placed([line], Surroundings { keep_out: [area(2000, -9, 7000, 9)] })[0])
-  expect 7000.0 - touch <= left <= 7002.51
+  layout = placed([line], Surroundings { keep_out: [area(2000, -9, 7000, 9)] })[0]
+  expect 7000.0 - touch <= extent_of(only_level_label(layout)).left <= 7002.51
 }
 
 test "a label is found between two keep-out areas, far from the middle, if it fits" {
   line = named([(0, 0), (1000, 0)])
   keep_out: List<Rectangle> = [area(-10, -20, 700, 20), area(790, -20, 1010, 20)]
-  (left, right) = only_extent(placed([line], Surroundings { keep_out })[0])
+  Extent { left, right } = extent_of(only_level_label(placed([line], Surroundings { keep_out })[0]))
   expect 700.0 - touch <= left and right <= 790.0 + touch
 
   narrower: List<Rectangle> = [keep_out[0], area(779, -20, 1010, 20)]
@@ -62,7 +54,9 @@ test "a label is found between two keep-out areas, far from the middle, if it fi
 test "a label is found in a small frame on a very long line, if its height fits" {
   end = each(1e6, 1e12)
   line = named([(-end, 50), (end, 50)])
-  (left, right) = only_extent(place_all([line], Surroundings { frame: area(300, 0, 400, 100) })[0])
+  Extent { left, right } = extent_of(
+    only_level_label(place_all([line], Surroundings { frame: area(300, 0, 400, 100) })[0])
+  )
   expect 300.0 - touch <= left and right <= 400.0 + touch
   expect is_whole(place_all([line], Surroundings { frame: area(300, 46, 400, 100) })[0], line)
 }
@@ -123,7 +117,7 @@ test "of two lines that want the same room, the first in the list gets it" {
   b = named([(0, 20), (100, 20)], Options { offset: 10.0 })
   lines = each([a, b], [b, a])
   layouts = placed(lines)
-  expect layouts[0].labels.size == 1 and runs_from(layouts[0].labels[0], 10, 90)
+  expect runs_from(only_level_label(layouts[0]), 10, 90, 1e-9)
   expect is_whole(layouts[1], lines[1])
 }
 
@@ -133,9 +127,10 @@ test "a repeat never costs another line its name" {
   expect place(a.path, a.widths, a.options).labels.size == 3
 
   layouts = placed([a, b])
-  expect layouts[1].labels.size == 1 and runs_from(layouts[1].labels[0], 25, 105)
-  expect layouts[0].labels.size == 2 and runs_from(layouts[0].labels[0], 160, 240)
-  expect extent_of(layouts[0].labels[1]).0 >= 250.0
+  expect runs_from(only_level_label(layouts[1]), 25, 105, 1e-9)
+  labels = layouts[0].labels
+  expect labels.size == 2 and labels.all(is_level)
+  expect runs_from(labels[0], 160, 240, 1e-9) and extent_of(labels[1]).left >= 250.0
 }
 
 test "of two lines' repeats that want the same room, the first line's get it" {

@@ -1,27 +1,18 @@
 // Examples of labels that face uphill.
 
-import ../lettering { Label, Layout, NamedLine, Options, Point, Side, Surroundings, YAxis, place }
+import ../lettering { Layout, NamedLine, Options, Point, Side, Surroundings, YAxis, place }
 import ../src/shapes { arc, direction, is_near, path_of, point }
 import ./collisions { placed }
+import ./labels { is_level_at, only_label, ten }
 import ./maps { area, named }
 
 const square: List<(F64, F64)> = [(0, 0), (200, 0), (200, 200), (0, 200), (0, 0)]
 
 // Places a label that's 80 wide, and expects both calls to agree.
 fn laid_out(path: [Point], options: Options) -> Layout {
-  widths = List.filled(10, 8.0)
-  layout = place(path, widths, options)
-  expect placed([NamedLine { path, widths, height: 10.0, options }]) == [layout]
+  layout = place(path, ten, options)
+  expect placed([NamedLine { path, widths: ten, height: 10.0, options }]) == [layout]
   layout
-}
-
-fn only_label(layout: Layout) -> Label {
-  expect layout.labels.size == 1
-  layout.labels[0]
-}
-
-fn is_level_at(label: Label, y: F64) -> Bool {
-  label.glyphs.all(glyph => glyph.angle == 0.0 and glyph.position.y.is_near(y, 1e-9))
 }
 
 test "left is toward the top of the page on a line that runs to the right, whichever way y grows" {

@@ -1,0 +1,30 @@
+// The label that most examples use, and ways to read back where it went.
+
+import ../lettering { Label, Layout }
+
+pub const ten: List<F64> = List.filled(10, 8.0)
+
+pub fn only_label(layout: Layout) -> Label {
+  expect layout.labels.size == 1
+  layout.labels[0]
+}
+
+// Where a label's text begins and ends in x.
+pub data Extent { left: F64, right: F64 }
+
+// The label must be nearly level, with characters that are 8 wide.
+pub fn extent_of(label: Label) -> Extent {
+  (first, last) = (label.glyphs[0], label.glyphs[label.glyphs.size - 1])
+  Extent { left: first.position.x - 4.0, right: last.position.x + 4.0 }
+}
+
+pub fn runs_from(label: Label, left: F64, right: F64, tolerance: F64 = 0.1) -> Bool {
+  text = extent_of(label)
+  text.left.is_near(left, tolerance) and text.right.is_near(right, tolerance)
+}
+
+pub fn is_level(label: Label) -> Bool { label.glyphs.all(glyph => glyph.angle == 0.0) }
+
+pub fn is_level_at(label: Label, y: F64) -> Bool {
+  is_level(label) and label.glyphs.all(glyph => glyph.position.y.is_near(y, 1e-9))
+}
