@@ -1,10 +1,12 @@
-// Examples of smoothing, as a caller sees it.
+// Checks smoothing on noisy lines, as a caller sees it.
 
 import math { tau }
 import random
 import ../lettering { Layout, Options, Point, place }
 import ../src/shapes { arc, dense_series, direction, is_near, path_of, point }
+import ./checker { expect_rules }
 import ./labels { extent_of, ten }
+import ./requests { winding_request, with_jitter }
 
 fn price_series(seed: Int) -> List<Point> {
   var rng = random.new(seed), series: List<Point> = [point(0, 0)]
@@ -167,4 +169,14 @@ test "text beside a hairpin doesn't stand for the tip that smoothing took off" {
   beside = layout.labels.filter(label => label.glyphs[0].position.x < 270.0)
   expect beside.any(label => label.glyphs[0].position.x > 260.0)
   expect beside.all(label => label.end < 300.0 or label.start > 300.0)
+}
+
+test "jitter doesn't cost a smoothed winding path its labels, or break the rules" {
+  set_time_limit(120s)
+  seed = each(0..30)
+  request = winding_request(seed, 8)
+  options = Options { ..request.options(), smoothing: 20.0 }
+  clean = expect_rules(request.path(), request.widths(), options).labels
+  noisy = expect_rules(with_jitter(request.path(), 3.0, seed), request.widths(), options).labels
+  expect clean.size >= 3 and F64(noisy.size) >= 0.7 * F64(clean.size)
 }

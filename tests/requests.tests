@@ -1,5 +1,6 @@
 // Generates the paths, widths and options that the rules are checked on.
 
+import math { pi }
 import random
 import ../lettering { Label, Options, Point, Side, YAxis }
 import ../src/shapes { direction, point }
@@ -88,4 +89,20 @@ pub fn winding_request(seed: Int, move_count: Size) -> Request {
     padding: rng.below(15),
     y_axis: if rng.below(2) == 0 { :up } else { :down },
   }
+}
+
+// Returns the path with a point about every half unit, each of which is up to `size` out of place.
+pub fn with_jitter(path: [Point], size: F64, seed: Int) -> List<Point> {
+  var rng = random.new(seed), jittery: List<Point> = [path[0]]
+  for i in 1..path.size {
+    steps = (2.0 * (path[i] - path[i - 1]).length()).ceil().to_int() else panic("the path is short")
+    for step in 1..steps {
+      stray = direction(2.0 * pi * rng.float()) * (size * rng.float())
+      jittery.push(path[i - 1].mix(path[i], F64(step) / F64(steps)) + stray)
+    }
+
+    jittery.push(path[i])
+  }
+
+  jittery
 }

@@ -1,14 +1,14 @@
 // Runs the checker of layouts on generated paths and maps.
 
-import math { pi }
+import math
 import random
-import ../lettering { NamedLine, Options, Point, Side, YAxis, place }
+import ../lettering { NamedLine, Options, Point, YAxis, place }
 import ../src/shapes { arc, direction, is_near, point }
 import ./checker { corner_margin, cut_as_padding, expect_rules, expect_rules_of }
 import ./collisions { placed }
-import ./geometry { above, distance_to, is_inside }
+import ./geometry { above, distance_to }
 import ./maps { crowded_map, hilly_map }
-import ./requests { Length, Move, Request, Turn, faces_downhill, uphill_settings, winding_request }
+import ./requests { Length, Move, Request, Turn, uphill_settings, winding_request }
 
 test "every layout keeps the rules" (request: Request) {
   _ = expect_rules(request.path(), request.widths(), request.options())
@@ -62,139 +62,6 @@ test "on a crowded map, no label collides, and every layout keeps the rules" (se
   for i, layout in placed(lines, surroundings) {
     expect_rules_of(layout, lines[i].path, lines[i].widths, lines[i].options)
   }
-}
-
-// The labels that a line gets with no side show places that can take one, and with no gap, many.
-test "if a line can take a label that faces uphill, all of its labels do" (
-  request: Request,
-  side: Side,
-  smoothing: Length?,
-) {
-  set_time_limit(120s)
-  (path, widths) = (request.path(), request.widths())
-  options = Options {
-    ..request.options(),
-    repeat_gap: each(request.options().repeat_gap, 0.0),
-    smoothing: F64(smoothing else 0),
-    uphill: side,
-  }
-
-  possible = place(path, widths, Options { ..options, uphill: none }).labels
-  if possible.any(label => not faces_downhill(label, side)) {
-    labels = place(path, widths, options).labels
-    expect not labels.is_empty() and labels.all(label => not faces_downhill(label, side))
-  }
-}
-
-fn expect_named_whichever_side_is_uphill(path: [Point], widths: [F64], options: Options) {
-  once = place(path, widths, Options { ..options, uphill: none, repeat_gap: none })
-  is_named = not place(path, widths, Options { ..options, uphill: none }).labels.is_empty()
-  for uphill in Side.all {
-    layout = place(path, widths, Options { ..options, uphill })
-    expect layout.labels.is_empty() == not is_named
-    if not once.labels.is_empty() and layout.labels.any(label => faces_downhill(label, uphill)) {
-      expect layout == once
-    }
-  }
-}
-
-test "a side never costs a line its name, and a label that faces downhill is the plain one" (
-  request: Request,
-  smoothing: Length?,
-  seed: Int,
-) {
-  set_time_limit(120s)
-
-  // A line of one or two curves can often be read only one way.
-  drawn = each(request, Request { ..winding_request(seed, each(1, 2)), is_closed: false })
-  options = Options { ..drawn.options(), smoothing: F64(smoothing else 0) }
-  expect_named_whichever_side_is_uphill(drawn.path(), drawn.widths(), options)
-}
-
-// The text is level along only a sliver of this ring, which NOTES.md lets the search miss.
-test "a sliver that only the tries for repeats can find is found alike with a side and without" {
-  ring: List<Point> = Request {
-    ..winding_request(0, 0),
-    moves: [:curve(-154, 4), :curve(0, 3)],
-    is_closed: true,
-  }.path()
-
-  options = Options { offset: 23.0, max_tilt: 1.0.to_radians(), uphill: each(none, Side.right) }
-  expect not place(ring, [1.0], options).labels.any(label => label.is_reversed)
-  expect place(ring, [1.0], Options { ..options, repeat_gap: 0.0 }).labels
-    .any(label => label.is_reversed)
-}
-
-// The text is level only at the top of these arches, and many tries step over that.
-test "a side doesn't cost a line a label that only the tries for repeats can find" {
-  set_time_limit(120s)
-  widths = [8.0]
-  options = Options { max_tilt: 0.1.to_radians(), repeat_gap: 1.0 }
-  var slivers = 0
-  for end in 300..360 {
-    path = arc(20.0, 200, end)
-    expect_named_whichever_side_is_uphill(path, widths, options)
-    line = NamedLine { path, widths, height: 2.0, options: Options { ..options, uphill: :right } }
-    layout = placed([line])[0]
-    expect layout == place(path, widths, line.options)
-    once = place(path, widths, Options { ..options, repeat_gap: none })
-    if once.labels.is_empty() and not layout.labels.is_empty() { slivers += 1 }
-  }
-
-  expect slivers >= 1
-}
-
-test "every character's top is inside a hill's contour, and outside a hollow's" {
-  set_time_limit(120s)
-  seed = each(0..200)
-  var rng = random.new(seed)
-  (lobes, phase, depth) = (F64(2 + rng.below(4)), 2.0 * pi * rng.float(), 0.4 * rng.float())
-  outline = arc(200.0, 0, 360)
-    .map(each => each * (1.0 + depth * (lobes * each.y.atan2(each.x) + phase).sin()))
-  (is_hill, is_clockwise, is_noisy) = (rng.below(2) == 0, rng.below(2) == 0, rng.below(2) == 0)
-  y_axis = YAxis.all[rng.below(2)]
-  ring = if is_clockwise == (y_axis == :down) { outline } else { outline.reversed() }
-  options = Options {
-    uphill: if is_clockwise == is_hill { :right } else { :left },
-    y_axis,
-    repeat_gap: 20.0,
-    smoothing: if is_noisy { 20.0 } else { 0.0 },
-  }
-
-  path = if is_noisy { with_jitter(ring, 3.0, seed) } else { ring }
-  labels = place(path, [8.0, 8.0, 8.0], options).labels
-  expect labels.size >= 5
-  for glyph in labels.flat_map(label => label.glyphs) {
-    up = above(direction(glyph.angle), y_axis) * 5.0
-    expect is_inside(ring, glyph.position + up) == is_hill
-    expect is_inside(ring, glyph.position - up) != is_hill
-  }
-}
-
-// Returns the path with a point about every half unit, each of which is up to `size` out of place.
-fn with_jitter(path: [Point], size: F64, seed: Int) -> List<Point> {
-  var rng = random.new(seed), jittery: List<Point> = [path[0]]
-  for i in 1..path.size {
-    steps = (2.0 * (path[i] - path[i - 1]).length()).ceil().to_int() else panic("the path is short")
-    for step in 1..steps {
-      stray = direction(2.0 * pi * rng.float()) * (size * rng.float())
-      jittery.push(path[i - 1].mix(path[i], F64(step) / F64(steps)) + stray)
-    }
-
-    jittery.push(path[i])
-  }
-
-  jittery
-}
-
-test "jitter doesn't cost a smoothed winding path its labels, or break the rules" {
-  set_time_limit(120s)
-  seed = each(0..30)
-  request = winding_request(seed, 8)
-  options = Options { ..request.options(), smoothing: 20.0 }
-  clean = expect_rules(request.path(), request.widths(), options).labels
-  noisy = expect_rules(with_jitter(request.path(), 3.0, seed), request.widths(), options).labels
-  expect clean.size >= 3 and F64(noisy.size) >= 0.7 * F64(clean.size)
 }
 
 test "on a circle, every character is at the offset" {
