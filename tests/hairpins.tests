@@ -1,13 +1,17 @@
-// Checks that smoothing doesn't cost a hairpin its tip, or any of the leg that leads to it.
+// Checks where a smoothed line that doubles back is cut: it keeps its tips, and has no hole beside
+// a label. Examples come first, and then generated lines.
 
 import math { pi, tau }
 import random { Rng }
 import ../lettering { Label, Layout, NamedLine, Options, Point, Surroundings, place }
+import ../src/label as setting { text_ends }
 import ../src/shapes { direction, is_near, measured, path_of, point }
+import ./checker { cut_as_padding, expect_rules_of }
 import ./collisions { placed }
-import ./labels { only_label, runs_from, ten }
+import ./labels { expect_spans, only_label, runs_from, ten }
 import ./maps { area }
 
+const five: List<F64> = List.filled(5, 8.0)
 const tip = point(300, 0)
 
 fn three_points() -> List<Point> { path_of([(0, 0), (300, 0), (0, 3)]) }
@@ -42,6 +46,98 @@ test "text that's beside a hairpin on a map leaves it its tip" {
   layout = placed([NamedLine { path: three_points(), widths: ten, height: 10.0, options }])[0]
   expect runs_from(only_label(layout), 202.0, 282.0)
   expect layout.pieces[0].points.has(tip)
+}
+
+// The text is 18.1 short of the tip, and the smoothed line turns back 3 beyond it.
+test "all of the other leg is drawn, and none of the padding, however near that comes to the tip" {
+  padding = F64(each(0..=18))
+  path = each(three_points(), many_points())
+  layout = place(each(path, path.reversed()), ten, Options { smoothing: 60.0, padding })
+  expect runs_from(only_label(layout), 201.9, 281.9)
+  piece =
+    layout.pieces.first_where(each => each.points.has(point(0, 0))) else panic("an end is lost")
+  expect path.filter(each => each.y == 0.0).all(each => piece.points.has(each))
+  way_back = piece.points.filter(each => each.y > 0.0)
+  expect not way_back.is_empty() and way_back.all(each => each.x >= 281.8 + padding)
+}
+
+test "text beside a hairpin doesn't stand for the tip that smoothing took off" {
+  hairpin = path_of([(0, 0), (300, 0), (0, 1)])
+  layout = place(hairpin, [8.0], Options { smoothing: 100.0, repeat_gap: 0.0 })
+
+  // The smoothed line turns back at 275.
+  beside = layout.labels.filter(label => label.glyphs[0].position.x < 270.0)
+  expect beside.any(label => label.glyphs[0].position.x > 260.0)
+  expect beside.all(label => label.end < 300.0 or label.start > 300.0)
+}
+
+fn switchback() -> List<Point> { path_of([(0, 0), (280, 40), (140, 60), (430, 90)]) }
+
+// It goes out to x = 300 and back. Its jitter's phases step by these many radians at each point.
+fn track(x_rate: F64, y_rate: F64) -> List<Point> {
+  List.filled_by(301, index => {
+    i = F64(index)
+    jitter = point((x_rate * i).sin(), (y_rate * i).cos()) * 2.0
+    point(300.0 - (2.0 * i - 300.0).abs(), i / 100.0) + jitter
+  })
+}
+
+test "with no padding, a piece begins at its label's end, in both calls" {
+  options = Options { smoothing: 80.0 }
+  layout = place(switchback(), five, options)
+  expect_spans(layout, (337.3, 377.8), [(0, 337.3), (377.8, 715.8)])
+  expect is_near(layout.pieces[1].points[0], point(186.0, 53.4), 0.1)
+  expect placed([NamedLine { path: switchback(), widths: five, height: 10.0, options }]) == [layout]
+}
+
+test "it does so when the points run the other way" {
+  layout = place(switchback().reversed(), five, Options { smoothing: 80.0 })
+  expect_spans(layout, (338.0, 378.5), [(0, 338.0), (378.5, 715.8)])
+}
+
+test "a small padding cuts only that much more" {
+  padding = each(1.0, 3.0)
+  layout = place(switchback(), five, Options { smoothing: 80.0, padding })
+  expect_spans(layout, (337.3, 377.8), [(0, 337.3 - padding), (377.8 + padding, 715.8)])
+}
+
+test "a noisy track is drawn from its text to its turn" {
+  (padding, least_x, most_x) = each((0.0, 263.7, 263.9), (0.5, 264.1, 264.8))
+  layout = place(track(8, 11), ten, Options { smoothing: 60.0, padding })
+  expect runs_from(only_label(layout), 183.8, 263.8)
+  expect least_x <= layout.pieces[1].points[0].x <= most_x
+  if padding == 0.0 { expect layout.pieces[1].start == layout.labels[0].end }
+}
+
+test "a ring's piece reaches both ends of its label" {
+  ring = path_of([(0, 0), (160, 40), (20, 30), (300, 80), (0, 0)])
+  expect_spans(place(ring, five, Options { smoothing: 80.0 }), (218.8, 259.0), [(259.0, 1119.0)])
+}
+
+test "a piece begins at the end of each repeat" {
+  path = path_of([(0, 0), (130, 30), (20, 40), (270, 45), (170, 85)])
+  layout = place(path, five, Options { smoothing: 60.0, repeat_gap: 50.0 })
+  expect layout.labels.size == 5 and layout.labels[1].end.is_near(211.6, 0.1)
+  expect layout.pieces[1..].map(piece => piece.start) == layout.labels.map(label => label.end)
+}
+
+test "a label ends where its text does, whatever the padding" {
+  (padding, tolerance) = each((0.0, 0.5), (6.0, 0.1))
+  layout = place(track(2, 5), ten, Options { smoothing: 60.0, padding })
+  expect runs_from(only_label(layout), 182.4, 262.4)
+  expect measured(track(2, 5)).point_at(layout.labels[0].end).x.is_near(262.4, tolerance)
+  expect layout.pieces[1].points[0].x.is_near(262.4 + padding, tolerance)
+}
+
+// The way to this tip is far from the way that the leg runs beside the text.
+test "on a leg that bends, the line isn't brought back alongside the text" {
+  path = path_of([(230, 40), (70, 90), (50, 0), (230, 100)])
+  layout = place(path, five, Options { smoothing: 100.0, repeat_gap: 20.0, offset: 10.0 })
+  expect layout.labels.size >= 3
+  for label in layout.labels {
+    text = text_ends(label, five).1
+    expect (measured(path).point_at(label.end) - text.position).dot(text.heading) > -8.0
+  }
 }
 
 type Shape = pointed | square | round
@@ -192,19 +288,6 @@ test "on any hairpin, a label ends level with its text, and its padding cuts onl
   expect checked >= 20
 }
 
-// The text is 18.1 short of the tip, and the smoothed line turns back 3 beyond it.
-test "all of the other leg is drawn, and none of the padding, however near that comes to the tip" {
-  padding = F64(each(0..=18))
-  path = each(three_points(), many_points())
-  layout = place(each(path, path.reversed()), ten, Options { smoothing: 60.0, padding })
-  expect runs_from(only_label(layout), 201.9, 281.9)
-  piece =
-    layout.pieces.first_where(each => each.points.has(point(0, 0))) else panic("an end is lost")
-  expect path.filter(each => each.y == 0.0).all(each => piece.points.has(each))
-  way_back = piece.points.filter(each => each.y > 0.0)
-  expect not way_back.is_empty() and way_back.all(each => each.x >= 281.8 + padding)
-}
-
 // Jitter makes the legs look shorter at the tip, so the smoothed line turns less sharply.
 test "a noisy hairpin keeps its tip when its legs are 30 degrees apart" {
   var rng = random.new(each(0..10))
@@ -221,5 +304,29 @@ test "a noisy hairpin keeps its tip when its legs are 30 degrees apart" {
     if reach + 2.0 * F64(padding) < -3.0 {
       expect layout.pieces.any(piece => piece.points.has(path[300]))
     }
+  }
+}
+
+test "a route that doubles back loses none of its line to no padding, and little to a little" {
+  set_time_limit(120s)
+  var rng = random.new(each(0..500))
+  corners = List.filled_by(
+    3 + rng.below(5),
+    i => point(450.0 * rng.float(), 20.0 * F64(i) + 40.0 * rng.float()),
+  )
+
+  path = if rng.below(3) == 0 { corners + [corners[0]] } else { corners }
+  widths = List.filled(1 + rng.below(10), 8.0)
+  options = Options {
+    smoothing: 10.0 + 90.0 * rng.float(),
+    offset: [0.0, 10.0, -10.0][rng.below(3)],
+    repeat_gap: if rng.below(2) == 0 { none } else { 100.0 * rng.float() },
+    padding: each(0.0, 1e-6),
+  }
+
+  line = NamedLine { path, widths, height: 10.0, options }
+  for layout in [place(path, widths, options), placed([line])[0]] {
+    expect_rules_of(layout, path, widths, options)
+    expect cut_as_padding(layout) < 0.01
   }
 }

@@ -28,3 +28,12 @@ pub fn is_level(label: Label) -> Bool { label.glyphs.all(glyph => glyph.angle ==
 pub fn is_level_at(label: Label, y: F64) -> Bool {
   is_level(label) and label.glyphs.all(glyph => glyph.position.y.is_near(y, 1e-9))
 }
+
+// Expects one label. Each pair is a `start` and an `end` along the path.
+pub fn expect_spans(layout: Layout, label: (F64, F64), pieces: [(F64, F64)]) {
+  expect layout.labels.size == 1 and layout.pieces.size == pieces.size
+  expect layout.labels[0].start.is_near(label.0, 0.1) and layout.labels[0].end.is_near(label.1, 0.1)
+  for i, piece in layout.pieces {
+    expect piece.start.is_near(pieces[i].0, 0.1) and piece.end.is_near(pieces[i].1, 0.1)
+  }
+}

@@ -161,16 +161,6 @@ test "the limit on repeats goes by the smoothed line" {
   }) fails :too_many_repeats
 }
 
-test "text beside a hairpin doesn't stand for the tip that smoothing took off" {
-  hairpin = path_of([(0, 0), (300, 0), (0, 1)])
-  layout = place(hairpin, [8.0], Options { smoothing: 100.0, repeat_gap: 0.0 })
-
-  // The smoothed line turns back at 275.
-  beside = layout.labels.filter(label => label.glyphs[0].position.x < 270.0)
-  expect beside.any(label => label.glyphs[0].position.x > 260.0)
-  expect beside.all(label => label.end < 300.0 or label.start > 300.0)
-}
-
 test "jitter doesn't cost a smoothed winding path its labels, or break the rules" {
   set_time_limit(120s)
   seed = each(0..30)
