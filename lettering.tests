@@ -1,6 +1,6 @@
 import math { pi }
 import ./src/shapes { arc, direction, is_near, path_of, point }
-import ./tests/labels { only_label, ten }
+import ./tests/labels { expect_spans, only_label, ten }
 
 fn letters(count: Size) -> List<F64> { List.filled(count, 10.0) }
 
@@ -317,6 +317,12 @@ test "a ring's piece runs through the seam" {
   layout = place(path_of([(0, 0), (50, 50), (-50, 50), (0, 0)]), letters(8))
   expect layout.pieces.size == 1 and layout.pieces[0].points.size == 5
   expect layout.pieces[0].points[1..4] == path_of([(-50, 50), (0, 0), (50, 50)])
+}
+
+test "padding can run through a ring's seam, or take all of the ring" {
+  ring = path_of([(0, 0), (200, 0), (100, 30), (0, 0)])
+  expect_spans(place(ring, ten, Options { padding: 70.0 }), (60, 140), [(210, 398.8)])
+  expect_spans(place(ring, ten, Options { padding: 200.0 }), (60, 140), [])
 }
 
 test "on a circle, the label goes where it's level" {

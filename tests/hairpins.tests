@@ -41,6 +41,17 @@ test "padding that stops short of the tip doesn't go around it" {
   expect piece.points[piece.points.size - 1].x >= 292.0
 }
 
+test "padding goes along the leg until it passes the tip, and then along the smoothed line" {
+  short = place(three_points(), ten, Options { smoothing: 60.0, padding: 17.0 })
+  expect_spans(short, (318.1, 398.1), [(0, 301.1), (415.1, 600)])
+
+  options = Options { smoothing: 60.0, padding: 25.0 }
+  expect_spans(place(three_points(), ten, options), (318.1, 398.1), [(0, 261.9), (423.1, 600)])
+
+  backward = place(three_points().reversed(), ten, options)
+  expect_spans(backward, (201.9, 281.9), [(0, 176.9), (338.1, 600)])
+}
+
 test "text that's beside a hairpin on a map leaves it its tip" {
   options = Options { smoothing: 60.0, padding: 3.0, offset: -10.0 }
   layout = placed([NamedLine { path: three_points(), widths: ten, height: 10.0, options }])[0]

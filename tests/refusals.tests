@@ -52,6 +52,21 @@ test "a rectangle that's inside out or out of range is refused" {
   expect place_all([level(0.0)], Surroundings { keep_out }) fails :bad_keep_out(1)
 }
 
+test "the surroundings are checked first, then a line's height, and then the rest of it" {
+  inside_out = area(9, 0, 0, 9)
+  var line = NamedLine { ..level(0.0), height: 0.0, options: Options { padding: -1.0 } }
+  var surroundings = Surroundings { clearance: -1.0, frame: inside_out, keep_out: [inside_out] }
+  expect place_all([line], surroundings) fails :bad_clearance
+  surroundings.clearance = 0.0
+  expect place_all([line], surroundings) fails :bad_frame
+  surroundings.frame = area(0, 0, 9, 9)
+  expect place_all([line], surroundings) fails :bad_keep_out(0)
+  surroundings.keep_out = [area(0, 0, 9, 9)]
+  expect place_all([line], surroundings) fails :bad_height(0)
+  line.height = 10.0
+  expect place_all([line], surroundings) fails :bad_line(0, :bad_padding)
+}
+
 test "a refusal's text says which line and which value" {
   expect "{MapProblem.bad_line(2, :bad_padding)}" == "line 2: padding must be from 0 to 1e100"
   expect "{MapProblem.bad_height(2)}".starts_with("line 2: height must be")

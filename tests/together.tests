@@ -34,6 +34,21 @@ test "a label moves aside for a line that crosses it" {
   expect is_whole(layouts[1], crossing)
 }
 
+test "a line of one point gets no label or pieces, but is still an obstacle" {
+  layouts = placed([named([(0, 0), (400, 0)]), named([(190, 3)])])
+  expect 190.0 - touch <= only_label(layouts[0]).start <= 192.51
+  expect layouts[1].labels == [] and layouts[1].pieces == [] and layouts[1].length == 0.0
+}
+
+test "a line whose text has no width is left whole, and is still an obstacle" {
+  options = Options { smoothing: 30.0, repeat_gap: 0.0, uphill: :left }
+  blank = NamedLine { ..named([(190, -50), (190, 50)], options), widths: [0.0, 0.0] }
+  layouts = placed([named([(0, 0), (400, 0)]), blank])
+  expect 190.0 - touch <= only_label(layouts[0]).start <= 192.51
+  expect is_whole(layouts[1], blank)
+  expect layouts[1].pieces[0].start == 0.0 and layouts[1].pieces[0].end == 100.0
+}
+
 test "a blocked label goes as near to the middle as it can, on whichever side that is" {
   line = each(named([(0, 0), (10_000, 0)]), named([(10_000, 0), (0, 0)]))
   layout = placed([line], Surroundings { keep_out: [area(2000, -9, 7000, 9)] })[0]

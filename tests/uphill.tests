@@ -6,7 +6,7 @@ import ../lettering { Layout, NamedLine, Options, Point, Side, Surroundings, YAx
 import ../src/shapes { arc, direction, is_near, path_of, point }
 import ./collisions { placed }
 import ./geometry { above, is_inside }
-import ./labels { is_level_at, only_label, ten }
+import ./labels { expect_spans, is_level_at, only_label, ten }
 import ./maps { area, named }
 import ./requests { Length, Request, faces_downhill, winding_request, with_jitter }
 
@@ -107,6 +107,20 @@ test "a straight line that can't face uphill gets one upright label, and no repe
   plain = Options { y_axis: each(YAxis.all), offset: each(0.0, 10.0) }
   layout = laid_out(path, Options { ..plain, uphill, repeat_gap: each(none, 100.0) })
   expect layout.labels.size == 1 and layout == laid_out(path, plain)
+}
+
+test "a label that can't face uphill still has its offset and its padding, with smoothing" {
+  options = Options {
+    uphill: :right,
+    offset: 10.0,
+    repeat_gap: 50.0,
+    smoothing: 30.0,
+    padding: 3.0,
+  }
+
+  layout = laid_out(path_of([(0, 0), (400, 0)]), options)
+  expect_spans(layout, (160, 240), [(0, 157), (243, 400)])
+  expect is_level_at(layout.labels[0], -10) and not layout.labels[0].is_reversed
 }
 
 test "a vertical label reads upward, whichever side is uphill" {
