@@ -4,13 +4,14 @@ pub module
 
 import ./src/collision
 import ./src/contender { Contender }
-import ./src/course { Course, is_within }
+import ./src/course { Course }
 import ./src/cutting
 import ./src/label
 import ./src/line { Line }
 import ./src/obstacles { Obstacles }
 import ./src/options as input
 import ./src/reading
+import ./src/room { is_within }
 import ./src/search { Rails, Stretch }
 import ./src/spacing
 

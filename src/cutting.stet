@@ -3,6 +3,7 @@
 import ./course { Course }
 import ./label { Label }
 import ./line { Line, Point }
+import ./room
 
 pub data Piece {
   points: List<Point>,  // At least two, in the path's order.
@@ -58,8 +59,8 @@ pub fn cut(course: Course, labels: [Label], padding: F64) -> List<Piece> {
   claim fill_gaps(
     result,
     labels,
-    start => course.padded_start(start, padding),
-    end => course.padded_end(end, padding),
+    start => room.padded(course, :start, start, padding),
+    end => room.padded(course, :end, end, padding),
     course.path.length(),
     course.path.is_ring,
   )
@@ -71,7 +72,7 @@ pub fn cut(course: Course, labels: [Label], padding: F64) -> List<Piece> {
   prove every label in labels { first.start - padding <= label.start - padding }
   prove every label in labels { label.end <= labels[labels.size - 1].end }
   prove every label in labels { label.end + padding <= labels[labels.size - 1].end + padding }
-  first_cut = course.padded_start(first.start, padding)
+  first_cut = room.padded(course, :start, first.start, padding)
   var pieces = List<Piece>()
   if not line.is_ring { add_piece(edit pieces, line, 0.0, first_cut) }
   for i in 1..labels.size {
@@ -80,20 +81,20 @@ pub fn cut(course: Course, labels: [Label], padding: F64) -> List<Piece> {
     invariant every k in 1..i {
       has_piece(
         pieces,
-        course.padded_end(labels[k - 1].end, padding),
-        course.padded_start(labels[k].start, padding),
+        room.padded(course, :end, labels[k - 1].end, padding),
+        room.padded(course, :start, labels[k].start, padding),
         line.length(),
       )
     }
 
-    from = course.padded_end(labels[i - 1].end, padding)
-    add_piece(edit pieces, line, from, course.padded_start(labels[i].start, padding))
+    from = room.padded(course, :end, labels[i - 1].end, padding)
+    add_piece(edit pieces, line, from, room.padded(course, :start, labels[i].start, padding))
   }
 
   // A ring's last piece runs on through the seam, so that it's drawn without a break.
-  start = course.padded_end(labels[labels.size - 1].end, padding)
+  start = room.padded(course, :end, labels[labels.size - 1].end, padding)
   end = if line.is_ring {
-    course.padded_start(line.length() + first.start, padding)
+    room.padded(course, :start, line.length() + first.start, padding)
   } else {
     line.length()
   }

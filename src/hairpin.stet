@@ -1,14 +1,15 @@
 // Finds where a path turns back. Smoothing takes the tip off there, so a place on the smoothed line
 // can be level with both legs, and a short way along it can be all the way around the tip.
 
-import ./line { Line, Point }
+import ./line { End, Line, Point }
 import ./smoothing { Smoothed }
+
+// It's a hairpin if the smoothed line has two arms, as long as its own reach, that are within about
+// 75 degrees of each other. Jitter doesn't turn it that far. This is that angle's cosine.
+const widest_arms = 0.25
 
 // A tip can be blunt, so it's taken to be this much of all that smoothing took off.
 const tip_share = 0.25
-
-// A cut that's out by less than this much of a character is left where it is.
-const slack_share = 0.01
 
 // A hairpin's tip, as it's seen from one of its legs.
 pub data Tip {
@@ -20,22 +21,11 @@ pub data Tip {
   heading: Point,   // The way to it along the leg.
 }
 
-// A cut in the path that's near a tip or beyond it, where going by the smoothed line can put it
-// much too far from its label.
-pub type CutNearTip {
-  pub readonly along: F64,
-  pub readonly tip: Tip,
-  pub readonly loses_tip: Bool,
-  slack: F64,
-}
-
 // Both lists are in their order along the path. A ring's tips are given for each lap that the room
 // for a label can reach.
-pub type Hairpins { from_before: List<Tip> = [], from_after: List<Tip> = [], slack: F64 }
+pub type Hairpins { from_before: List<Tip> = [], from_after: List<Tip> = [] }
 
-// It's a hairpin if the smoothed line has two arms, as long as its own reach, that are within 75
-// degrees of each other. Jitter doesn't turn it that far.
-pub fn Hairpins.new(path: Line, smoothed: Smoothed, character_width: F64) -> Hairpins {
+pub fn Hairpins.new(path: Line, smoothed: Smoothed) -> Hairpins {
   line = smoothed.line
 
   // Over more of a ring than this, even a circle would seem to turn back.
@@ -46,10 +36,10 @@ pub fn Hairpins.new(path: Line, smoothed: Smoothed, character_width: F64) -> Hai
     back.dot(ahead)
   })
 
-  var hairpins = Hairpins { slack: slack_share * character_width }
+  var hairpins = Hairpins {}
   count = sharpness.size - 1
   for i in 0..count {
-    if sharpness[i] <= 0.25 * reach * reach { continue }
+    if sharpness[i] <= widest_arms * reach * reach { continue }
     (before, after) = (sharpness[(i + count - 1) % count], sharpness[(i + 1) % count])
     if before < sharpness[i] and after <= sharpness[i] { hairpins.add(i, path, smoothed, reach) }
   }
@@ -58,7 +48,6 @@ pub fn Hairpins.new(path: Line, smoothed: Smoothed, character_width: F64) -> Hai
   Hairpins {
     from_before: in_every_lap(hairpins.from_before, path, line),
     from_after: in_every_lap(hairpins.from_after, path, line),
-    slack: hairpins.slack,
   }
 }
 
@@ -125,35 +114,19 @@ fn in_every_lap(tips: [Tip], path: Line, line: Line) -> List<Tip> {
 
 pub fn Hairpins.is_empty(self) -> Bool { @from_before.is_empty() }
 
-// Looks at the last tip before a place on the smoothed line. Returns none unless cutting the path
-// from `start` to `end` would come near that tip, or lose it.
-pub fn Hairpins.near_start(self, reading: F64, start: F64, end: F64) -> CutNearTip? {
-  tip = try @from_after.get(@from_after.partition_point(each => each.turn <= reading) - 1)
-  if not (start <= tip.foot and tip.along < end) { return none }
-  CutNearTip { along: start, tip, loses_tip: start <= tip.edge, slack: @slack }
-}
-
-// The same for the first tip after it.
-pub fn Hairpins.near_end(self, reading: F64, start: F64, end: F64) -> CutNearTip? {
-  tip = try @from_before.get(@from_before.partition_point(each => each.turn < reading))
-  if not (start < tip.along and tip.foot <= end) { return none }
-  CutNearTip { along: end, tip, loses_tip: tip.edge <= end, slack: @slack }
-}
-
-// Brings the cut back toward `until`, to where the leg is `depth` short of the tip. Returns none if
-// it keeps the tip, and doesn't go past there.
-pub fn CutNearTip.brought_back(self, depth: F64, path: Line, until: F64) -> F64? {
-  if @loses_tip { return @tip.descend(depth, path, until) }
-  if depth - @tip.depth_of(path.point_at(@along)) <= @slack { return none }
-  level = @tip.descend(depth, path, until)
-  if (level - until).abs() < (@along - until).abs() { level } else { none }
+// Returns the first tip that's outward from an end of a label, at this place on the smoothed line.
+pub fn Hairpins.tip_beyond(self, which: End, reading: F64) -> Tip? {
+  match which {
+    :start => @from_after.get(@from_after.partition_point(tip => tip.turn <= reading) - 1)
+    :end => @from_before.get(@from_before.partition_point(tip => tip.turn < reading))
+  }
 }
 
 // How far a point on the leg is short of the tip.
 pub fn Tip.depth_of(self, point: Point) -> F64 { (@position - point).dot(@heading) }
 
 // Follows the leg from the tip, and returns where it's first come back by `depth`, or else `until`.
-fn Tip.descend(self, depth: F64, path: Line, until: F64) -> F64 {
+pub fn Tip.descend(self, depth: F64, path: Line, until: F64) -> F64 {
   var points = path.between(min(@along, until), max(@along, until))
   if until < @along { points.reverse() }
   depths = points.map(point => @depth_of(point))

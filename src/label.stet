@@ -1,6 +1,6 @@
 // Sets one copy of the text on a rail.
 
-import ./line { Point }
+import ./line { End, Point }
 import ./options { Options }
 import ./rail { Rail, Station }
 import ./reading { Glyph, thin }
@@ -73,7 +73,7 @@ pub fn set(rail: Rail, along: F64, widths: [F64], options: Options) -> Label? {
   // On a ring, the text could otherwise run over its own beginning.
   if spot.station.along - first.station.along > rail.line.length() { return none }
 
-  (start, end) = rail.line.on_path(first.station.along, spot.station.along)
+  (start, end) = rail.line.unreversed(first.station.along, spot.station.along)
   span = spot.station.position - first.station.position
   straightness = span.length() / (spot.station.traveled - first.station.traveled)
   Label { glyphs, start, end, is_reversed: rail.line.is_reversed, straightness }
@@ -107,15 +107,11 @@ pub fn TextEnd.is_better_met(self, at: Point, than_at: Point) -> Bool {
   miss.length() < other.length() or miss.dot(@heading).abs() < other.dot(@heading).abs()
 }
 
-// Returns the end that's at the label's `start`, and then the other.
-pub fn text_ends(label: Label, widths: [F64]) -> (TextEnd, TextEnd) {
-  last = widths.size - 1
-  left = side_of(label.glyphs[0], widths[0], -1.0)
-  right = side_of(label.glyphs[last], widths[last], 1.0)
-  if label.is_reversed { (right, left) } else { (left, right) }
-}
-
-fn side_of(glyph: Glyph, width: F64, sign: F64) -> TextEnd {
+// Returns the end of the text that's at the label's `start` or `end`.
+pub fn end_of_text(label: Label, widths: [F64], which: End) -> TextEnd {
+  is_read_first = (which == :start) != label.is_reversed
+  (i, sign) = if is_read_first { (0, -1.0) } else { (widths.size - 1, 1.0) }
+  glyph = label.glyphs[i]
   heading = Point { x: glyph.angle.cos(), y: glyph.angle.sin() } * sign
-  TextEnd { position: glyph.position + heading * (width / 2.0), heading }
+  TextEnd { position: glyph.position + heading * (widths[i] / 2.0), heading }
 }

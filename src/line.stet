@@ -15,6 +15,30 @@ const least_corner = 1e-7
 // A part of a line, between two distances along it.
 pub data Span { start: F64, end: F64 }
 
+// One end of a span or a label. Outward from its start is back along the line.
+pub type End = start | end
+
+pub fn Span.at(self, which: End) -> F64 {
+  if which == :start { @start } else { @end }
+}
+
+pub fn End.opposite(self) -> End {
+  if self == :start { :end } else { :start }
+}
+
+pub fn End.outward(self, from: F64, distance: F64) -> F64 {
+  if self == :start { from - distance } else { from + distance }
+}
+
+pub fn End.outermost(self, a: F64, b: F64) -> F64 {
+  if self == :start { min(a, b) } else { max(a, b) }
+}
+
+// Whether a distance is at least as far outward as a mark.
+pub fn End.reaches(self, along: F64, mark: F64) -> Bool {
+  if self == :start { along <= mark } else { mark <= along }
+}
+
 // `distances[i]` is how far along the line `points[i]` is. On a ring, a distance that's negative
 // or more than the length carries on around it.
 pub type Line {
@@ -58,7 +82,7 @@ pub fn Line.reversed(self) -> Line {
 
 // Converts a stretch of this line to distances along the caller's path. One that crosses a ring's
 // seam ends beyond the ring's length.
-pub fn Line.on_path(self, start: F64, end: F64) -> (F64, F64) {
+pub fn Line.unreversed(self, start: F64, end: F64) -> (F64, F64) {
   if not @is_reversed { return (start, end) }
   origin = if @is_ring and end > @length() { 2.0 * @length() } else { @length() }
   (origin - end, origin - start)

@@ -7,6 +7,7 @@ import ./course { Course }
 import ./label { Label }
 import ./line { Point, Span }
 import ./options { NamedLine, Surroundings }
+import ./room
 
 // No label can reach this far, as no coordinate, offset, width or height is over 1e100.
 const far_away = 1e150
@@ -42,8 +43,8 @@ fn own_spans(label: Label, line: NamedLine, course: Course) -> [Span; 2] {
   }
 
   padding = line.options.padding + line.height
-  before = course.padded_start(label.start, padding)
-  after = course.padded_end(label.end, padding)
+  before = room.padded(course, :start, label.start, padding)
+  after = room.padded(course, :end, label.end, padding)
   if not course.path.is_ring {
     return [Span { start: 0.0, end: before }, Span { start: after, end: length }]
   }

@@ -95,7 +95,7 @@ test "with smoothing, what's let off is measured along the smoothed line" {
   options = Options { smoothing: 30.0, padding: 5.0 }
   line = NamedLine { path: dense_series(1.0), widths: [20.0], height: 10.0, options }
   course = Course.new(measured(line.path), 30.0, 20.0)
-  (start, end) = course.on_path(400.0, 420.0) else panic("it's an open line")
+  Span { start, end } = course.stands_for(400.0, 420.0) else panic("it's an open line")
   obstacles = Obstacles.new([line], Surroundings {})
   for (x, is_clear) in [(394.0, false), (396.0, true), (424.0, true), (426.0, false)] {
     glyphs: List<Glyph> = [Glyph { position: point(x, 0), angle: 0.0 }]

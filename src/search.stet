@@ -1,11 +1,12 @@
 // Finds the stretches of a line that can take a label, and scores them.
 
 import math { pi }
-import ./course { Course, is_within }
+import ./course { Course }
 import ./label { Label }
-import ./line { Line }
+import ./line { Line, Span }
 import ./options { Options, Side }
 import ./rail { Rail }
+import ./room { is_within }
 
 // How many starting places are tried in each label's width of line.
 pub const tries_per_label = 32.0
@@ -149,7 +150,7 @@ pub fn stretch_at(
 
   trial = try label.set(rail, along, widths, options)
   cost = cost_of(trial, rail.line, rail.character_width)
-  (start, end) = try on_path(trial, course, widths, options.padding)
+  Span { start, end } = try span_of(trial, course, widths, options.padding)
   Stretch { start, end, is_reversed: trial.is_reversed, along, cost }
 }
 
@@ -166,18 +167,19 @@ pub fn label_on(
   claim result.keeps_rules(widths, rail.character_width, options)
 
   again = label.set(rail, stretch.along, widths, options) else panic("it fit when it was tried")
-  (from, to) = on_path(again, course, widths, options.padding) else panic("it was on the path then")
-  if from != stretch.start or to != stretch.end { panic("it's set as it was tried") }
-  (start, end) = course.short_of_tips(from, to, again, widths, options.padding)
+  span = span_of(again, course, widths, options.padding) else panic("it was on the path then")
+  if span.start != stretch.start or span.end != stretch.end { panic("it's set as it was tried") }
+  Span { start, end } = room.covered(course, span, again, widths, options.padding)
   Label { ..again, start, end }
 }
 
-// On a ring, it's the label that has to start in the first lap, so the stretch can start before it.
-fn on_path(trial: Label, course: Course, widths: [F64], padding: F64) -> (F64, F64)? {
-  (start, end) = try course.on_path(trial.start, trial.end)
-  if end < course.lap() { return (start, end) }
-  lap = course.path.lap_start(course.short_of_tips(start, end, trial, widths, padding).0)
-  (start - lap, end - lap)
+// Returns a stretch's part of the path. On a ring, it's the label that has to start in the first
+// lap, so the stretch can start before it.
+fn span_of(trial: Label, course: Course, widths: [F64], padding: F64) -> Span? {
+  span = try course.stands_for(trial.start, trial.end)
+  if span.end < course.lap() { return span }
+  lap = course.path.lap_start(room.covered(course, span, trial, widths, padding).start)
+  Span { start: span.start - lap, end: span.end - lap }
 }
 
 fn cost_of(trial: Label, line: Line, character_width: F64) -> F64 {

@@ -3,6 +3,7 @@
 import ../lettering { Label, Layout, NamedLine, Point, Surroundings, place_all }
 import ../src/course { Course }
 import ../src/polygons { box_corners, distance_between, rectangle_corners }
+import ../src/room
 import ../src/shapes { measured }
 
 // Rounding may decide an exact touch, so boxes are shrunk by this much, or grown by it.
@@ -70,8 +71,8 @@ fn own_path_that_counts(label: Label, line: NamedLine) -> List<List<Point>> {
   // What's let off is measured as padding is, which tests/noisy.tests checks with smoothing.
   average = line.widths.sum() / F64(line.widths.size)
   course = Course.new(measured(line.path), line.options.smoothing, average)
-  start = course.padded_start(label.start, line.options.padding + line.height)
-  end = course.padded_end(label.end, line.options.padding + line.height)
+  start = room.padded(course, :start, label.start, line.options.padding + line.height)
+  end = room.padded(course, :end, label.end, line.options.padding + line.height)
   laps: List<F64> = if line.options.offset.abs() > line.height / 2.0 {
     []
   } else if course.path.is_ring {

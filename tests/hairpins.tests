@@ -4,7 +4,7 @@
 import math { pi, tau }
 import random { Rng }
 import ../lettering { Label, Layout, NamedLine, Options, Point, Surroundings, place }
-import ../src/label as setting { text_ends }
+import ../src/label as setting { end_of_text }
 import ../src/shapes { direction, is_near, measured, path_of, point }
 import ./checker { cut_as_padding, expect_rules_of }
 import ./collisions { placed }
@@ -146,7 +146,7 @@ test "on a leg that bends, the line isn't brought back alongside the text" {
   layout = place(path, five, Options { smoothing: 100.0, repeat_gap: 20.0, offset: 10.0 })
   expect layout.labels.size >= 3
   for label in layout.labels {
-    text = text_ends(label, five).1
+    text = end_of_text(label, five, :end)
     expect (measured(path).point_at(label.end) - text.position).dot(text.heading) > -8.0
   }
 }
