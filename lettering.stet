@@ -12,7 +12,7 @@ import ./src/obstacles { Obstacles }
 import ./src/options as input
 import ./src/reading
 import ./src/room { is_within }
-import ./src/search { Rails, Stretch }
+import ./src/search { Search, Stretch, none_face_downhill }
 import ./src/spacing
 
 pub type Point = line.Point
@@ -67,7 +67,7 @@ pub fn place(path: [Point], widths: [F64], options: Options = Options {}) -> Lay
 
   // Its characters are in order, and neither crowd nor spread.
   claim if succeeds {
-    average = widths.sum() / F64(widths.size)
+    average = reading.average_of(widths)
     every placed in result.labels {
       reading.are_in_order(placed.glyphs, widths, average)
         and reading.are_end_to_end(placed.glyphs, widths, average)
@@ -146,7 +146,7 @@ pub fn place_all(lines: [NamedLine], surroundings: Surroundings = Surroundings {
     invariant every each in waiting {
       0 <= each.index < i
         and not each.first.faces_downhill(lines[each.index].options)
-        and search.none_face_downhill(each.stretches, lines[each.index].options)
+        and none_face_downhill(each.stretches, lines[each.index].options)
     }
 
     course = courses[i] else {
@@ -160,7 +160,7 @@ pub fn place_all(lines: [NamedLine], surroundings: Surroundings = Surroundings {
     }
 
     contender = Contender.new(i, line, course)
-    stretches = contender.find_stretches()
+    stretches = contender.search.find_stretches(:as_asked, keeps_all: true)
     first = contender.take_first(stretches, edit obstacles)
     layouts.push(lay_out(contender, if first is some(stretch) { [stretch] } else { [] }))
     if first is some(stretch) and contender.repeats(stretch) {
@@ -208,7 +208,7 @@ spec fn Layout.keeps_rules(self, line: NamedLine) -> Bool {
 
 spec fn are_readable(labels: [Label], widths: [F64], options: Options) -> Bool {
   every placed in labels {
-    placed.keeps_rules(widths, widths.sum() / F64(widths.size), options)
+    placed.keeps_rules(widths, reading.average_of(widths), options)
   }
 }
 
@@ -268,15 +268,16 @@ fn checked_course(line: NamedLine) -> Course? fails Problem {
 }
 
 fn lay_out(contender: Contender, chosen: [Stretch]) -> Layout {
-  proved require is_planned_for(contender.course, contender.line)
-  proved require contender.rails.are_for(contender.line.widths)
-  proved require are_chosen(chosen, contender.line.options, contender.course.lap())
+  proved require is_planned_for(contender.search.course, contender.line)
+  proved require identical(contender.search.widths, contender.line.widths[..])
+  proved require identical(contender.search.options, contender.line.options)
+  proved require are_chosen(chosen, contender.line.options, contender.search.course.lap())
 
   claim result.keeps_rules(contender.line)
 
   line = contender.line
-  labels = labels_on(chosen, contender.course, contender.rails, line.widths, line.options)
-  layout_of(line, contender.course, labels)
+  labels = labels_on(chosen, contender.search)
+  layout_of(line, contender.search.course, labels)
 }
 
 fn layout_of(line: NamedLine, course: Course, take labels: List<Label>) -> Layout {
@@ -305,7 +306,7 @@ fn layout_with_no_length(line: NamedLine) -> Layout {
 spec fn are_chosen(stretches: [Stretch], options: Options, lap: F64) -> Bool {
   gap = options.repeat_gap else return stretches.size <= 1
   spacing.are_spaced(stretches, gap, lap)
-    and (stretches.size <= 1 or search.none_face_downhill(stretches, options))
+    and (stretches.size <= 1 or none_face_downhill(stretches, options))
 }
 
 spec fn has_too_many_repeats(length: F64, widths: [F64], repeat_gap: F64?) -> Bool {
@@ -326,10 +327,9 @@ spec fn are_apart(labels: [Label], repeat_gap: F64?, is_ring: Bool, length: F64)
 // Returns the line for the text to follow. Text with no width gets no label, so it's never too
 // small, and needs no smoothing.
 fn plan_course(take measured: Line, widths: [F64], options: Options) -> Course {
-  width = widths.sum()
-  if width <= 0.0 { return Course.unsmoothed(measured) }
+  if widths.sum() <= 0.0 { return Course.unsmoothed(measured) }
 
-  character_width = width / F64(widths.size)
+  character_width = label.average_width(widths)
   input.check_precision(character_width, max(measured.extent(), options.offset.abs()))
   Course.new(measured, options.smoothing, character_width)
 }
@@ -346,23 +346,21 @@ fn place_labels(course: Course, widths: [F64], options: Options) -> List<Label> 
     are_apart(result, options.repeat_gap, course.path.is_ring, course.path.length())
   }
 
-  claim if succeeds {
-    every placed in result {
-      placed.keeps_rules(widths, widths.sum() / F64(widths.size), options)
-    }
-  }
-
+  claim if succeeds { are_readable(result, widths, options) }
   claim if succeeds { face_uphill_or_alone(result, options.uphill) }
 
   width = widths.sum()
   if width <= 0.0 { return [] }
 
   input.check_repeats(course.line().length(), width, options.repeat_gap)
-  rails = Rails.new(course, widths, options)
-  repeats = options.repeat_gap is not none
-  stretches = rails.find_stretches(course, widths, options, keeps_all: repeats)
-  chosen = if stretches.is_empty() {
-    fall_back(course, rails, widths, options)
+  search = Search.new(course, widths, options)
+  stretches = search.find_stretches(:as_asked, keeps_all: options.repeat_gap is not none)
+  chosen: List<Stretch> = if stretches.is_empty() {
+    only = search.fall_back(aim => {
+      search.find_stretches(aim, keeps_all: false).min_by(stretch => stretch.cost)
+    })
+
+    if only is some(stretch) { [stretch] } else { [] }
   } else {
     spacing.choose(
       stretches,
@@ -372,47 +370,26 @@ fn place_labels(course: Course, widths: [F64], options: Options) -> List<Label> 
     )
   }
 
-  labels_on(chosen, course, rails, widths, options)
+  labels_on(chosen, search)
 }
 
-// A line that can't face uphill still gets one label.
-fn fall_back(course: Course, rails: Rails, widths: [F64], options: Options) -> List<Stretch> {
-  claim result.size <= 1
+fn labels_on(chosen: [Stretch], search: Search) -> List<Label> {
+  spec path = search.course.path
 
-  for fallback in search.fallbacks(options) {
-    stretches = rails.find_stretches(course, widths, fallback, keeps_all: false)
-    if stretches.min_by(stretch => stretch.cost) is some(best) { return [best] }
-  }
-
-  []
-}
-
-fn labels_on(
-  chosen: [Stretch],
-  course: Course,
-  rails: Rails,
-  widths: [F64],
-  options: Options,
-) -> List<Label> {
-  proved require rails.are_for(widths)
-  proved require are_chosen(chosen, options, course.lap())
+  proved require are_chosen(chosen, search.options, search.course.lap())
 
   claim every placed in result { placed.start <= placed.end }
-  claim face_uphill_or_alone(result, options.uphill)
-  claim are_apart(result, options.repeat_gap, course.path.is_ring, course.path.length())
-  claim every placed in result {
-    placed.keeps_rules(widths, widths.sum() / F64(widths.size), options)
-  }
+  claim face_uphill_or_alone(result, search.options.uphill)
+  claim are_apart(result, search.options.repeat_gap, path.is_ring, path.length())
+  claim are_readable(result, search.widths, search.options)
 
   var labels = List<Label>()
-  for stretch in chosen {
-    labels.push(search.label_on(stretch, course, rails.under(stretch), widths, options))
-  }
+  for stretch in chosen { labels.push(search.label_on(stretch)) }
 
   // The labels are at least as far apart as their stretches, which is slow to prove amid all the
   // rest.
-  proof if options.repeat_gap is some(gap) {
-    spacing_carries_over(chosen, labels, gap, course.lap())
+  proof if search.options.repeat_gap is some(gap) {
+    spacing_carries_over(chosen, labels, gap, search.course.lap())
   }
 
   labels

@@ -3,68 +3,52 @@
 import ./course { Course }
 import ./obstacles { Footprint, Obstacles }
 import ./openings { Attempt }
-import ./options { NamedLine, Options }
+import ./options { NamedLine }
 import ./rail { Rail }
-import ./search { Rails, Stretch }
+import ./search { Aim, Search, Stretch, all_read, none_face_downhill }
 import ./spacing
 
 // `index` is the line's place in the caller's list.
-pub data Contender { index: Int, line: read NamedLine, course: read Course, rails: Rails }
+pub data Contender { index: Int, line: read NamedLine, search: Search }
 
 // The line's text must have some width.
 pub fn Contender.new(index: Int, line: NamedLine, course: Course) -> Contender {
-  Contender { index, line, course, rails: Rails.new(course, line.widths, line.options) }
+  Contender { index, line, search: Search.new(course, line.widths, line.options) }
 }
 
-// Returns every stretch that `place` would choose from, leaving out those that face downhill.
-pub fn Contender.find_stretches(self) -> List<Stretch> {
-  @rails.find_stretches(@course, @line.widths, @line.options, keeps_all: true)
-}
-
-// Takes the room for a label on the best stretch that's clear, if there is one.
+// Takes the room for a label on the best stretch that's clear, if there is one. `stretches` are all
+// of those that the line asked for.
 pub fn Contender.take_first(self, stretches: [Stretch], edit obstacles: Obstacles) -> Stretch? {
-  first = @best_clear(stretches, @line.options, obstacles) else try @fall_back(obstacles)
+  first = @best_clear(stretches, :as_asked, obstacles) else try @search.fall_back(aim => {
+    @best_clear(@search.find_stretches(aim, keeps_all: true), aim, obstacles)
+  })
+
   obstacles.add_label(@footprint_on(first))
   first
 }
 
-// A line that can't face uphill still gets one label.
-fn Contender.fall_back(self, obstacles: Obstacles) -> Stretch? {
-  for fallback in search.fallbacks(@line.options) {
-    stretches = @rails.find_stretches(@course, @line.widths, fallback, keeps_all: true)
-    if @best_clear(stretches, fallback, obstacles) is some(best) { return best }
-  }
-
-  none
-}
-
-// `options` are those that the stretches were found with.
-fn Contender.best_clear(
-  self,
-  stretches: [Stretch],
-  options: Options,
-  obstacles: Obstacles,
-) -> Stretch? {
+// `aim` is what the stretches were found with.
+fn Contender.best_clear(self, stretches: [Stretch], aim: Aim, obstacles: Obstacles) -> Stretch? {
   // If it's clear, the stretch that the line gets alone is the answer, even if an opening is
   // better.
-  alone = try stretches.min_by(stretch => @rank_of(stretch, options))
+  alone = try stretches.min_by(stretch => @rank_of(stretch, aim))
   if @is_clear(alone, obstacles) { return alone }
 
-  var ranked = stretches + @find_openings(options, obstacles, keeps_all: false)
-  ranked.sort_by(stretch => @rank_of(stretch, options))
+  var ranked = stretches + @find_openings(aim, obstacles, keeps_all: false)
+  ranked.sort_by(stretch => @rank_of(stretch, aim))
   ranked.first_where(stretch => @is_clear(stretch, obstacles))
 }
 
 // Whether a first label on this stretch is to have repeats.
 pub fn Contender.repeats(self, stretch: Stretch) -> Bool {
-  @line.options.repeat_gap is not none and not stretch.faces_downhill(@line.options)
+  @search.options.repeat_gap is not none and not stretch.faces_downhill(@search.options)
 }
 
 // Ties are broken as they are in `spacing.choose`, so that a label that's clear is the one that
 // the line gets alone.
-fn Contender.rank_of(self, stretch: Stretch, options: Options) -> (F64, F64) {
-  is_spaced = options.repeat_gap is not none and @repeats(stretch)
-  start_in_lap = stretch.start - @course.path.lap_start(stretch.start)
+fn Contender.rank_of(self, stretch: Stretch, aim: Aim) -> (F64, F64) {
+  is_spaced = aim == :as_asked and @search.options.repeat_gap is not none
+  start_in_lap = stretch.start - @search.course.path.lap_start(stretch.start)
   (stretch.cost, if is_spaced { start_in_lap } else { 0.0 })
 }
 
@@ -77,16 +61,20 @@ pub fn Contender.take_repeats(
   gap: F64,
   edit obstacles: Obstacles,
 ) -> List<Stretch> {
-  proved require not first.faces_downhill(@line.options)
-  proved require search.none_face_downhill(stretches, @line.options)
+  proved require not first.faces_downhill(@search.options)
+  proved require none_face_downhill(stretches, @search.options)
 
-  claim spacing.are_spaced(result, gap, @course.lap())
-  claim search.none_face_downhill(result, @line.options)
+  claim spacing.are_spaced(result, gap, @search.course.lap())
+  claim none_face_downhill(result, @search.options)
 
   // For as long as they're clear, the repeats are those that the line gets alone.
-  alone =
-    spacing.choose(stretches, gap, @course.lap(), (end, asked) => @course.next_start(end, asked))
-  ranked = alone.sorted_by(stretch => @rank_of(stretch, @line.options))
+  alone = spacing.choose(
+    stretches,
+    gap,
+    @search.course.lap(),
+    (end, asked) => @search.course.next_start(end, asked),
+  )
+  ranked = alone.sorted_by(stretch => @rank_of(stretch, :as_asked))
   var taken: List<Stretch> = [first]
   if ranked.first() == first {
     for stretch in ranked[1..] {
@@ -102,7 +90,7 @@ pub fn Contender.take_repeats(
   // Each repeat is an obstacle too, which can narrow an opening to where nothing was tried.
   var untried = stretches
   loop {
-    found = @find_openings(@line.options, obstacles, keeps_all: true)
+    found = @find_openings(:as_asked, obstacles, keeps_all: true)
     chosen = @take_more(taken, untried + found, gap, edit obstacles)
     if chosen.size == taken.size { return chosen }
     taken = chosen
@@ -119,16 +107,16 @@ fn Contender.take_more(
   gap: F64,
   edit obstacles: Obstacles,
 ) -> List<Stretch> {
-  claim spacing.are_spaced(result, gap, @course.lap())
-  claim if search.none_face_downhill(taken + stretches, @line.options) {
-    search.none_face_downhill(result, @line.options)
+  claim spacing.are_spaced(result, gap, @search.course.lap())
+  claim if none_face_downhill(taken + stretches, @search.options) {
+    none_face_downhill(result, @search.options)
   }
 
   spacing.choose_on_page(
     taken.map(as_taken) + stretches,
     gap,
-    @course.lap(),
-    (end, asked) => @course.next_start(end, asked),
+    @search.course.lap(),
+    (end, asked) => @search.course.next_start(end, asked),
     edit obstacles,
     (page, stretch) => is_taken(stretch) or @is_clear(stretch, page),
     (page, stretch) => if not is_taken(stretch) { page.add_label(@footprint_on(stretch)) },
@@ -141,33 +129,23 @@ fn as_taken(stretch: Stretch) -> Stretch { Stretch { ..stretch, cost: -F64.infin
 
 fn is_taken(stretch: Stretch) -> Bool { stretch.cost == -F64.infinity() }
 
-fn Contender.find_openings(
-  self,
-  options: Options,
-  obstacles: Obstacles,
-  keeps_all: Bool,
-) -> List<Stretch> {
-  claim search.none_face_downhill(result, options)
+fn Contender.find_openings(self, aim: Aim, obstacles: Obstacles, keeps_all: Bool) -> List<Stretch> {
+  claim if aim == :as_asked { none_face_downhill(result, @search.options) }
 
-  if options.uphill is some(side) {
-    return @openings_on(@rails.facing(side), options, obstacles, keeps_all)
-  }
-
-  @openings_on(@rails.forward, options, obstacles, keeps_all)
-    + @openings_on(@rails.backward, options, obstacles, keeps_all)
+  @search.on_rails(aim, rail => @openings_on(rail, @search.gap_tried(aim), obstacles, keeps_all))
 }
 
 fn Contender.openings_on(
   self,
   rail: Rail,
-  options: Options,
+  gap_tried: F64?,
   obstacles: Obstacles,
   keeps_all: Bool,
 ) -> List<Stretch> {
-  claim search.all_read(result, rail.line.is_reversed)
+  claim all_read(result, rail.line.is_reversed)
 
-  openings.find(rail, @line.widths.sum(), options.repeat_gap, keeps_all, obstacles, along => {
-    stretch = try search.stretch_at(along, @course, rail, @line.widths, options)
+  openings.find(rail, @search.widths.sum(), gap_tried, keeps_all, obstacles, along => {
+    stretch = try @search.stretch_at(along, rail)
     footprint = @footprint_on(stretch)
     blocker = obstacles.blocker_of(footprint)
     Attempt { stretch, footprint, blocker }
@@ -179,6 +157,5 @@ fn Contender.is_clear(self, stretch: Stretch, obstacles: Obstacles) -> Bool {
 }
 
 fn Contender.footprint_on(self, stretch: Stretch) -> Footprint {
-  label = search.label_on(stretch, @course, @rails.under(stretch), @line.widths, @line.options)
-  Footprint.new(label, @index, @line, @course)
+  Footprint.new(@search.label_on(stretch), @index, @line, @search.course)
 }

@@ -36,6 +36,8 @@ pub spec fn Label.keeps_rules(self, widths: [F64], average: F64, options: Option
     and reading.reads_rightward(@glyphs, widths, options.y_axis)
 }
 
+pub fn average_width(widths: [F64]) -> F64 { widths.sum() / F64(widths.size) }
+
 // Sets the characters end to end from a distance along the rail's line. Returns none unless all of
 // them fit within the limits, and the label is legible. Its `start` and `end` are along that line,
 // in the path's direction, so with smoothing they're not yet the path's own.

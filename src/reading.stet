@@ -17,6 +17,8 @@ const vertical_lean = 1e-7
 // axis.
 pub data Glyph { position: Point, angle: F64 }
 
+pub spec fn average_of(widths: [F64]) -> F64 { widths.sum() / F64(widths.size) }
+
 // Each character's center is ahead of the last one's, in the direction that the two are read. A
 // pair that's as thin as an accent is left to `are_end_to_end`.
 pub spec fn are_in_order(glyphs: [Glyph], widths: [F64], average: F64) -> Bool {

@@ -4,8 +4,9 @@ import math { pi }
 import ./course { Course }
 import ./label { Label }
 import ./line { Line, Span }
-import ./options { Options, Side }
+import ./options { Options }
 import ./rail { Rail }
+import ./reading
 import ./room { is_within }
 
 // How many starting places are tried in each label's width of line.
@@ -37,37 +38,39 @@ pub data Stretch {
   cost: F64,   // The lower, the better.
 } where start <= end
 
-// There's a rail for each direction, and each has the stretches where its text is upright.
-pub data Rails { forward: Rail, backward: Rail }
-  where not forward.line.is_reversed and backward.line.is_reversed
+// Which of a line's stretches are sought.
+pub type Aim =
+  | as_asked     // Those that face uphill, or all of them if neither side is uphill.
+  | either_side  // Those that it would have with no side and no repeats.
+  | downhill     // Those that face downhill, with the closer tries that repeats add.
 
-pub fn Rails.new(course: Course, widths: [F64], options: Options) -> Rails {
-  claim result.are_for(widths)
+// One line's text, ready to be tried along its course. There's a rail for each direction, and each
+// has the stretches where its text is upright.
+pub type Search {
+  pub readonly course: read Course,
+  pub readonly widths: [F64],
+  pub readonly options: Options,
+  pub readonly forward: Rail,
+  pub readonly backward: Rail,
+} where not forward.line.is_reversed and backward.line.is_reversed
+  claim identical(@forward.character_width, reading.average_of(@widths))
+  claim identical(@backward.character_width, reading.average_of(@widths))
 
-  character_width = widths.sum() / F64(widths.size)
+// The text must have some width.
+pub fn Search.new(course: Course, widths: [F64], options: Options) -> Search {
+  character_width = label.average_width(widths)
   shift = match options.y_axis {
     :down => -options.offset
     :up => options.offset
   }
 
-  Rails {
+  Search {
+    course,
+    widths,
+    options,
     forward: Rail.new(course.line(), character_width, shift),
     backward: Rail.new(course.line().reversed(), character_width, shift),
   }
-}
-
-pub spec fn Rails.are_for(self, widths: [F64]) -> Bool {
-  identical(@forward.character_width, widths.sum() / F64(widths.size))
-    and identical(@backward.character_width, widths.sum() / F64(widths.size))
-}
-
-pub fn Rails.under(self, stretch: Stretch) -> read Rail {
-  if stretch.is_reversed { @backward } else { @forward }
-}
-
-// The tops of characters are to the left of the way that they're read, whichever way y grows.
-pub fn Rails.facing(self, side: Side) -> read Rail {
-  if side == :left { @forward } else { @backward }
 }
 
 pub fn Stretch.faces_downhill(self, options: Options) -> Bool {
@@ -84,49 +87,45 @@ pub spec fn all_read(stretches: [Stretch], is_reversed: Bool) -> Bool {
   every stretch in stretches { stretch.is_reversed == is_reversed }
 }
 
-// Searches the rail that faces uphill, or both if neither side is uphill.
-pub fn Rails.find_stretches(
-  self,
-  course: Course,
-  widths: [F64],
-  options: Options,
-  keeps_all: Bool,
-) -> List<Stretch> {
-  claim none_face_downhill(result, options)
-
-  if options.uphill is some(side) {
-    return find_stretches(course, @facing(side), widths, options, keeps_all)
+// Returns what `find` does for each rail that's within the aim. The tops of characters are to the
+// left of the way that they're read, whichever way y grows.
+pub fn Search.on_rails(self, aim: Aim, find: fn(Rail) -> List<Stretch>) -> List<Stretch> {
+  if aim != :either_side and @options.uphill is some(side) {
+    return find(if (side == :left) == (aim == :as_asked) { @forward } else { @backward })
   }
 
-  find_stretches(course, @forward, widths, options, keeps_all)
-    + find_stretches(course, @backward, widths, options, keeps_all)
+  find(@forward) + find(@backward)
 }
 
-// Returns the options to search with, in turn, for the one label of a line that can't face uphill.
-// It gets what it would with no side and no repeats. Repeats add tries, which can find a sliver
-// that the others miss, so those come next, or saying which side is uphill could cost the line its
-// name.
-pub fn fallbacks(options: Options) -> List<Options> {
-  side = options.uphill else return []
-  plain = Options { ..options, uphill: none, repeat_gap: none }
-  if options.repeat_gap is none { return [plain] }
-  [plain, Options { ..options, uphill: if side == :left { :right } else { :left } }]
+// Returns the gap between the repeats that tries are added for.
+pub fn Search.gap_tried(self, aim: Aim) -> F64? {
+  if aim == :either_side { none } else { @options.repeat_gap }
 }
 
-// Unless it `keeps_all`, it keeps only the best, since a long line's stretches can take gigabytes.
-pub fn find_stretches(
-  course: Course,
-  rail: Rail,
-  widths: [F64],
-  options: Options,
-  keeps_all: Bool,
-) -> List<Stretch> {
+// Returns the one stretch that `pick` gives a line that can't face uphill. It gets what it would
+// with no side and no repeats. Repeats add tries, which can find a sliver that the others miss, so
+// those come next, or saying which side is uphill could cost the line its name.
+pub fn Search.fall_back(self, pick: fn(Aim) -> Stretch?) -> Stretch? {
+  if @options.uphill is none { return none }
+  if pick(:either_side) is some(stretch) { return stretch }
+  if @options.repeat_gap is none { none } else { pick(:downhill) }
+}
+
+// Unless it `keeps_all`, it keeps only each rail's best, since a long line's stretches can take
+// gigabytes.
+pub fn Search.find_stretches(self, aim: Aim, keeps_all: Bool) -> List<Stretch> {
+  claim if aim == :as_asked { none_face_downhill(result, @options) }
+
+  @on_rails(aim, rail => @stretches_on(rail, @gap_tried(aim), keeps_all))
+}
+
+fn Search.stretches_on(self, rail: Rail, gap_tried: F64?, keeps_all: Bool) -> List<Stretch> {
   claim all_read(result, rail.line.is_reversed)
   claim keeps_all or result.size <= 1
 
   var found = List<Stretch>()
-  for along in starting_places(rail, widths.sum(), options.repeat_gap) {
-    stretch = stretch_at(along, course, rail, widths, options) else continue
+  for along in starting_places(rail, @widths.sum(), gap_tried) {
+    stretch = @stretch_at(along, rail) else continue
     if not keeps_all and found.last() is some(best) {
       if stretch.cost >= best.cost { continue }
       found.clear()
@@ -139,46 +138,35 @@ pub fn find_stretches(
 }
 
 // The rail is on the course's line, so that's what a stretch is scored by.
-pub fn stretch_at(
-  along: F64,
-  course: Course,
-  rail: Rail,
-  widths: [F64],
-  options: Options,
-) -> Stretch? {
+pub fn Search.stretch_at(self, along: F64, rail: Rail) -> Stretch? {
   claim if result is some(found) { found.is_reversed == rail.line.is_reversed }
 
-  trial = try label.set(rail, along, widths, options)
+  trial = try label.set(rail, along, @widths, @options)
   cost = cost_of(trial, rail.line, rail.character_width)
-  Span { start, end } = try span_of(trial, course, widths, options.padding)
+  Span { start, end } = try @span_of(trial)
   Stretch { start, end, is_reversed: trial.is_reversed, along, cost }
 }
 
 // Sets the label again, on the rail that the stretch was found on.
-pub fn label_on(
-  stretch: Stretch,
-  course: Course,
-  rail: Rail,
-  widths: [F64],
-  options: Options,
-) -> Label {
+pub fn Search.label_on(self, stretch: Stretch) -> Label {
   claim is_within(result.start, result.end, stretch.start, stretch.end)
-  claim result.is_reversed == rail.line.is_reversed
-  claim result.keeps_rules(widths, rail.character_width, options)
+  claim result.is_reversed == stretch.is_reversed
+  claim result.keeps_rules(@widths, reading.average_of(@widths), @options)
 
-  again = label.set(rail, stretch.along, widths, options) else panic("it fit when it was tried")
-  span = span_of(again, course, widths, options.padding) else panic("it was on the path then")
+  rail = if stretch.is_reversed { @backward } else { @forward }
+  again = label.set(rail, stretch.along, @widths, @options) else panic("it fit when it was tried")
+  span = @span_of(again) else panic("it was on the path then")
   if span.start != stretch.start or span.end != stretch.end { panic("it's set as it was tried") }
-  Span { start, end } = room.covered(course, span, again, widths, options.padding)
+  Span { start, end } = room.covered(@course, span, again, @widths, @options.padding)
   Label { ..again, start, end }
 }
 
 // Returns a stretch's part of the path. On a ring, it's the label that has to start in the first
 // lap, so the stretch can start before it.
-fn span_of(trial: Label, course: Course, widths: [F64], padding: F64) -> Span? {
-  span = try course.stands_for(trial.start, trial.end)
-  if span.end < course.lap() { return span }
-  lap = course.path.lap_start(room.covered(course, span, trial, widths, padding).start)
+fn Search.span_of(self, trial: Label) -> Span? {
+  span = try @course.stands_for(trial.start, trial.end)
+  if span.end < @course.lap() { return span }
+  lap = @course.path.lap_start(room.covered(@course, span, trial, @widths, @options.padding).start)
   Span { start: span.start - lap, end: span.end - lap }
 }
 

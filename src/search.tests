@@ -36,9 +36,10 @@ test "a long straight segment is tried eight times in each repeat's length" (
 test "only the best stretch is kept, unless all are asked for" {
   widths = List.filled(10, 8.0)
   course = Course.unsmoothed(wave(20.0).line)
-  kept = find_stretches(course, wave(20.0), widths, Options {}, keeps_all: false)
+  search = Search.new(course, widths, Options {})
+  kept = search.stretches_on(wave(20.0), none, keeps_all: false)
   expect kept.size == 1
 
-  found = find_stretches(course, wave(20.0), widths, Options {}, keeps_all: true)
+  found = search.stretches_on(wave(20.0), none, keeps_all: true)
   expect found.size > 1000 and found.all(stretch => stretch.cost >= kept[0].cost)
 }

@@ -2,7 +2,7 @@
 
 import ../lettering { Label, NamedLine, Options, Point, Rectangle, Surroundings, place, place_all }
 import ../src/course { Course }
-import ../src/search { Rails }
+import ../src/search { Search }
 import ../src/shapes { measured, point }
 import ./collisions { boxes_of, collision_of, find_collision, placed }
 import ./maps { area, crowded_map, hilly_map, unnamed }
@@ -57,15 +57,14 @@ fn best_clear_cost(
 ) -> F64 {
   NamedLine { path, widths, options, .. } = lines[index]
   course = Course.new(measured(path), options.smoothing, widths.sum() / F64(widths.size))
-  rails = Rails.new(course, widths, options)
+  search = Search.new(course, widths, options)
   step = max(widths.sum() / 64.0, 0.5)
   tries = (course.line().length() / step).to_int() else panic("the path is short")
   var best = F64.infinity()
-  for rail in [rails.forward, rails.backward] {
+  for rail in [search.forward, search.backward] {
     costs = List.filled_by(tries, i => {
-      stretch =
-        search.stretch_at(F64(i) * step, course, rail, widths, options) else return F64.infinity()
-      label = search.label_on(stretch, course, rail, widths, options)
+      stretch = search.stretch_at(F64(i) * step, rail) else return F64.infinity()
+      label = search.label_on(stretch)
       is_clear = collision_of(label, index, lines, taken, surroundings, near_miss) is none
       if is_clear { stretch.cost + handicap(label, options) } else { F64.infinity() }
     })
