@@ -357,7 +357,7 @@ fn place_labels(course: Course, widths: [F64], options: Options) -> List<Label> 
   stretches = search.find_stretches(:as_asked, keeps_all: options.repeat_gap is not none)
   chosen: List<Stretch> = if stretches.is_empty() {
     only = search.fall_back(aim => {
-      search.find_stretches(aim, keeps_all: false).min_by(stretch => stretch.cost)
+      spacing.best(search.find_stretches(aim, keeps_all: false), has_repeats: false)
     })
 
     if only is some(stretch) { [stretch] } else { [] }

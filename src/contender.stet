@@ -29,27 +29,21 @@ pub fn Contender.take_first(self, stretches: [Stretch], edit obstacles: Obstacle
 
 // `aim` is what the stretches were found with.
 fn Contender.best_clear(self, stretches: [Stretch], aim: Aim, obstacles: Obstacles) -> Stretch? {
+  has_repeats = aim == :as_asked and @search.options.repeat_gap is not none
+
   // If it's clear, the stretch that the line gets alone is the answer, even if an opening is
   // better.
-  alone = try stretches.min_by(stretch => @rank_of(stretch, aim))
+  alone = try spacing.best(stretches, has_repeats)
   if @is_clear(alone, obstacles) { return alone }
 
-  var ranked = stretches + @find_openings(aim, obstacles, keeps_all: false)
-  ranked.sort_by(stretch => @rank_of(stretch, aim))
+  found = @find_openings(aim, obstacles, keeps_all: false)
+  ranked = spacing.best_first(stretches + found, has_repeats)
   ranked.first_where(stretch => @is_clear(stretch, obstacles))
 }
 
 // Whether a first label on this stretch is to have repeats.
 pub fn Contender.repeats(self, stretch: Stretch) -> Bool {
   @search.options.repeat_gap is not none and not stretch.faces_downhill(@search.options)
-}
-
-// Ties are broken as they are in `spacing.choose`, so that a label that's clear is the one that
-// the line gets alone.
-fn Contender.rank_of(self, stretch: Stretch, aim: Aim) -> (F64, F64) {
-  is_spaced = aim == :as_asked and @search.options.repeat_gap is not none
-  start_in_lap = stretch.start - @search.course.path.lap_start(stretch.start)
-  (stretch.cost, if is_spaced { start_in_lap } else { 0.0 })
 }
 
 // Takes the room for as many repeats as are clear. Returns their stretches and the `first`, in
@@ -74,7 +68,7 @@ pub fn Contender.take_repeats(
     @search.course.lap(),
     (end, asked) => @search.course.next_start(end, asked),
   )
-  ranked = alone.sorted_by(stretch => @rank_of(stretch, :as_asked))
+  ranked = spacing.best_first(alone, has_repeats: true)
   var taken: List<Stretch> = [first]
   if ranked.first() == first {
     for stretch in ranked[1..] {
@@ -113,21 +107,15 @@ fn Contender.take_more(
   }
 
   spacing.choose_on_page(
-    taken.map(as_taken) + stretches,
+    taken.map(stretch => Stretch { ..stretch, is_taken: true }) + stretches,
     gap,
     @search.course.lap(),
     (end, asked) => @search.course.next_start(end, asked),
     edit obstacles,
-    (page, stretch) => is_taken(stretch) or @is_clear(stretch, page),
-    (page, stretch) => if not is_taken(stretch) { page.add_label(@footprint_on(stretch)) },
+    (page, stretch) => @is_clear(stretch, page),
+    (page, stretch) => page.add_label(@footprint_on(stretch)),
   )
 }
-
-// A stretch that already has its room is chosen ahead of all others, so that they keep their gap
-// from it.
-fn as_taken(stretch: Stretch) -> Stretch { Stretch { ..stretch, cost: -F64.infinity() } }
-
-fn is_taken(stretch: Stretch) -> Bool { stretch.cost == -F64.infinity() }
 
 fn Contender.find_openings(self, aim: Aim, obstacles: Obstacles, keeps_all: Bool) -> List<Stretch> {
   claim if aim == :as_asked { none_face_downhill(result, @search.options) }

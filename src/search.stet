@@ -34,8 +34,9 @@ pub data Stretch {
   start: F64,  // As in Label, but near a hairpin the label may cover less.
   end: F64,
   is_reversed: Bool,
-  along: F64,  // The distance along the rail's line to set the label from.
-  cost: F64,   // The lower, the better.
+  is_taken: Bool = false,  // Whether its label already has its room on the page.
+  along: F64,              // The distance along the rail's line to set the label from.
+  cost: F64,               // The lower, the better.
 } where start <= end
 
 // Which of a line's stretches are sought.

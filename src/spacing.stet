@@ -16,6 +16,36 @@ spec fn keeps_direction(chosen: [Stretch], stretches: [Stretch]) -> Bool {
   }
 }
 
+// Returns the stretch that's chosen first.
+pub fn best(stretches: [Stretch], has_repeats: Bool) -> Stretch? {
+  cheapest = try stretches.min_by(stretch => stretch.cost)
+  if not has_repeats { return cheapest }
+  best_first(stretches.filter(stretch => stretch.cost == cheapest.cost), has_repeats).first()
+}
+
+// Returns the stretches in the order that they're preferred. With no repeats, ties stay as they
+// are.
+pub fn best_first(take stretches: List<Stretch>, has_repeats: Bool) -> List<Stretch> {
+  if not has_repeats {
+    stretches.sort_by(stretch => stretch.cost)
+    return stretches
+  }
+
+  stretches.sort_by(stretch => stretch.start)
+  order_of_choice(stretches).map(i => stretches[i])
+}
+
+// Returns the indexes of stretches that are in their order along the path, as they're preferred for
+// repeats. Ties go to the earlier start, and one that's before a ring's seam counts as late in the
+// lap. Those that are already taken come first, so that the others keep their gap from them.
+fn order_of_choice(stretches: [Stretch]) -> List<Int> {
+  before_seam = stretches.partition_point(stretch => stretch.start < 0.0)
+  var order = List.filled_by(stretches.size, i => (before_seam + i) % stretches.size)
+  order.sort_by(i => stretches[i].cost)
+  if not stretches.any(stretch => stretch.is_taken) { return order }
+  order.filter(i => stretches[i].is_taken) + order.filter(i => not stretches[i].is_taken)
+}
+
 // `lap` is how far it is until the path comes around again, which is infinite unless it's a ring.
 // `next_start` is given a stretch's end and the gap. It can put the next stretch off, but can't
 // bring it nearer than the gap.
@@ -29,7 +59,7 @@ pub fn choose(
   claim keeps_direction(result, old stretches)
 
   if repeat_gap is some(gap) { return choose_spaced(stretches, gap, lap, next_start) }
-  if stretches.min_by(stretch => stretch.cost) is some(best) { [best] } else { [] }
+  if best(stretches, has_repeats: false) is some(only) { [only] } else { [] }
 }
 
 fn choose_spaced(
@@ -48,8 +78,9 @@ fn choose_spaced(
 data EmptyPage {}
 
 // Takes the best stretch that `fits` on the page, then the best that's at least `gap` from it, and
-// so on until none is left. Each is given to `occupy` as it's taken. Returns them in their order
-// along the path.
+// so on until none is left. Each is given to `occupy` as it's taken. Any that `is_taken` already
+// comes ahead of these, and isn't put on the page again. Returns them in their order along the
+// path.
 pub fn choose_on_page<Page: Any>(
   take stretches: List<Stretch>,
   gap: F64,
@@ -107,16 +138,13 @@ fn mark_chosen<Page: Any>(
 
   claim marks_are_spaced(stretches, result, gap, lap)
 
-  // Ties go to the earlier start. One that's before a ring's seam counts as late in the lap.
-  before_seam = stretches.partition_point(stretch => stretch.start < 0.0)
-  var best_first = List.filled_by(stretches.size, i => (before_seam + i) % stretches.size)
-  best_first.sort_by(i => stretches[i].cost)
+  order = order_of_choice(stretches)
   var is_chosen = List.filled(stretches.size, false)
   var is_occupied = List.filled(stretches.size, false)
 
   // Where the gap after the last label ends, and where the first label comes around again.
   var last_clear = -F64.infinity(), first_return = F64.infinity()
-  for first in best_first {
+  for first in order {
     // The two seam limits cover every chosen stretch.
     invariant every i in 0..stretches.size {
       if is_chosen[i] {
@@ -142,9 +170,10 @@ fn mark_chosen<Page: Any>(
 
     // Most clashes show at the far end, which saves a scan. The scan comes last, since one for each
     // stretch that doesn't fit would take quadratic time.
-    if is_occupied[beyond - 1] or not fits(page, stretches[first]) { continue }
+    is_new = not stretches[first].is_taken
+    if is_occupied[beyond - 1] or (is_new and not fits(page, stretches[first])) { continue }
     if is_occupied[first..beyond].has(true) { continue }
-    occupy(edit page, stretches[first])
+    if is_new { occupy(edit page, stretches[first]) }
     is_occupied[first..beyond].fill(true)
     is_chosen[first] = true
     last_clear = max(last_clear, clear_from)

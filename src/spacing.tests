@@ -75,3 +75,27 @@ test "a stretch that doesn't fit is as good as absent, and just the chosen ones 
   expect chosen == plain_choice(stretches.filter(stretch => stretch.end > 20.0), F64(gap), 61.0)
   expect page == chosen.sorted_by(stretch => stretch.cost)
 }
+
+test "of equal stretches, one that starts before a ring's seam is chosen last" {
+  stretches = [stretch_of(-5, 10, 1), stretch_of(30, 40, 1), stretch_of(20, 30, 1)]
+  ranked = best_first(stretches, has_repeats: true)
+  expect ranked == stretches.reversed() and best(stretches, has_repeats: true) == ranked[0]
+  expect choose_spaced(stretches, 50.0, 61.0, (end, _) => end) == [ranked[0]]
+}
+
+test "a stretch that's already taken is kept over a better one, and isn't put on the page again" {
+  taken = Stretch { ..stretch_of(10, 20, 9), is_taken: true }
+  (near, far) = (stretch_of(21, 31, 1), stretch_of(40, 50, 2))
+  var page = List<Stretch>()
+  chosen = choose_on_page(
+    [near, taken, far],
+    5.0,
+    F64.infinity(),
+    (end, _) => end,
+    edit page,
+    (_, stretch) => stretch != taken,
+    (occupied, stretch) => occupied.push(stretch),
+  )
+
+  expect chosen == [taken, far] and page == [far]
+}
