@@ -7,9 +7,10 @@ import ./src/contender { Contender }
 import ./src/course { Course }
 import ./src/cutting
 import ./src/label
-import ./src/line { Line }
+import ./src/line
 import ./src/obstacles { Obstacles }
 import ./src/options as input
+import ./src/plan { has_too_many_repeats, is_planned_for }
 import ./src/reading
 import ./src/room { is_within }
 import ./src/search { Search, Stretch, none_face_downhill }
@@ -51,7 +52,7 @@ pub fn place(path: [Point], widths: [F64], options: Options = Options {}) -> Lay
   }
 
   // No layout comes from a line that could take over a million repeats. With smoothing, that's the
-  // smoothed line, which `place_labels` has a claim on.
+  // smoothed line, which `plan.course_for` has a claim on.
   claim if succeeds and options.smoothing == 0.0 {
     not has_too_many_repeats(result.length, widths, options.repeat_gap)
   }
@@ -109,10 +110,8 @@ pub fn place(path: [Point], widths: [F64], options: Options = Options {}) -> Lay
     )
   }
 
-  input.check_input(path, widths, options)
-  measured = Line.measure(path)
+  course = plan.course_for(path, widths, options)
     else return Layout { labels: [], pieces: [], length: 0.0, is_ring: false }
-  course = plan_course(measured, widths, options)
   labels = place_labels(course, widths, options)
   pieces = cutting.cut(course, labels, options.padding)
   Layout { labels, pieces, length: course.path.length(), is_ring: course.path.is_ring }
@@ -138,7 +137,7 @@ pub fn place_all(lines: [NamedLine], surroundings: Surroundings = Surroundings {
   }
 
   input.check_surroundings(surroundings)
-  courses = plan_courses(lines)
+  courses = plan.courses_for(lines)
   var obstacles = Obstacles.new(lines, surroundings), layouts = List<Layout>()
   var waiting = List<Unrepeated>()
   for i, line in lines {
@@ -218,57 +217,8 @@ spec fn face_uphill_or_alone(labels: [Label], uphill: Side?) -> Bool {
   labels.size <= 1 or every placed in labels { placed.is_reversed == (side == :right) }
 }
 
-spec fn is_planned_for(course: Course, line: NamedLine) -> Bool {
-  0.0 <= line.options.padding <= 1e100
-    and 0.0 <= (line.options.repeat_gap else 0.0) <= 1e100
-    and (line.options.smoothing != 0.0 or course.is_unsmoothed())
-}
-
-// Checks every line before any is labeled. A path with no length has no course.
-fn plan_courses(lines: [NamedLine]) -> List<Course?> fails MapProblem {
-  claim if input.are_valid_lines(lines) {
-    succeeds or fails :bad_line(_, :characters_too_small) or fails :bad_line(_, :too_many_repeats)
-  } else {
-    fails
-  }
-
-  claim if succeeds {
-    result.size == lines.size and every i in 0..lines.size {
-      if result[i] is some(course) { is_planned_for(course, lines[i]) }
-    }
-  }
-
-  var courses = List<Course?>()
-  for i, line in lines {
-    input.check_height(line, i)
-    courses.push(checked_course(line) catch problem { fail :bad_line(i, problem) })
-  }
-
-  courses
-}
-
-// Refuses what `place` does.
-fn checked_course(line: NamedLine) -> Course? fails Problem {
-  claim if input.is_valid(line.path, line.widths, line.options) {
-    succeeds or fails :characters_too_small or fails :too_many_repeats
-  } else {
-    fails
-  }
-
-  claim if succeeds and result is some(course) { is_planned_for(course, line) }
-
-  input.check_input(line.path, line.widths, line.options)
-  course = plan_course(try Line.measure(line.path), line.widths, line.options)
-  width = line.widths.sum()
-  if width > 0.0 {
-    input.check_repeats(course.line().length(), width, line.options.repeat_gap)
-  }
-
-  course
-}
-
 fn lay_out(contender: Contender, chosen: [Stretch]) -> Layout {
-  proved require is_planned_for(contender.search.course, contender.line)
+  proved require is_planned_for(contender.search.course, contender.line.options)
   proved require identical(contender.search.widths, contender.line.widths[..])
   proved require identical(contender.search.options, contender.line.options)
   proved require are_chosen(chosen, contender.line.options, contender.search.course.lap())
@@ -281,7 +231,8 @@ fn lay_out(contender: Contender, chosen: [Stretch]) -> Layout {
 }
 
 fn layout_of(line: NamedLine, course: Course, take labels: List<Label>) -> Layout {
-  proved require is_planned_for(course, line), are_readable(labels, line.widths, line.options)
+  proved require is_planned_for(course, line.options),
+    are_readable(labels, line.widths, line.options)
   proved require every placed in labels { placed.start <= placed.end }
   proved require face_uphill_or_alone(labels, line.options.uphill)
   proved require are_apart(
@@ -309,11 +260,6 @@ spec fn are_chosen(stretches: [Stretch], options: Options, lap: F64) -> Bool {
     and (stretches.size <= 1 or none_face_downhill(stretches, options))
 }
 
-spec fn has_too_many_repeats(length: F64, widths: [F64], repeat_gap: F64?) -> Bool {
-  gap = repeat_gap else return false
-  widths.sum() > 0.0 and length > 1_000_000.0 * (widths.sum() + gap)
-}
-
 spec fn are_apart(labels: [Label], repeat_gap: F64?, is_ring: Bool, length: F64) -> Bool {
   gap = repeat_gap else return labels.size <= 1
   every j in 0..labels.size {
@@ -324,35 +270,14 @@ spec fn are_apart(labels: [Label], repeat_gap: F64?, is_ring: Bool, length: F64)
   }
 }
 
-// Returns the line for the text to follow. Text with no width gets no label, so it's never too
-// small, and needs no smoothing.
-fn plan_course(take measured: Line, widths: [F64], options: Options) -> Course {
-  if widths.sum() <= 0.0 { return Course.unsmoothed(measured) }
-
-  character_width = label.average_width(widths)
-  input.check_precision(character_width, max(measured.extent(), options.offset.abs()))
-  Course.new(measured, options.smoothing, character_width)
-}
-
 fn place_labels(course: Course, widths: [F64], options: Options) -> List<Label> {
-  spec is_too_long = has_too_many_repeats(course.line().length(), widths, options.repeat_gap)
+  claim every placed in result { placed.start <= placed.end }
+  claim are_apart(result, options.repeat_gap, course.path.is_ring, course.path.length())
+  claim are_readable(result, widths, options)
+  claim face_uphill_or_alone(result, options.uphill)
 
-  claim if is_too_long { fails :too_many_repeats } else { succeeds }
-  claim if succeeds {
-    every placed in result { placed.start <= placed.end }
-  }
+  if widths.sum() <= 0.0 { return [] }
 
-  claim if succeeds {
-    are_apart(result, options.repeat_gap, course.path.is_ring, course.path.length())
-  }
-
-  claim if succeeds { are_readable(result, widths, options) }
-  claim if succeeds { face_uphill_or_alone(result, options.uphill) }
-
-  width = widths.sum()
-  if width <= 0.0 { return [] }
-
-  input.check_repeats(course.line().length(), width, options.repeat_gap)
   search = Search.new(course, widths, options)
   stretches = search.find_stretches(:as_asked, keeps_all: options.repeat_gap is not none)
   chosen: List<Stretch> = if stretches.is_empty() {
