@@ -1,6 +1,5 @@
 // One line's turn to take room for its labels, among all that's already on the page.
 
-import ./course { Course }
 import ./obstacles { Footprint, Obstacles }
 import ./openings { Attempt }
 import ./options { NamedLine }
@@ -8,13 +7,8 @@ import ./rail { Rail }
 import ./search { Aim, Search, Stretch, all_read, none_face_downhill }
 import ./spacing
 
-// `index` is the line's place in the caller's list.
-pub data Contender { index: Int, line: read NamedLine, search: Search }
-
-// The line's text must have some width.
-pub fn Contender.new(index: Int, line: NamedLine, course: Course) -> Contender {
-  Contender { index, line, search: Search.new(course, line.widths, line.options) }
-}
+// `index` is the line's place in the caller's list, and `search` is for its own text and options.
+pub data Contender { index: Int, line: read NamedLine, search: read Search }
 
 // Takes the room for a label on the best stretch that's clear, if there is one. `stretches` are all
 // of those that the line asked for.

@@ -57,6 +57,12 @@ pub type Search {
   claim identical(@forward.character_width, reading.average_of(@widths))
   claim identical(@backward.character_width, reading.average_of(@widths))
 
+// Returns none if there's nothing to search, as the path has no course or the text has no width.
+pub fn Search.of(planned: Course?, widths: [F64], options: Options) -> Search? {
+  course = try planned
+  if widths.sum() > 0.0 { Search.new(course, widths, options) } else { none }
+}
+
 // The text must have some width.
 pub fn Search.new(course: Course, widths: [F64], options: Options) -> Search {
   character_width = label.average_width(widths)

@@ -1,6 +1,7 @@
 // Chooses which stretches get a label.
 
-import ./search { Stretch }
+import ./options { Options }
+import ./search { Search, Stretch, all_read, none_face_downhill }
 
 // Each stretch is clear of the later ones, and of every other one's next lap.
 pub spec fn are_spaced(stretches: [Stretch], gap: F64, lap: F64) -> Bool {
@@ -9,11 +10,34 @@ pub spec fn are_spaced(stretches: [Stretch], gap: F64, lap: F64) -> Bool {
   }
 }
 
+// The stretches can all have labels, as the options ask.
+pub spec fn are_chosen(stretches: [Stretch], options: Options, lap: F64) -> Bool {
+  gap = options.repeat_gap else return stretches.size <= 1
+  are_spaced(stretches, gap, lap)
+    and (stretches.size <= 1 or none_face_downhill(stretches, options))
+}
+
 // If the stretches are all read one way, so are those that are chosen.
 spec fn keeps_direction(chosen: [Stretch], stretches: [Stretch]) -> Bool {
   every is_reversed: Bool {
-    if search.all_read(stretches, is_reversed) { search.all_read(chosen, is_reversed) }
+    if all_read(stretches, is_reversed) { all_read(chosen, is_reversed) }
   }
+}
+
+// Returns the stretches that a line gets with nothing else on the page.
+pub fn choose_alone(search: Search) -> List<Stretch> {
+  claim are_chosen(result, search.options, search.course.lap())
+
+  course = search.course
+  repeat_gap = search.options.repeat_gap
+  stretches = search.find_stretches(:as_asked, keeps_all: repeat_gap is not none)
+  if not stretches.is_empty() {
+    return choose(stretches, repeat_gap, course.lap(), (end, gap) => course.next_start(end, gap))
+  }
+
+  only =
+    search.fall_back(aim => best(search.find_stretches(aim, keeps_all: false), has_repeats: false))
+  if only is some(stretch) { [stretch] } else { [] }
 }
 
 // Returns the stretch that's chosen first.
