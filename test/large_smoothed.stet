@@ -4,27 +4,19 @@
 import lettering { Options, Point }
 import math { tau }
 import random
+import ./common/checks { check_line }
+import ./common/inputs
 
-type WrongCount { name: Text, labels: Int }
-
-WrongCount is Shown {
-  fn text(self) -> Text { "{@name} shouldn't get {@labels} labels" }
-}
-
-fn check(name: Str, path: [Point], smoothing: F64, count: Int) {
-  began = Clock.monotonic()
-  layout = lettering.place(path, List.filled(10, 8.0), Options { smoothing })
-  took = (Clock.monotonic() - began).ms()
-  Console.print("{name}, smoothed by {smoothing}: {layout.labels.size} labels in {took} ms")
-  if layout.labels.size != count { fail WrongCount { name, labels: layout.labels.size } }
+fn check_smoothed(name: Str, path: [Point], smoothing: F64, count: Int) {
+  check_line("{name}, smoothed by {smoothing}", path, 10, Options { smoothing }, count, count)
 }
 
 fn main() {
   var rng = random.new(1)
-  series = List.filled_by(1_000_000, i => Point { x: F64(i) / 1250.0, y: 3.0 * rng.normal() })
-  river = List.filled_by(1_000_000, i => Point { x: F64(i), y: 40.0 * (F64(i) / 80.0).sin() })
+  series = inputs.noisy_series(edit rng)
+  river = inputs.river()
   straight = List.filled_by(1_000_000, i => Point { x: F64(i), y: 0.0 })
-  parked = List.filled_by(1_000_000, _ => Point { x: rng.float(), y: rng.float() })
+  parked = inputs.one_spot(edit rng)
   var ring = List.filled_by(1_000_000, i => {
     angle = tau * F64(i) / 1e6
     Point { x: angle.cos(), y: angle.sin() } * (200.0 + rng.normal())
@@ -32,12 +24,12 @@ fn main() {
 
   ring.push(ring[0])
   for smoothing in [30.0, 1e4, 1e100] {
-    check("a series across 800", series, smoothing, 1)
-    check("a river", river, smoothing, 1)
-    check("a straight line", straight, smoothing, 1)
-    check("a noisy ring", ring, smoothing, 1)
-    check("one spot", parked, smoothing, 0)
+    check_smoothed("a series across 800", series, smoothing, 1)
+    check_smoothed("a river", river, smoothing, 1)
+    check_smoothed("a straight line", straight, smoothing, 1)
+    check_smoothed("a noisy ring", ring, smoothing, 1)
+    check_smoothed("one spot", parked, smoothing, 0)
   }
 
-  check("a river", river, 1e-300, 1)
+  check_smoothed("a river", river, 1e-300, 1)
 }
