@@ -1,4 +1,4 @@
-// Looks for collisions in the plainest way, by the words of README.md.
+// Looks for collisions in the plainest way, by the words of README.md and NOTES.md.
 
 import ../lettering { Label, Layout, NamedLine, Point, Surroundings, place_all }
 import ../src/course { Course }

@@ -158,7 +158,7 @@ type Ends = open | seam_far_from_tip | seam_at_tip
 // is that of the leg whose y is negative.
 data Hairpin { path: List<Point>, tips: List<Point>, jitter: F64, slope: F64 }
 
-// Each leg is at least twice the smoothing, as README.md asks.
+// Each leg is at least twice the smoothing, as NOTES.md asks.
 fn some_hairpin(edit rng: Rng, shape: Shape, ends: Ends, smoothing: F64) -> Hairpin {
   legs = List.filled_by(2, _ => 2.0 * smoothing + 200.0 * rng.float())
   spread = [0.0, 0.02, 0.15][rng.below(3)] * rng.float()
