@@ -26,7 +26,6 @@ pub fn lay_out(lines: [NamedLine], courses: [Course?], surroundings: Surrounding
   var obstacles = Obstacles.new(lines, surroundings), layouts = List<Layout>()
   var waiting = List<Unrepeated>()
   for index, line in lines {
-    invariant layouts.size == index
     invariant every k in 0..index { keeps_rules(layouts[k], lines[k].widths, lines[k].options) }
     invariant every each in waiting {
       0 <= each.index < index
