@@ -4,7 +4,7 @@ import ./obstacles { Footprint, Obstacles }
 import ./openings { Attempt }
 import ./options { NamedLine }
 import ./rail { Rail }
-import ./search { Aim, Search, Stretch, all_read, none_face_downhill }
+import ./search { Aim, Search, Stretch, all_read, meet_aim, none_face_downhill }
 import ./spacing
 
 // `index` is the line's place in the caller's list, and `search` is for its own text and options.
@@ -112,7 +112,7 @@ fn Contender.take_more(
 }
 
 fn Contender.find_openings(self, aim: Aim, obstacles: Obstacles, keeps_all: Bool) -> List<Stretch> {
-  claim if aim == :as_asked { none_face_downhill(result, @search.options) }
+  claim meet_aim(result, aim, @search.options)
 
   @search.on_rails(aim, rail => @openings_on(rail, @search.gap_tried(aim), obstacles, keeps_all))
 }

@@ -89,6 +89,16 @@ pub spec fn none_face_downhill(stretches: [Stretch], options: Options) -> Bool {
   all_read(stretches, side == :right)
 }
 
+// Each faces the way that the aim asks for.
+pub spec fn meet_aim(stretches: [Stretch], aim: Aim, options: Options) -> Bool {
+  side = options.uphill else return true
+  match aim {
+    :as_asked => none_face_downhill(stretches, options)
+    :either_side => true
+    :downhill => all_read(stretches, side == :left)
+  }
+}
+
 // Each is read against the path's direction, or else each is read along it.
 pub spec fn all_read(stretches: [Stretch], is_reversed: Bool) -> Bool {
   every stretch in stretches { stretch.is_reversed == is_reversed }
@@ -121,7 +131,7 @@ pub fn Search.fall_back(self, pick: fn(Aim) -> Stretch?) -> Stretch? {
 // Unless it `keeps_all`, it keeps only each rail's best, since a long line's stretches can take
 // gigabytes.
 pub fn Search.find_stretches(self, aim: Aim, keeps_all: Bool) -> List<Stretch> {
-  claim if aim == :as_asked { none_face_downhill(result, @options) }
+  claim meet_aim(result, aim, @options)
 
   @on_rails(aim, rail => @stretches_on(rail, @gap_tried(aim), keeps_all))
 }
